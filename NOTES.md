@@ -1,0 +1,25 @@
+# Notes
+
+## Open questions
+- **What is the grammar of an amount?** SPEC.md speaks of a declared grammar and doesn't give one.
+  We took the narrowest that fits its examples: an optional `-`, digits, and optionally a `.` with
+  more digits. Leading zeros and `-0` are accepted, since their value isn't in doubt.
+- **Is the exponent 2 or 100 for dollars?** SPEC.md calls it "how many minor units make a major
+  one", but also compares it with a count of digits. We took 2, as ISO 4217 does.
+- **Does a running total carry over from earlier batches?** We took it to start at zero in each
+  batch. A sum over several batches may not fit in 64 bits.
+- **May an exponent change?** We allow it only until a batch is committed in that currency, since
+  it would change what the stored minor units mean. After that, a new exponent needs a new code.
+- **Is the same file, uploaded again, a mistake?** A partner may send equal batches on purpose, so
+  each upload may be committed. The audit view has the file's SHA-256, which shows a repeat.
+
+## Rules that must always hold
+1. An amount is imported at exactly the value that the partner wrote, and reads back as that number.
+2. An amount with too many fractional digits, or a sign or separator outside the grammar, is
+   refused. It's never rounded or guessed at.
+3. No currency's running total leaves signed 64 bits at any line of a committed batch.
+4. A batch is imported whole or not at all. A refused batch leaves no lines behind.
+5. What I commit is what I was shown, and it's imported once, however often I ask.
+6. What was imported, by whom and when, never changes afterward.
+7. Only someone who is signed in can import or look, only an administrator sets exponents, and a
+   session that I've ended can do nothing.
