@@ -1,0 +1,22 @@
+// The tables.
+import server/db
+
+pub type Migrations {}
+
+// At startup the server runs any of these that it hasn't run before. To change a table, add a step
+// at the end, and never edit one that has run.
+pub Migrations is db.Schema {
+  steps = [
+    // Another app has another id, so neither starts on the other's database.
+    db.app_id("bd619fdf1b9fb28b"),
+    db.step(
+      "create_currency",
+      """
+        create table currency (
+          code text primary key,
+          exponent integer not null check (exponent between 0 and 18),
+          unique (code, exponent))
+        """,
+    ),
+  ]
+}
