@@ -1,4 +1,4 @@
-// Converts decimal text, such as "1234.5" or "-0.07", to whole minor units.
+// Converts decimal text, such as "1234.5" or "-0.07", to whole minor units, and back.
 //
 //     amount = [ "-" ] digits [ "." digits ]
 //     digits = one or more of the ASCII digits 0 to 9
@@ -74,4 +74,21 @@ pub fn to_units(text: Str, exponent: Exponent) -> Int {
   proof moving_the_point_scales(text, exponent, zeros)
   prove moved.bytes == sign_of(text) + whole_of(text) + fraction_of(text) + zeros.bytes
   moved.to_int() else fail Problem.out_of_range
+}
+
+pub fn to_text(units: Int, exponent: Exponent) -> Text {
+  claim is_amount(result) and fraction_of(result).size == exponent
+  claim exact_units(result, exponent) == units
+
+  sign = if units < 0 { "-" } else { "" }
+  padded = units.zero_pad(sign.size + 1 + exponent)
+  point = padded.size - exponent
+  proof placing_the_point_scales(units, exponent)
+  if exponent == 0 { padded } else { "{padded[..point]}.{padded[point..]}" }
+}
+
+// Whatever is written reads back as the same number.
+pub proof fn text_reads_back(units: Int, exponent: Exponent) {
+  require fits_64_bits(units)
+  claim to_units(to_text(units, exponent), exponent) returns read_back and read_back == units
 }

@@ -41,3 +41,52 @@ proof fn moving_the_point_scales(text: [u8], exponent: Int, zeros: [u8]) {
   signed_digits_parse(sign_of(text), whole + (fraction + zeros))
   prove sign_of(text) + whole + fraction + zeros == sign_of(text) + (whole + (fraction + zeros))
 }
+
+// Reading an amount finds the parts that it was put together from.
+proof fn parts_read_back(sign: [u8], whole: [u8], fraction: [u8], text: [u8]) {
+  require sign == [] or sign == ['-'], is_digits(whole), fraction.size == 0 or is_digits(fraction)
+  require text == if fraction.size == 0 { sign + whole } else { sign + whole + ['.'] + fraction }
+  claim is_amount(text) and is_negative(text) == (sign.size > 0)
+  claim whole_of(text) == whole and fraction_of(text) == fraction
+
+  prove text[sign.size] == whole[0]
+
+  if fraction.size == 0 {
+    prove unsigned(text) == whole
+    prove not whole.has('.')
+  } else {
+    prove unsigned(text) == whole + ['.'] + fraction
+    prove unsigned(text)[whole.size] == '.'
+    prove unsigned(text).find('.') == whole.size
+  }
+}
+
+spec fn with_point(digits: [u8], places: Int) -> [u8] {
+  point = digits.size - places
+  if 0 <= point < digits.size { digits[..point] + ['.'] + digits[point..] } else { digits }
+}
+
+proof fn placing_the_point_scales(units: Int, exponent: Int) {
+  require fits_64_bits(units), exponent >= 0
+
+  spec padded = zero_padded(units, Int(units < 0) + 1 + exponent)
+  spec text = with_point(padded, exponent)
+  claim every c in padded { c < 128 }
+  claim is_amount(text) and fraction_of(text).size == exponent
+  claim exact_units(text, exponent) == units
+
+  sign: [u8] = if units < 0 { ['-'] } else { [] }
+  size = if units < 0 { -units } else { units }
+  zeros = repeated_byte('0', 1 + exponent - decimal(size).size)
+  digits = zeros + decimal(size)
+  prove padded == sign + digits
+  prove is_digits(digits)
+  decimal_back(size)
+  zeros_are_zero(zeros)
+  digits_join(zeros, decimal(size))
+
+  (whole, fraction) = (digits[..digits.size - exponent], digits[digits.size - exponent..])
+  prove whole + fraction == digits
+  digits_join(whole, fraction)
+  parts_read_back(sign, whole, fraction, text)
+}
