@@ -1,7 +1,24 @@
-// Which rows a caller may reach. A statement takes each table from one of these functions.
+// Who is calling, and which rows they may reach. A statement takes each table from one of these
+// functions, and the library adds the owner's condition, so a handler can't forget it.
+import json { Json }
 import sql
+import server/members
+import server/members_sql
 import server/tables
 import ./currencies { Currency }
+
+// ## Callers
+
+// In order of rank, since the library knows a role by its number. An administrator is its `Staff`.
+pub type Role = operator | administrator
+pub Role is Json
+
+// Desks are shared, so a session that's left behind soon ends by itself.
+pub const accounts = members_sql.Accounts {
+  options: members.Options { lifetime: 12h, idle_timeout: 30m },
+}
+
+// ## Tables
 
 pub type Currencies {}
 

@@ -1,5 +1,8 @@
 // The tables.
 import server/db
+import server/idempotency_sql
+import server/members_sql
+import server/session_sql
 
 pub type Migrations {}
 
@@ -18,5 +21,8 @@ pub Migrations is db.Schema {
           unique (code, exponent))
         """,
     ),
+    members_sql.create_table,
+    session_sql.create_table,
+    idempotency_sql.create_table,
   ]
 }

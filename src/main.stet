@@ -8,17 +8,27 @@ import system
 import server/config
 import server/db { Db }
 import server/http
+import server/members
+import server/members_sql
+import server/session
+import server/session_sql
+import ./access { Role }
+import ./accounts
 import ./currencies
 import ./database
 
-fn add_routes(edit router: http.Router<()>) { currencies.add_routes(edit router) }
+fn add_routes(edit router: http.Router<Text>) {
+  router.ignore_idempotency_keys()
+  accounts.add_routes(edit router)
+  currencies.add_routes(edit router)
+}
 
 // HOSTS lists the names that the server answers to, and DATABASE_URL names the database.
 fn main() {
   system.private_file_modes()
   host = settings.host("HOST") else "127.0.0.1"
   port = settings.port("PORT") else 8080
-  http_config = http.Config { max_body: 65_536 }
+  http_config = http.Config { max_body: 65_536, staff_role: Int(Role.administrator) }
 
   // Check the settings first, since a migration can't be undone.
   http_config.validate(host)
@@ -28,9 +38,23 @@ fn main() {
   var opened = db.open_from_settings(db.all_serializable())
   opened.migrate<database.Migrations>()
 
-  cores.each(config.core_count(port), _ => {
-    with Db = opened {
-      http.serve(host, port, http_config, _ => :unknown, http.json_errors, add_routes)
-    }
-  })
+  session.bearer_only()
+  with Db = opened, session.Sessions = session_sql.in_db() {
+    members.add_admin_from_env(
+      "ADMIN_NAME",
+      "ADMIN_PASSWORD",
+      access.accounts,
+      Int(Role.administrator),
+    )
+    cores.each(config.core_count(port), _ => {
+      http.serve(
+        host,
+        port,
+        http_config,
+        request => members_sql.identify_caller(request, access.accounts),
+        http.json_errors,
+        add_routes,
+      )
+    })
+  }
 }

@@ -1,8 +1,9 @@
 // These tests run the real server beside an empty database, on a simulated network and clock.
+import json
 import keys { FakeKeys }
 import sql
 import server/db { Schema }
-import server/scenarios { anonymous }
+import server/scenarios { Reply, TestClient, anonymous, as_user }
 import server/test_db
 
 with scenarios
@@ -10,10 +11,79 @@ with scenarios
 // The test database accepts any client, so its password is empty.
 with Keys, KeyChecks = FakeKeys.with_keys([("DATABASE_URL", "".bytes)])
 
-test "currencies are listed by code" {
+fn with_server(scene: fn()) {
+  admin_settings = ["ADMIN_NAME=root", "ADMIN_PASSWORD=the password of root"]
   inserts: List<Sql> = ["insert into currency values ('USD', 2), ('JPY', 0)"]
-  test_db.run(main, database.Migrations.steps, inserts: inserts, () => {
-    expect anonymous().get("/currencies").json_at("items")
+  test_db.run(main, database.Migrations.steps, settings: admin_settings, inserts: inserts, scene)
+}
+
+// ## Accounts
+
+fn credentials(name: Str) -> Text {
+  json.object().text("name", name).text("password", "the password of {name}").finish()
+}
+
+fn log_in(name: Str) -> TestClient {
+  as_user(name).with_login(anonymous().post("/login", credentials(name)))
+}
+
+fn admin() -> TestClient { log_in("root") }
+
+fn add_operator(name: Str) -> TestClient {
+  expect admin().post("/operators", credentials(name)).status() == 201
+  log_in(name)
+}
+
+fn is_signed_in(client: TestClient) -> Bool {
+  status = client.get("/currencies").status()
+  expect status == 200 or status == 401
+  status == 200
+}
+
+test "an operator signs in with their password, and signs out" {
+  with_server(() => {
+    ann = add_operator("ann")
+    expect is_signed_in(ann) and not is_signed_in(anonymous())
+    expect anonymous().post("/login", `{"name":"ann","password":"a wrong guess"}`).status() == 401
+    expect ann.post("/logout", "").status() == 204
+    expect not is_signed_in(ann)
+  })
+}
+
+test "only an administrator adds, lists and disables operators" {
+  with_server(() => {
+    (root, ann) = (admin(), add_operator("ann"))
+    listed = root.get("/operators")
+    expect listed.text_at("items.0.role") == "administrator"
+    expect listed.text_at("items.1.role") == "operator"
+    disable = "/operators/{listed.text_at("items.1.id")}/disable"
+
+    expect anonymous().post("/operators", credentials("bo")).status() == 401
+    expect ann.post("/operators", credentials("bo")).status() == 403
+    expect ann.get("/operators").status() == 403 and ann.post(disable, "").status() == 403
+    expect root.post("/operators", credentials("ann")).status() == 409
+
+    expect root.post(disable, "").status() == 204
+    expect not is_signed_in(ann)
+    expect anonymous().post("/login", credentials("ann")).status() == 403
+  })
+}
+
+test "a new password shuts out whoever knew the old one" {
+  with_server(() => {
+    (ann, other_desk) = (add_operator("ann"), log_in("ann"))
+    change = `{"old_password":"the password of ann","new_password":"only ann knows this"}`
+    expect is_signed_in(as_user("ann").with_login(ann.post("/password", change)))
+    expect not is_signed_in(other_desk)
+    expect anonymous().post("/login", credentials("ann")).status() == 401
+  })
+}
+
+// ## Currencies
+
+test "currencies are listed by code" {
+  with_server(() => {
+    expect admin().get("/currencies").json_at("items")
       == `[{"code":"JPY","exponent":0},{"code":"USD","exponent":2}]`
   })
 }
