@@ -15,7 +15,7 @@ pub Role is Json
 
 // Desks are shared, so a session that's left behind soon ends by itself.
 pub const accounts = members_sql.Accounts {
-  options: members.Options { lifetime: 12h, idle_timeout: 30m },
+  options: members.Options { lifetime: 12h, idle_timeout: 30m, record_devices: true },
 }
 
 // ## Tables

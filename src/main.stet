@@ -16,10 +16,12 @@ import ./access { Role }
 import ./accounts
 import ./currencies
 import ./database
+import ./sessions
 
 fn add_routes(edit router: http.Router<Text>) {
   router.ignore_idempotency_keys()
   accounts.add_routes(edit router)
+  sessions.add_routes(edit router)
   currencies.add_routes(edit router)
 }
 

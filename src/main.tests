@@ -2,8 +2,9 @@
 import json
 import keys { FakeKeys }
 import sql
+import tasks
 import server/db { Schema }
-import server/scenarios { Reply, TestClient, anonymous, as_user }
+import server/scenarios { Reply, TestClient, anonymous, as_user, kill, start, wait }
 import server/test_db
 
 with scenarios
@@ -76,6 +77,49 @@ test "a new password shuts out whoever knew the old one" {
     expect is_signed_in(as_user("ann").with_login(ann.post("/password", change)))
     expect not is_signed_in(other_desk)
     expect anonymous().post("/login", credentials("ann")).status() == 401
+  })
+}
+
+// ## Sessions
+
+test "an operator ends their other sessions, and nobody else's" {
+  with_server(() => {
+    (first_desk, second_desk, here) = (add_operator("ann"), log_in("ann"), log_in("ann"))
+    bo = add_operator("bo")
+    expect here.get("/sessions").int_at("items.size") == 3
+    expect here.delete("/sessions/others").status() == 204
+
+    kill()
+    start([])
+    expect not is_signed_in(first_desk) and not is_signed_in(second_desk)
+    expect is_signed_in(here) and is_signed_in(bo)
+    left = here.get("/sessions")
+    expect left.int_at("items.size") == 1 and left.json_at("items.0.is_current") == "true"
+  })
+}
+
+test "when two desks end each other's sessions at once, whoever is told it worked is right" {
+  with_server(() => {
+    desks = [add_operator("ann"), log_in("ann")]
+    statuses = tasks.map_index(2, i => desks[i].delete("/sessions/others").status())
+    expect statuses.has(204)
+    for i, status in statuses {
+      expect status == if is_signed_in(desks[1 - i]) { 401 } else { 204 }
+    }
+  })
+}
+
+test "a session ends after half an hour unused, and after twelve hours in any case" {
+  with_server(() => {
+    (left_behind, in_use) = (add_operator("ann"), log_in("ann"))
+    for turn in 1..=28 {
+      wait(25m)
+      expect is_signed_in(in_use)
+      if turn == 2 { expect not is_signed_in(left_behind) }
+    }
+
+    wait(25m)
+    expect not is_signed_in(in_use)
   })
 }
 
