@@ -2,6 +2,7 @@
 // functions, and the library adds the owner's condition, so a handler can't forget it.
 import json { Json }
 import sql
+import server/http { Staff }
 import server/members
 import server/members_sql
 import server/tables
@@ -28,3 +29,7 @@ Currencies is tables.Unowned {
 }
 
 pub fn currencies() -> sql.Rows<Currency> { Currencies.readable() }
+
+pub fn currencies_to_change(admin: Staff<Text>) -> sql.Writable<Currencies, sql.Everyone> {
+  Currencies.whole().for_staff(admin)
+}

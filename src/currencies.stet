@@ -1,20 +1,38 @@
 // The currencies that batches may use, each with its exponent.
+import error
 import json { Json }
 import sql { Row }
-import server/db
-import server/http { SignedIn }
+import server/db { Tx }
+import server/http { SignedIn, Staff }
 import server/verbs { Verbs }
 import ./access
+import ./amount { Exponent }
 
 pub fn add_routes(edit router: http.Router<Text>) {
   router.read("GET /currencies", list_currencies)
+  router.change("PUT /currencies/:code", record_exponent)
 }
 
-pub data Currency { code: Text, exponent: Int }
+// This is wider than ISO 4217, to leave room for codes such as USDC.
+type Code = Text where 1 <= it.size <= 12 and it.bytes.all(c => c is 'A'..='Z' | '0'..='9')
+
+pub data Currency { code: Text, exponent: Exponent }
 pub Currency is Json, Row
 
 data CurrencyList is Json { items: List<Currency> }
 
 fn list_currencies(_: SignedIn<Text>) -> CurrencyList {
   CurrencyList { items: db.all<Currency>("select * from {access.currencies()} order by code") }
+}
+
+data NewExponent is Json { exponent: Exponent }
+
+fn record_exponent(admin: Staff<Text>, edit tx: Tx, code: Str, new: NewExponent) -> Currency {
+  error.check(Code.of(code) is not none, "a code has 1 to 12 capital letters or digits")
+  tx.execute("""
+    insert into {access.currencies_to_change(admin)} (code, exponent) values ({code}, {new.exponent})
+    on conflict (code) do update set exponent = excluded.exponent
+    """)
+
+  Currency { code, exponent: new.exponent }
 }

@@ -131,3 +131,26 @@ test "currencies are listed by code" {
       == `[{"code":"JPY","exponent":0},{"code":"USD","exponent":2}]`
   })
 }
+
+fn record(client: TestClient, code: Str, exponent: Int) -> Reply {
+  client.put("/currencies/{code}", json.object().int("exponent", exponent).finish())
+}
+
+test "only an administrator records an exponent, and may correct it" {
+  with_server(() => {
+    (root, ann) = (admin(), add_operator("ann"))
+    expect record(root, "BHD", 2).status() == 200 and record(root, "BHD", 3).status() == 200
+    expect record(ann, "BHD", 0).status() == 403 and record(anonymous(), "BHD", 0).status() == 401
+    expect ann.get("/currencies").json_at("items.0") == `{"code":"BHD","exponent":3}`
+  })
+}
+
+test "a currency needs a plain code and an exponent from 0 to 18" {
+  with_server(() => {
+    root = admin()
+    expect record(root, "ETH", 18).status() == 200
+    for exponent in [-1, 19, 100] { expect record(root, "ETH", exponent).status() == 400 }
+    for code in ["usd", "US%20D", "ABCDEFGHIJKLM"] { expect record(root, code, 2).status() == 400 }
+    expect root.get("/currencies").int_at("items.size") == 3
+  })
+}
