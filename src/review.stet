@@ -1,0 +1,164 @@
+// Converts each line of a batch or says why it can't, and keeps each currency's running total.
+import json { Json }
+import sql { Row }
+import ./amount { Exponent }
+import ./batch_file { FileLine }
+
+part proofs/review
+
+pub type Exponents = Map<Text, Exponent>
+
+pub data Payment {
+  line_number: Int,
+  currency: Text,
+  written: Text,
+  exponent: Exponent,
+  minor_units: Int,
+}
+
+pub Payment is Row
+
+pub data Total { exponent: Exponent, minor_units: Int }
+pub Total is Row
+
+pub table Reason      | message: Str {
+  malformed_line      | "The line has to be a currency and an amount, with one comma between them."
+  unknown_currency    | "No exponent is recorded for this currency."
+  malformed_amount    | "The amount has to be digits, with an optional leading minus and decimal point."
+  too_precise         | "The amount has more fractional digits than its currency's exponent."
+  amount_out_of_range | "The amount's minor units don't fit in signed 64 bits."
+  total_out_of_range  | "This line would take its currency's running total outside signed 64 bits."
+}
+
+pub Reason is Json
+
+pub data Refusal { line: FileLine, reason: Reason }
+
+// A refused line adds nothing to its currency's total.
+pub type Review {
+  pub readonly payments: List<Payment> = [],
+  pub readonly refusals: List<Refusal> = [],
+  pub readonly totals: Map<Text, Total> = Map(),
+}
+  claim running_totals_fit(@payments)
+  claim totals_add_up(@totals, @payments)
+
+// ## The rules
+
+pub spec fn total_of(payments: [Payment], currency: Text) -> Int {
+  payments.sum(payment => if payment.currency == currency { payment.minor_units } else { 0 })
+}
+
+// Whoever adds the payments up in order, in 64 bits, never overflows.
+pub spec fn running_totals_fit(payments: [Payment]) -> Bool {
+  every count in 0..=payments.size {
+    every currency: Text { amount.fits_64_bits(total_of(payments[..count], currency)) }
+  }
+}
+
+pub spec fn totals_add_up(totals: Map<Text, Total>, payments: [Payment]) -> Bool {
+  every currency: Text {
+    (totals.get(currency)?.minor_units else 0) == total_of(payments, currency)
+  }
+}
+
+spec fn is_convertible(line: FileLine, exponents: Exponents) -> Bool {
+  line.entry is some(entry)
+    and exponents.get(entry.currency) is some(exponent)
+    and amount.problem_of(entry.amount, exponent) is none
+}
+
+spec fn is_exact(payment: Payment, line: FileLine, exponents: Exponents) -> Bool {
+  line.entry is some(entry)
+    and payment.line_number == line.number
+    and payment.currency == entry.currency
+    and payment.written == entry.amount
+    and exponents.get(entry.currency) == some(payment.exponent)
+    and amount.problem_of(entry.amount, payment.exponent) is none
+    and payment.minor_units == amount.exact_units(entry.amount, payment.exponent)
+}
+
+pub spec fn are_exact(payments: [Payment], lines: [FileLine], exponents: Exponents) -> Bool {
+  payments.size == lines.size
+    and every at, line in lines { is_exact(payments[at], line, exponents) }
+}
+
+// What a line is worth in this currency, going by the file alone.
+spec fn worth(line: FileLine, exponents: Exponents, currency: Text) -> Int {
+  entry = line.entry else return 0
+  exponent = exponents.get(entry.currency) else return 0
+  if entry.currency == currency { amount.exact_units(entry.amount, exponent) } else { 0 }
+}
+
+spec fn file_total(lines: [FileLine], exponents: Exponents, currency: Text) -> Int {
+  lines.sum(line => worth(line, exponents, currency))
+}
+
+pub spec fn may_commit(lines: [FileLine], exponents: Exponents) -> Bool {
+  (every line in lines { is_convertible(line, exponents) }) and every count in 0..=lines.size {
+    every currency: Text {
+      amount.fits_64_bits(file_total(lines[..count], exponents, currency))
+    }
+  }
+}
+
+// ## Reviewing
+
+fn convert(line: FileLine, exponents: Exponents) -> Payment {
+  claim succeeds == is_convertible(line, exponents)
+  claim if succeeds { is_exact(result, line, exponents) }
+
+  entry = line.entry else fail Reason.malformed_line
+  exponent = exponents.get(entry.currency) else fail Reason.unknown_currency
+  minor_units = amount.to_units(entry.amount, exponent) catch problem {
+    fail match problem {
+      :malformed => Reason.malformed_amount
+      :too_precise => Reason.too_precise
+      :out_of_range => Reason.amount_out_of_range
+    }
+  }
+
+  Payment {
+    line_number: line.number,
+    currency: entry.currency,
+    written: entry.amount,
+    exponent,
+    minor_units,
+  }
+}
+
+fn Review.add(edit self, take payment: Payment) {
+  claim succeeds
+    == amount.fits_64_bits(total_of(old @payments, old payment.currency) + old payment.minor_units)
+  claim @payments == if succeeds { old @payments + [old payment] } else { old @payments }
+  claim @refusals == old @refusals
+
+  so_far = @totals.get(payment.currency)?.minor_units else 0
+  minor_units = so_far.checked_add(payment.minor_units) else fail Reason.total_out_of_range
+  @totals[payment.currency] = Total { exponent: payment.exponent, minor_units }
+  @payments.push(payment)
+}
+
+pub fn Review.is_clean(self) -> Bool { @refusals.is_empty() }
+
+pub fn Review.of(lines: [FileLine], exponents: Exponents) -> Review {
+  claim result.payments.size + result.refusals.size == lines.size
+  claim result.is_clean() == may_commit(lines, exponents)
+  claim if result.is_clean() { are_exact(result.payments, lines, exponents) }
+
+  var review = Review {}
+  for at, line in lines {
+    invariant review.payments.size + review.refusals.size == at
+    invariant review.is_clean() == may_commit(lines[..at], exponents)
+    invariant if review.is_clean() { are_exact(review.payments, lines[..at], exponents) }
+
+    proof one_more_line(lines[..at], line, exponents)
+    proof if review.is_clean() { same_totals(review.payments, lines[..at], exponents) }
+    prove lines[..at + 1] == lines[..at] + [line]
+    review.add(convert(line, exponents)) catch reason {
+      review.refusals.push(Refusal { line, reason })
+    }
+  }
+
+  review
+}

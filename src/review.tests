@@ -1,0 +1,43 @@
+const most: Str = "92233720368547758.07"
+const least: Str = "-92233720368547758.08"
+
+fn review(lines: [Text]) -> Review {
+  exponents: Exponents = Map.of_pairs([("USD", 2), ("EUR", 2), ("JPY", 0)])
+  Review.of(batch_file.lines_of("currency,amount\n{lines.join("\n")}"), exponents)
+}
+
+fn Review.reasons(self) -> List<(Int, Reason)> {
+  @refusals.map(refusal => (refusal.line.number, refusal.reason))
+}
+
+test "each line is converted by its own currency's exponent" {
+  found = review(["USD,1234.5", "JPY,1234", "USD,-0.07"])
+  expect found.is_clean()
+  expect found.payments.map(payment => payment.minor_units) == [123_450, 1234, -7]
+  expect found.totals.get("USD") == Total { exponent: 2, minor_units: 123_443 }
+  expect found.totals.get("JPY") == Total { exponent: 0, minor_units: 1234 }
+}
+
+test "each bad line has its reason, and the good ones are still converted" {
+  found =
+    review(["USD,1,000", "usd,1", "USD,+1", "JPY,1.0", "USD,{most}", "EUR,9{most}", "USD,0.01"])
+  expect found.payments.map(payment => payment.line_number) == [6]
+  expect found.reasons() == [
+    (2, :malformed_line),
+    (3, :unknown_currency),
+    (4, :malformed_amount),
+    (5, :too_precise),
+    (7, :amount_out_of_range),
+    (8, :total_out_of_range),
+  ]
+}
+
+test "a total that overflows is refused, even if a later line would bring it back" {
+  expect review(["USD,{most}", "USD,0.01", "USD,-1"]).reasons() == [(3, :total_out_of_range)]
+  expect review(["USD,{least}", "USD,-0.01", "USD,1"]).reasons() == [(3, :total_out_of_range)]
+  expect review(["USD,{most}", "USD,-1", "USD,0.01"]).is_clean()
+}
+
+test "each currency has its own total, which may reach either end" {
+  expect review(["USD,{most}", "EUR,{most}", "USD,{least}", "USD,-{most}", "EUR,0"]).is_clean()
+}
