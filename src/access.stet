@@ -2,7 +2,7 @@
 // functions, and the library adds the owner's condition, so a handler can't forget it.
 import json { Json }
 import sql
-import server/http { Staff }
+import server/http { SignedIn, Staff }
 import server/members
 import server/members_sql
 import server/tables
@@ -32,4 +32,16 @@ pub fn currencies() -> sql.Rows<Currency> { Currencies.readable() }
 
 pub fn currencies_to_change(admin: Staff<Text>) -> sql.Writable<Currencies, sql.Everyone> {
   Currencies.whole().for_staff(admin)
+}
+
+pub type Uploads {}
+
+Uploads is tables.OfMember {
+  name = "upload"
+  member_column = "operator_id"
+}
+
+// Only the operator who was shown an upload can reach it.
+pub fn own_uploads(operator: SignedIn<Text>) -> sql.Writable<Uploads> {
+  Uploads.writable(operator.owner())
 }

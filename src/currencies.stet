@@ -7,6 +7,7 @@ import server/http { SignedIn, Staff }
 import server/verbs { Verbs }
 import ./access
 import ./amount { Exponent }
+import ./review { Exponents }
 
 pub fn add_routes(edit router: http.Router<Text>) {
   router.read("GET /currencies", list_currencies)
@@ -18,6 +19,11 @@ type Code = Text where 1 <= it.size <= 12 and it.bytes.all(c => c is 'A'..='Z' |
 
 pub data Currency { code: Text, exponent: Exponent }
 pub Currency is Json, Row
+
+pub fn exponents(edit tx: Tx) -> Exponents {
+  all = tx.all<Currency>("select * from {access.currencies()}")
+  Map.of(all, currency => (copy currency.code, currency.exponent))
+}
 
 data CurrencyList is Json { items: List<Currency> }
 

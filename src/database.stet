@@ -24,5 +24,17 @@ pub Migrations is db.Schema {
     members_sql.create_table,
     session_sql.create_table,
     idempotency_sql.create_table,
+    db.step(
+      "create_upload",
+      """
+        create table upload (
+          id bigserial primary key,
+          operator_id text not null references st_member,
+          file_name text not null,
+          content text not null,
+          shown jsonb not null,
+          uploaded_at timestamptz not null default now())
+        """,
+    ),
   ]
 }

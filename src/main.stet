@@ -17,12 +17,14 @@ import ./accounts
 import ./currencies
 import ./database
 import ./sessions
+import ./uploads
 
 fn add_routes(edit router: http.Router<Text>) {
   router.ignore_idempotency_keys()
   accounts.add_routes(edit router)
   sessions.add_routes(edit router)
   currencies.add_routes(edit router)
+  uploads.add_routes(edit router)
 }
 
 // HOSTS lists the names that the server answers to, and DATABASE_URL names the database.

@@ -1,6 +1,7 @@
 // These tests run the real server beside an empty database, on a simulated network and clock.
 import json
 import keys { FakeKeys }
+import multipart
 import sql
 import tasks
 import server/db { Schema }
@@ -152,5 +153,64 @@ test "a currency needs a plain code and an exponent from 0 to 18" {
     for exponent in [-1, 19, 100] { expect record(root, "ETH", exponent).status() == 400 }
     for code in ["usd", "US%20D", "ABCDEFGHIJKLM"] { expect record(root, code, 2).status() == 400 }
     expect root.get("/currencies").int_at("items.size") == 3
+  })
+}
+
+// ## Uploads
+
+fn send_form(client: TestClient, parts: [multipart.Part]) -> Reply {
+  form = multipart.encode(parts)
+  client.with_header("content-type", form.content_type)
+    .call_with_bytes("POST", "/uploads", form.body)
+}
+
+fn upload(client: TestClient, lines: Str) -> Reply {
+  file = "currency,amount\n{lines}\n"
+  send_form(client, [:file("file", "acme.csv", "text/csv", file.bytes)])
+}
+
+fn uploads_kept() -> Int { test_db.rows("select id from upload").size }
+
+test "an upload shows each line in minor units, and each currency's total" {
+  with_server(() => {
+    shown = upload(add_operator("ann"), "USD,1234.5\nJPY,9007199254740993\nUSD,-0.07")
+    expect shown.status() == 201 and shown.int_at("lines.size") == 3
+    expect shown.json_at("lines.0")
+      == `{"status":"converted","line":2,"currency":"USD","written":"1234.5","minor_units":"123450","amount":"1234.50"}`
+    expect shown.json_at("lines.1.minor_units") == `"9007199254740993"`
+    expect shown.text_at("lines.2.minor_units") == "-7"
+    expect shown.int_at("totals.size") == 2 and shown.text_at("totals.0.currency") == "JPY"
+    expect shown.json_at("totals.1")
+      == `{"currency":"USD","exponent":2,"minor_units":"123443","amount":"1234.43"}`
+  })
+}
+
+test "a refused upload shows each line's value or reason in order, and isn't kept" {
+  with_server(() => {
+    shown =
+      upload(add_operator("ann"), "USD,1.000\nUSD,92233720368547758.07\nUSD,0.01\nX\u{0},1\nJPY,5")
+    expect shown.status() == 422 and shown.text_at("error") == "3 of 5 lines can't be imported"
+    expect shown.text_at("lines.0.status") == "refused"
+    expect shown.text_at("lines.0.reason") == "too_precise"
+    expect shown.text_at("lines.0.text") == "USD,1.000"
+    expect shown.text_at("lines.1.minor_units") == "9223372036854775807"
+    expect shown.text_at("lines.2.reason") == "total_out_of_range"
+    expect shown.text_at("lines.3.reason") == "unknown_currency"
+    expect shown.int_at("lines.4.line") == 6 and shown.text_at("lines.4.minor_units") == "5"
+    expect uploads_kept() == 0
+  })
+}
+
+test "an upload needs a session, and one file of text" {
+  with_server(() => {
+    (ann, file) = (add_operator("ann"), "currency,amount\nUSD,1\n".bytes)
+    good: multipart.Part = :file("file", "a.csv", "text/csv", file)
+    expect send_form(anonymous(), [good]).status() == 401
+    expect send_form(ann, [good, good]).status() == 400
+    expect send_form(ann, [:field("file", "USD,1")]).status() == 400
+    expect send_form(ann, [:file("other", "a.csv", "text/csv", file)]).status() == 400
+    expect send_form(ann, [:file("file", "a.csv", "text/csv", [0xff, 0xfe])]).status() == 400
+    expect upload(ann, "").status() == 400
+    expect uploads_kept() == 0
   })
 }
