@@ -2,6 +2,7 @@
 // functions, and the library adds the owner's condition, so a handler can't forget it.
 import json { Json }
 import sql
+import server/db_group
 import server/http { SignedIn, Staff }
 import server/members
 import server/members_sql
@@ -44,4 +45,43 @@ Uploads is tables.OfMember {
 // Only the operator who was shown an upload can reach it.
 pub fn own_uploads(operator: SignedIn<Text>) -> sql.Writable<Uploads> {
   Uploads.writable(operator.owner())
+}
+
+pub type Batches {}
+
+Batches is tables.OfMember {
+  name = "batch"
+  member_column = "operator_id"
+}
+
+pub type Totals {}
+
+Totals is tables.OfParent {
+  Parent = Batches
+  name = "batch_total"
+  parent_column = "batch_id"
+}
+
+pub type Lines {}
+
+Lines is tables.OfParent {
+  Parent = Batches
+  name = "batch_line"
+  parent_column = "batch_id"
+}
+
+pub fn own_batches(operator: SignedIn<Text>) -> sql.Rows<Batches> {
+  Batches.readable(operator.owner())
+}
+
+// This is the only way to write a batch, and it's always in the caller's own name.
+pub fn tables_of_own_batches(operator: SignedIn<Text>) -> db_group.OwnedTables {
+  me = operator.owner()
+  db_group.owned_tables(Batches.writable(me))
+    .with_table(Totals.under(Batches.as_parents(me)).writable())
+    .with_table(Lines.under(Batches.as_parents(me)).writable())
+}
+
+pub fn all_totals(admin: Staff<Text>) -> sql.Rows<Totals> {
+  Totals.whole(Batches.whole()).for_staff(admin).read_only()
 }

@@ -35,6 +35,17 @@ data NewExponent is Json { exponent: Exponent }
 
 fn record_exponent(admin: Staff<Text>, edit tx: Tx, code: Str, new: NewExponent) -> Currency {
   error.check(Code.of(code) is not none, "a code has 1 to 12 capital letters or digits")
+
+  // A foreign key would refuse this too, but couldn't say why.
+  conflicting = tx.one<Int>("""
+    select batch_id from {access.all_totals(admin)}
+    where currency = {code} and exponent <> {new.exponent} limit 1
+    """)
+
+  if conflicting is not none {
+    fail error.conflict("a committed batch uses this currency's exponent", code: "exponent_in_use")
+  }
+
   tx.execute("""
     insert into {access.currencies_to_change(admin)} (code, exponent) values ({code}, {new.exponent})
     on conflict (code) do update set exponent = excluded.exponent

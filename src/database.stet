@@ -1,5 +1,6 @@
 // The tables.
 import server/db
+import server/db_group
 import server/idempotency_sql
 import server/members_sql
 import server/session_sql
@@ -34,6 +35,39 @@ pub Migrations is db.Schema {
           content text not null,
           shown jsonb not null,
           uploaded_at timestamptz not null default now())
+        """,
+    ),
+    db_group.create_table,
+
+    // The keys that include `exponent` keep it from changing under a committed line.
+    db.step(
+      "create_batch",
+      """
+        create table batch (
+          id bigint primary key,
+          operator_id text not null references st_member,
+          file_name text not null,
+          file_sha256 text not null,
+          line_count integer not null check (line_count > 0),
+          committed_at timestamptz not null default now());
+        create table batch_total (
+          batch_id bigint not null references batch,
+          currency text not null,
+          exponent integer not null,
+          minor_units bigint not null,
+          primary key (batch_id, currency),
+          foreign key (currency, exponent) references currency (code, exponent));
+        create index batch_total_by_currency on batch_total (currency, exponent);
+        create table batch_line (
+          batch_id bigint not null references batch,
+          position integer not null,
+          line_number integer not null,
+          currency text not null,
+          written text not null,
+          exponent integer not null,
+          minor_units bigint not null,
+          primary key (batch_id, position),
+          foreign key (currency, exponent) references currency (code, exponent))
         """,
     ),
   ]

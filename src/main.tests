@@ -214,3 +214,99 @@ test "an upload needs a session, and one file of text" {
     expect uploads_kept() == 0
   })
 }
+
+// ## Committing
+
+fn upload_id(client: TestClient, lines: Str) -> Int { upload(client, lines).int_at("id") }
+fn commit(client: TestClient, id: Int) -> Reply { client.post("/uploads/{id}/commit", "") }
+
+fn column(query: Sql) -> List<Text> { test_db.rows(query).map(row => row[0] else "null") }
+
+fn stored_units() -> List<Text> {
+  column("select minor_units from batch_line order by batch_id, position")
+}
+
+fn rows_stored() -> List<Int> {
+  [
+    column("select id from batch").size,
+    column("select currency from batch_total").size,
+    stored_units().size,
+  ]
+}
+
+test "an upload is imported when its own operator commits it, and only once" {
+  with_server(() => {
+    ann = add_operator("ann")
+    id = upload_id(ann, "USD,1234.5\nJPY,-9223372036854775808\nUSD,-0.07")
+    expect commit(add_operator("bo"), id).status() == 404 and commit(admin(), id).status() == 404
+    expect commit(anonymous(), id).status() == 401 and commit(ann, id + 1).status() == 404
+    expect rows_stored() == [0, 0, 0]
+
+    committed = commit(ann, id)
+    expect committed.status() == 201 and committed.text_at("totals.1.minor_units") == "123443"
+    expect commit(ann, id).text_at("code") == "already_committed"
+    expect stored_units() == ["123450", "-9223372036854775808", "-7"]
+    expect uploads_kept() == 0
+  })
+}
+
+test "a batch whose running total overflows leaves nothing to commit, and no lines" {
+  with_server(() => {
+    ann = add_operator("ann")
+    expect upload(ann, "USD,1\nJPY,9223372036854775807\nJPY,1\nJPY,-1").status() == 422
+    expect commit(ann, 1).status() == 404 and rows_stored() == [0, 0, 0]
+  })
+}
+
+test "a batch isn't committed with another exponent than it was shown with" {
+  with_server(() => {
+    (root, ann) = (admin(), add_operator("ann"))
+    (dollars, yen) = (upload_id(ann, "JPY,1\nUSD,1.5"), upload_id(ann, "JPY,7"))
+    expect record(root, "USD", 3).status() == 200
+    expect commit(ann, dollars).text_at("code") == "exponent_changed"
+    expect commit(ann, yen).status() == 201 and stored_units() == ["7"]
+
+    expect record(root, "JPY", 2).text_at("code") == "exponent_in_use"
+    expect record(root, "JPY", 0).status() == 200
+  })
+}
+
+test "of several commits at once, one imports the batch" {
+  with_server(() => {
+    ann = add_operator("ann")
+    id = upload_id(ann, "USD,1\nUSD,2")
+    expect tasks.map_index(3, _ => commit(ann, id).status()).sorted() == [201, 409, 409]
+    expect stored_units() == ["100", "200"]
+  })
+}
+
+test "when a commit races a change of exponent, just one of them happens" {
+  with_server(() => {
+    (root, ann) = (admin(), add_operator("ann"))
+    id = upload_id(ann, "USD,1")
+    statuses = simulate(only: [], () => tasks.map_index(2, i => {
+      if i == 0 { commit(ann, id).status() } else { record(root, "USD", 3).status() }
+    }))
+
+    exponent = column("select exponent from currency where code = 'USD'")
+    if statuses[0] == 201 {
+      expect statuses[1] == 409 and exponent == ["2"] and stored_units() == ["100"]
+    } else {
+      expect statuses == [409, 200] and exponent == ["3"] and stored_units().is_empty()
+    }
+  })
+}
+
+test "whatever fails during a commit, the batch is whole or absent, and a retry imports it once" {
+  set_time_limit(5m)
+  with_server(() => {
+    ann = add_operator("ann")
+    id = upload_id(ann, "USD,1\nJPY,2\nUSD,3")
+    first = simulate(() => commit(ann, id))
+    is_saved = rows_stored() == [1, 2, 3]
+    expect is_saved or (rows_stored() == [0, 0, 0] and first.end is not :status(201))
+
+    expect commit(ann, id).status() == if is_saved { 409 } else { 201 }
+    expect stored_units() == ["100", "2", "300"]
+  })
+}

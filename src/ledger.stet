@@ -1,0 +1,93 @@
+// Saves a batch, its totals and its converted lines together, as one value. package.stet lets no
+// other module write those tables.
+import error
+import sql { Row }
+import server/db { Tx }
+import server/db_group
+import server/http { SignedIn }
+import ./access
+import ./batch_file { FileLine }
+import ./review { Exponents, Payment, Review, Total }
+
+pub data Source { file_name: Text, file_sha256: Text }
+
+data Header is Row { source: Source, line_count: Int }
+pub Source is Row
+
+// A line's key is its position in the batch, counting from 0.
+data Batch {
+  header: Header? = none,
+  totals: Map<Text, Total> = Map(),
+  lines: Map<Int, Payment> = Map(),
+}
+
+fn Batch.tables(edit self, edit tables: db_group.Tables) {
+  tables.row("batch (operator_id, id)", edit @header)
+  tables.rows_by_text("batch_total (batch_id, currency)", edit @totals)
+  tables.rows("batch_line (batch_id, position)", edit @lines)
+}
+
+fn Batch.is_whole(self) -> Bool {
+  header = @header else return @totals.is_empty() and @lines.is_empty()
+  @lines.size == header.line_count
+}
+
+fn by_position(payments: [Payment]) -> Map<Int, Payment> {
+  claim result.values() == payments
+  claim every at, payment in payments { result.get(at) == some(payment) }
+
+  var lines = Map<Int, Payment>()
+  for at, payment in payments {
+    invariant lines.values() == payments[..at]
+    invariant every key: Int {
+      lines.get(key) == if 0 <= key < at { some(payments[key]) } else { none }
+    }
+
+    lines[at] = payment
+  }
+
+  lines
+}
+
+fn Batch.fill(edit self, source: Source, lines: [FileLine], exponents: Exponents) {
+  claim succeeds == (old @header is none and review.may_commit(lines, exponents))
+  claim if fails { identical(self, old self) }
+  claim if succeeds {
+    @is_whole() and review.are_exact(@lines.values(), lines, exponents)
+  }
+
+  // These two are about what's stored alone, however it was worked out.
+  claim if succeeds { review.running_totals_fit(@lines.values()) }
+  claim if succeeds { review.totals_add_up(@totals, @lines.values()) }
+
+  if @header is not none { fail already_committed() }
+  reviewed = Review.of(lines, exponents)
+  if not reviewed.is_clean() {
+    fail error.new(422, "the batch isn't clean", code: "not_clean")
+  }
+
+  @header = Header { source, line_count: lines.size }
+  @totals = reviewed.totals
+  @lines = by_position(reviewed.payments)
+}
+
+pub fn already_committed() -> error.Error {
+  error.conflict("that batch has already been committed", code: "already_committed")
+}
+
+// Returns the totals, as they're now stored.
+pub fn commit(
+  edit tx: Tx,
+  operator: SignedIn<Text>,
+  id: Int,
+  source: Source,
+  lines: [FileLine],
+  exponents: Exponents,
+) -> Map<Text, Total> {
+  key = access.tables_of_own_batches(operator).key(["{id}"])
+  (_, saved) = db_group.update(edit tx, key, Batch {}, Batch.tables, Batch.is_whole, batch => {
+    batch.fill(source, lines, exponents)
+  })
+
+  saved.totals
+}
