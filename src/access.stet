@@ -7,6 +7,7 @@ import server/http { SignedIn, Staff }
 import server/members
 import server/members_sql
 import server/tables
+import ./audit { Import, ImportedLine, ImportedTotal }
 import ./currencies { Currency }
 
 // ## Callers
@@ -74,6 +75,10 @@ pub fn own_batches(operator: SignedIn<Text>) -> sql.Rows<Batches> {
   Batches.readable(operator.owner())
 }
 
+pub fn totals_for_admin(admin: Staff<Text>) -> sql.Rows<Totals> {
+  Totals.whole(Batches.whole()).for_staff(admin).read_only()
+}
+
 // This is the only way to write a batch, and it's always in the caller's own name.
 pub fn tables_of_own_batches(operator: SignedIn<Text>) -> db_group.OwnedTables {
   me = operator.owner()
@@ -82,6 +87,21 @@ pub fn tables_of_own_batches(operator: SignedIn<Text>) -> db_group.OwnedTables {
     .with_table(Lines.under(Batches.as_parents(me)).writable())
 }
 
-pub fn all_totals(admin: Staff<Text>) -> sql.Rows<Totals> {
-  Totals.whole(Batches.whole()).for_staff(admin).read_only()
+// ## The audit view
+// The operators are one team, so whoever is signed in may read every committed batch.
+
+pub fn imports(_viewer: SignedIn<Text>) -> sql.Rows<Import> {
+  Batches.whole().any_owner_read<Import>("true")
+}
+
+pub fn imported_totals(_viewer: SignedIn<Text>) -> sql.Rows<ImportedTotal> {
+  Totals.whole(Batches.whole()).any_owner_read<ImportedTotal>("true")
+}
+
+pub fn imported_lines(_viewer: SignedIn<Text>) -> sql.Rows<ImportedLine> {
+  Lines.whole(Batches.whole()).any_owner_read<ImportedLine>("true")
+}
+
+pub fn operator_names(_viewer: SignedIn<Text>) -> sql.Rows<members_sql.MemberName> {
+  members_sql.member_names()
 }

@@ -38,7 +38,7 @@ fn record_exponent(admin: Staff<Text>, edit tx: Tx, code: Str, new: NewExponent)
 
   // A foreign key would refuse this too, but couldn't say why.
   conflicting = tx.one<Int>("""
-    select batch_id from {access.all_totals(admin)}
+    select batch_id from {access.totals_for_admin(admin)}
     where currency = {code} and exponent <> {new.exponent} limit 1
     """)
 

@@ -70,5 +70,6 @@ pub Migrations is db.Schema {
           foreign key (currency, exponent) references currency (code, exponent))
         """,
     ),
+    db.step("index_batch_by_time", "create index batch_by_time on batch (committed_at, id)"),
   ]
 }

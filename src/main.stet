@@ -14,6 +14,7 @@ import server/session
 import server/session_sql
 import ./access { Role }
 import ./accounts
+import ./audit
 import ./currencies
 import ./database
 import ./sessions
@@ -25,6 +26,7 @@ fn add_routes(edit router: http.Router<Text>) {
   sessions.add_routes(edit router)
   currencies.add_routes(edit router)
   uploads.add_routes(edit router)
+  audit.add_routes(edit router)
 }
 
 // HOSTS lists the names that the server answers to, and DATABASE_URL names the database.

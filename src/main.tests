@@ -1,9 +1,12 @@
 // These tests run the real server beside an empty database, on a simulated network and clock.
+import codec
 import json
 import keys { FakeKeys }
 import multipart
+import sha256
 import sql
 import tasks
+import time
 import server/db { Schema }
 import server/scenarios { Reply, TestClient, anonymous, as_user, kill, start, wait }
 import server/test_db
@@ -308,5 +311,57 @@ test "whatever fails during a commit, the batch is whole or absent, and a retry 
 
     expect commit(ann, id).status() == if is_saved { 409 } else { 201 }
     expect stored_units() == ["100", "2", "300"]
+  })
+}
+
+// ## The audit view
+
+fn import_batch(client: TestClient, lines: Str) -> Int {
+  commit(client, upload_id(client, lines)).int_at("id")
+}
+
+test "the audit view shows who imported what and when, newest first" {
+  with_server(() => {
+    (ann, bo) = (add_operator("ann"), add_operator("bo"))
+    uploaded_first = upload_id(bo, "USD,7")
+    _ = import_batch(ann, "USD,1.5\nJPY,2")
+    _ = upload_id(ann, "USD,9")
+    wait(10m)
+    before = Clock.now()
+    expect commit(bo, uploaded_first).status() == 201
+
+    newest = ann.get("/batches?limit=1")
+    expect newest.text_at("items.0.operator") == "bo"
+    expect time.parse(newest.text_at("items.0.committed_at")) is some(at)
+      and before - 1ms <= at <= Clock.now()
+
+    rest = bo.get("/batches?after={newest.text_at("next")}")
+    expect rest.int_at("items.size") == 1 and rest.text_at("items.0.operator") == "ann"
+    expect rest.text_at("items.0.file_name") == "acme.csv"
+      and rest.int_at("items.0.line_count") == 2
+    expect rest.text_at("items.0.file_sha256")
+      == codec.hex(sha256.sha256("currency,amount\nUSD,1.5\nJPY,2\n"))
+    expect rest.int_at("items.0.totals.size") == 2
+    expect rest.text_at("items.0.totals.1.amount") == "1.50"
+    expect anonymous().get("/batches").status() == 401
+  })
+}
+
+test "a committed batch reads back as it was shown, even once its operator is disabled" {
+  with_server(() => {
+    (root, ann) = (admin(), add_operator("ann"))
+    shown = upload(ann, "USD,-0.07\n\nJPY,9223372036854775807\nUSD,001234.5")
+    id = shown.int_at("id")
+    expect root.get("/batches/{id}").status() == 404
+    expect commit(ann, id).status() == 201
+    _ = import_batch(ann, "USD,1")
+
+    ann_id = root.get("/batches/{id}").text_at("operator_id")
+    expect root.post("/operators/{ann_id}/disable", "").status() == 204
+    stored = root.get("/batches/{id}")
+    expect stored.json_at("lines") == shown.json_at("lines")
+    expect stored.json_at("totals") == shown.json_at("totals")
+    expect stored.text_at("operator") == "ann"
+    expect anonymous().get("/batches/{id}").status() == 401
   })
 }

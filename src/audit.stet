@@ -1,0 +1,79 @@
+// Shows the whole team who imported what, and when.
+import error
+import format
+import json { Json }
+import sql { Row }
+import server/db { Tx }
+import server/http { SignedIn }
+import server/owned
+import server/verbs { Verbs }
+import ./access
+import ./review { Payment, Total }
+import ./views { CurrencyTotal, Line }
+
+pub fn add_routes(edit router: http.Router<Text>) {
+  router.query("GET /batches", list_batches)
+  router.query("GET /batches/:id", show_batch)
+}
+
+pub data Import {
+  id: Int,
+  operator_id: Text,
+  file_name: Text,
+  file_sha256: Text,
+  line_count: Int,
+  committed_at: Moment,
+}
+
+pub data ImportedTotal { batch_id: Int, currency: Text, total: Total }
+pub data ImportedLine { batch_id: Int, position: Int, payment: Payment }
+pub Import is Row, Json
+pub ImportedTotal is Row
+pub ImportedLine is Row
+
+data NamedImport is Row { imported: Import, operator: Text }
+
+fn named_imports(viewer: SignedIn<Text>) -> sql.Rows<NamedImport> {
+  """
+    select batch.*, member.name as operator
+    from {access.imports(viewer)} batch
+    join {access.operator_names(viewer)} member on member.id = batch.operator_id
+    """
+}
+
+data Summary is Json { imported: format.Flat<Import>, operator: Text, totals: List<CurrencyTotal> }
+
+fn summarize(viewer: SignedIn<Text>, edit tx: Tx, batches: [NamedImport]) -> List<Summary> {
+  ids = batches.map(batch => batch.imported.id)
+  rows = tx.all<ImportedTotal>(
+    "select * from {access.imported_totals(viewer)} where batch_id = any({ids})"
+  )
+  batches.map(batch => {
+    own = rows.filter(row => row.batch_id == batch.imported.id)
+    totals = views.totals_of(Map.of(own, row => (copy row.currency, row.total)))
+    Summary { imported: format.Flat(batch.imported), operator: batch.operator, totals }
+  })
+}
+
+data Summaries is Json { items: List<Summary>, next: Text? }
+
+// The newest batch comes first.
+fn list_batches(viewer: SignedIn<Text>, edit tx: Tx, paging: owned.Wanted<100>) -> Summaries {
+  page = tx.page<NamedImport>(named_imports(viewer), "committed_at desc, id desc", paging.page())
+  Summaries { items: summarize(viewer, edit tx, page.items), next: page.next }
+}
+
+data Detail is Json { summary: format.Flat<Summary>, lines: List<Line> }
+
+fn show_batch(viewer: SignedIn<Text>, edit tx: Tx, id: Int) -> Detail {
+  batch =
+    error.found(tx.one<NamedImport>("select * from {named_imports(viewer)} batch where id = {id}"))
+  rows = tx.all<ImportedLine>("""
+    select * from {access.imported_lines(viewer)} where batch_id = {id} order by position
+    """)
+
+  Detail {
+    summary: format.Flat(summarize(viewer, edit tx, [batch])[0]),
+    lines: rows.map(row => Line.of(row.payment)),
+  }
+}
