@@ -1,6 +1,7 @@
 // The tables.
 import server/db
 import server/db_group
+import server/db_rules
 import server/idempotency_sql
 import server/members_sql
 import server/session_sql
@@ -71,5 +72,18 @@ pub Migrations is db.Schema {
         """,
     ),
     db.step("index_batch_by_time", "create index batch_by_time on batch (committed_at, id)"),
+
+    // A committed batch is final, whichever route or program tries to change it.
+    db_rules.on_update("batch_is_final", "batch", "false"),
+    db_rules.on_delete("batch_is_kept", "batch", "false"),
+    db_rules.on_update("total_is_final", "batch_total", "false"),
+    db_rules.on_delete("total_is_kept", "batch_total", "false"),
+    db_rules.on_update("line_is_final", "batch_line", "false"),
+    db_rules.on_delete("line_is_kept", "batch_line", "false"),
+    db_rules.always(
+      "batch_has_its_lines",
+      "batch",
+      "line_count = (select count(*) from batch_line where batch_id = batch.id)",
+    ),
   ]
 }

@@ -365,3 +365,31 @@ test "a committed batch reads back as it was shown, even once its operator is di
     expect anonymous().get("/batches/{id}").status() == 401
   })
 }
+
+fn run_sql(statement: sql.Statement) {
+  with db.Pool = db.new_pool(), db.Db = test_db.of_scene() {
+    db.transaction(tx => tx.execute(statement))
+  }
+}
+
+fn breaks(statement: sql.Statement, rule: Str) -> Bool {
+  run_sql(statement) catch e { return "{e.detail()}".contains(rule) }
+  false
+}
+
+test "the database refuses to rewrite a committed batch" {
+  with_server(() => {
+    _ = import_batch(add_operator("ann"), "USD,1\nUSD,2")
+    expect breaks("update batch set committed_at = now()", "batch_is_final")
+    expect breaks("update batch_total set minor_units = 0", "total_is_final")
+    expect breaks("update batch_line set minor_units = 0", "line_is_final")
+    expect breaks("delete from batch_total", "total_is_kept")
+    expect breaks("delete from batch_line where position = 0", "line_is_kept")
+    expect breaks(
+      "insert into batch_line values (1, 2, 4, 'USD', '5', 2, 500)",
+      "batch_has_its_lines",
+    )
+    expect breaks("update currency set exponent = 3 where code = 'USD'", "currency_exponent_fkey")
+    expect rows_stored() == [1, 1, 2] and stored_units() == ["100", "200"]
+  })
+}
