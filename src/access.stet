@@ -48,6 +48,9 @@ pub fn own_uploads(operator: SignedIn<Text>) -> sql.Writable<Uploads> {
   Uploads.writable(operator.owner())
 }
 
+// Everyone's, with no caller. package.stet lets only cleanup.stet call this.
+pub fn uploads_for_job() -> sql.Writable<Uploads, sql.Everyone> { Uploads.whole().shared() }
+
 pub type Batches {}
 
 Batches is tables.OfMember {

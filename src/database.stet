@@ -3,6 +3,7 @@ import server/db
 import server/db_group
 import server/db_rules
 import server/idempotency_sql
+import server/jobs_sql
 import server/members_sql
 import server/session_sql
 
@@ -85,5 +86,6 @@ pub Migrations is db.Schema {
       "batch",
       "line_count = (select count(*) from batch_line where batch_id = batch.id)",
     ),
+    jobs_sql.create_calls_table,
   ]
 }

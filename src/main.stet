@@ -15,6 +15,7 @@ import server/session_sql
 import ./access { Role }
 import ./accounts
 import ./audit
+import ./cleanup
 import ./currencies
 import ./database
 import ./sessions
@@ -27,6 +28,7 @@ fn add_routes(edit router: http.Router<Text>) {
   currencies.add_routes(edit router)
   uploads.add_routes(edit router)
   audit.add_routes(edit router)
+  router.background(cleanup.run)
 }
 
 // HOSTS lists the names that the server answers to, and DATABASE_URL names the database.

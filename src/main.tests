@@ -8,7 +8,9 @@ import sql
 import tasks
 import time
 import server/db { Schema }
-import server/scenarios { Reply, TestClient, anonymous, as_user, kill, start, wait }
+import server/scenarios {
+  Reply, TestClient, anonymous, as_user, becomes_true, kill, move_clock, start, wait,
+}
 import server/test_db
 
 with scenarios
@@ -117,12 +119,12 @@ test "a session ends after half an hour unused, and after twelve hours in any ca
   with_server(() => {
     (left_behind, in_use) = (add_operator("ann"), log_in("ann"))
     for turn in 1..=28 {
-      wait(25m)
+      move_clock(25m)
       expect is_signed_in(in_use)
       if turn == 2 { expect not is_signed_in(left_behind) }
     }
 
-    wait(25m)
+    move_clock(25m)
     expect not is_signed_in(in_use)
   })
 }
@@ -229,12 +231,16 @@ fn stored_units() -> List<Text> {
   column("select minor_units from batch_line order by batch_id, position")
 }
 
+// Counts the batches, totals and lines in one statement, so that a commit can't come between them.
 fn rows_stored() -> List<Int> {
-  [
-    column("select id from batch").size,
-    column("select currency from batch_total").size,
-    stored_units().size,
-  ]
+  counts = column("""
+    select unnest(array[
+      (select count(*) from batch),
+      (select count(*) from batch_total),
+      (select count(*) from batch_line)])
+    """)
+
+  counts.map(count => count.to_int() else panic("a count is a number"))
 }
 
 test "an upload is imported when its own operator commits it, and only once" {
@@ -306,11 +312,34 @@ test "whatever fails during a commit, the batch is whole or absent, and a retry 
     ann = add_operator("ann")
     id = upload_id(ann, "USD,1\nJPY,2\nUSD,3")
     first = simulate(() => commit(ann, id))
-    is_saved = rows_stored() == [1, 2, 3]
-    expect is_saved or (rows_stored() == [0, 0, 0] and first.end is not :status(201))
+    at_once = rows_stored()
+    expect at_once == [1, 2, 3] or (at_once == [0, 0, 0] and first.end is not :status(201))
 
+    // A commit whose client was cut off runs to its end, which takes at most 30 s.
+    wait(31s)
+    is_saved = rows_stored() == [1, 2, 3]
+    expect is_saved or rows_stored() == [0, 0, 0]
     expect commit(ann, id).status() == if is_saved { 409 } else { 201 }
     expect stored_units() == ["100", "2", "300"]
+  })
+}
+
+// Time passes quickest while the server is off.
+fn restart_after(pause: Duration) {
+  kill()
+  wait(pause)
+  start([])
+}
+
+test "an upload that nobody commits is deleted after a day" {
+  with_server(() => {
+    abandoned = upload_id(add_operator("ann"), "USD,1")
+    restart_after(2h)
+    recent = upload_id(log_in("ann"), "USD,2")
+    restart_after(23h)
+    expect becomes_true(1m, () => uploads_kept() == 1)
+    ann = log_in("ann")
+    expect commit(ann, abandoned).status() == 404 and commit(ann, recent).status() == 201
   })
 }
 
