@@ -19,7 +19,9 @@ import ./views { CurrencyTotal, Line }
 
 pub fn add_routes(edit router: http.Router<Text>) {
   router.with(http.Options { max_body: 1 << 20 }, group => group.change("POST /uploads", upload))
-  router.change("POST /uploads/:id/commit", commit)
+
+  // Saving the largest batch takes over 100 ms of CPU time, and as much again after each conflict.
+  router.with(http.Options { cpu: 5s }, group => group.change("POST /uploads/:id/commit", commit))
 }
 
 // The exponents that an upload was shown with, of the currencies that it uses.

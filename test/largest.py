@@ -9,10 +9,12 @@ import sys
 import time
 import urllib.error
 import urllib.request
+from concurrent.futures import ThreadPoolExecutor
 from fractions import Fraction
 
 MAX_LINES = 10_000
 MAX_BODY = 1 << 20
+AT_ONCE = 8
 EXPONENTS = {"JPY": 0, "USD": 2, "BHD": 3, "ETH": 18}
 PASSWORD = "a password for this script"
 
@@ -73,6 +75,13 @@ def check_clean_batch(token):
     assert {total["currency"]: int(total["minor_units"]) for total in stored["totals"]} == totals
 
 
+def check_commits_at_once(token):
+    ids = [upload(token, ["USD,1.5"] * MAX_LINES)[1]["id"] for _ in range(AT_ONCE)]
+    with ThreadPoolExecutor(AT_ONCE) as pool:
+        replies = list(pool.map(lambda id: call("POST", f"/uploads/{id}/commit", token), ids))
+    assert [status for status, _ in replies] == [201] * AT_ONCE, replies
+
+
 def check_refused_batches(token):
     status, shown = upload(token, ["JPY,1"] * (MAX_LINES - 1) + [f"JPY,{2**63 - MAX_LINES + 1}"])
     assert status == 422 and shown["lines"][-1]["reason"] == "total_out_of_range"
@@ -94,8 +103,9 @@ try:
     for code, exponent in EXPONENTS.items():
         assert call("PUT", f"/currencies/{code}", token, {"exponent": exponent})[0] == 200
     check_clean_batch(token)
+    check_commits_at_once(token)
     check_refused_batches(token)
-    assert len(call("GET", "/batches", token)[1]["items"]) == 1
+    assert len(call("GET", "/batches", token)[1]["items"]) == 1 + AT_ONCE
 finally:
     server.terminate()
     server.wait()
