@@ -10,6 +10,10 @@
   batch. A sum over several batches may not fit in 64 bits.
 - **May an exponent change?** We allow it only until a batch is committed in that currency, since
   it would change what the stored minor units mean. After that, a new exponent needs a new code.
+- **Who may see the audit view?** We took the operators to be one team, so anyone who is signed in
+  sees every committed batch.
+- **Is the import form a web page?** We built the service that takes its multipart request, with
+  JSON replies and bearer tokens, and no page.
 - **Is the same file, uploaded again, a mistake?** A partner may send equal batches on purpose, so
   each upload may be committed. The audit view has the file's SHA-256, which shows a repeat.
 
@@ -23,3 +27,20 @@
 6. What was imported, by whom and when, never changes afterward.
 7. Only someone who is signed in can import or look, only an administrator sets exponents, and a
    session that I've ended can do nothing.
+
+## Other rules
+- A refused line adds nothing to its currency's running total, so later lines are judged without it.
+- Empty lines are skipped, but counted in line numbers. A file with no other lines gets 400.
+- A file has no third column, since an unquoted `1,234.50` could then be read as an amount of 1.
+- A currency's code has 1 to 12 capital letters or digits, and a file has to spell it exactly.
+- A refused upload isn't stored at all, so it isn't in the audit view.
+- A clean upload that isn't committed is deleted about a day later. Batch ids therefore have gaps.
+- If the exponent of one of an upload's currencies differs from the one that it was shown with, its
+  commit gets 409 `exponent_changed`, and the file has to be uploaded again.
+- Changing an exponent that a committed batch uses gets 409 `exponent_in_use`.
+- An `idempotency-key` header is ignored. An upload that's sent twice makes two uploads.
+- A session ends after 30 minutes unused, or 12 hours after signing in.
+- An administrator can do all that an operator can. To add another, restart with a new `ADMIN_NAME`.
+- An administrator chooses an operator's first password, so could act as them until they change it.
+- Accounts are never removed or renamed, and a disabled one stays disabled. Someone who forgets
+  their password needs a new account.

@@ -1,4 +1,81 @@
 # Minor Units Import Gate
 
 An HTTP service on Postgres that converts the decimal amounts in payment batches to whole minor
-units, and imports a batch only if every line is clean.
+units. An operator uploads a file, sees each line's value or the reason it has none, and commits it
+only if every line is clean. An audit view shows who imported what and when.
+
+## Running it
+Build it with `stet release`, and start the program in out/ with these settings:
+
+| Setting | Meaning |
+|-|-|
+| `DATABASE_URL` | A Postgres 14 or later. The server creates its tables as it starts |
+| `ADMIN_NAME`, `ADMIN_PASSWORD` | The first administrator, who is added once |
+| `HOST`, `PORT` | Where it listens, by default 127.0.0.1 and 8080 |
+| `HOSTS` | The names that it answers to, once it's deployed. Put a TLS proxy in front of it |
+
+Then, with the same `ADMIN_NAME` and `ADMIN_PASSWORD` in your shell:
+
+```sh
+api=http://127.0.0.1:8080
+log_in() { curl -s $api/login -d "name=$1" --data-urlencode "password=$2" | sed 's/.*"token":"\([^"]*\)".*/\1/'; }
+
+admin="Authorization: Bearer $(log_in "$ADMIN_NAME" "$ADMIN_PASSWORD")"
+curl -H "$admin" -X PUT $api/currencies/USD --json '{"exponent": 2}'
+curl -H "$admin" $api/operators --json '{"name": "ann", "password": "a first password"}'
+
+ann="Authorization: Bearer $(log_in ann 'a first password')"
+printf 'currency,amount\nUSD,1234.5\nUSD,-0.07\n' > acme.csv
+curl -H "$ann" $api/uploads -F file=@acme.csv    # the reply's id is 1
+curl -H "$ann" -X POST $api/uploads/1/commit
+curl -H "$ann" $api/batches
+curl -H "$ann" -X DELETE $api/sessions/others
+```
+
+## Batch files
+A batch is a UTF-8 CSV file whose first line is `currency,amount`. It may have 10,000 lines after
+that, in a form of up to 1 MiB. An amount matches `-?[0-9]+(\.[0-9]+)?`, so it has no `+`, spaces or
+thousands separators. The reply has one of these for each line:
+
+```json
+{"status":"converted","line":2,"currency":"USD","written":"1234.5","minor_units":"123450","amount":"1234.50"}
+{"status":"refused","line":3,"text":"USD,1.000","reason":"too_precise","message":"The amount has more fractional digits than its currency's exponent."}
+```
+
+The reasons are `malformed_line`, `unknown_currency`, `malformed_amount`, `too_precise`,
+`amount_out_of_range` and `total_out_of_range`. Minor units are in quotes, so that JavaScript can't
+round them.
+
+## Routes
+| Route | Who | What it does |
+|-|-|-|
+| `POST /login` | Anyone | Takes `name` and `password`, and returns a bearer `token` |
+| `POST /logout` | Signed in | Ends this session |
+| `POST /password` | Signed in | Takes `old_password` and `new_password`, ends all of your sessions, and returns a new `token` |
+| `GET /sessions`, `DELETE /sessions/others` | Signed in | Lists your sessions, or ends all but this one |
+| `GET /operators`, `POST /operators` | Administrator | Lists the accounts, or adds one from `name` and `password` |
+| `POST /operators/:id/disable` | Administrator | Shuts an operator out |
+| `GET /currencies` | Signed in | Lists the exponents |
+| `PUT /currencies/:code` | Administrator | Records an `exponent`, from 0 to 18 |
+| `POST /uploads` | Signed in | Takes a multipart form with a `file`. Returns its lines, with 201 and an `id` if it's clean, or else with 422 |
+| `POST /uploads/:id/commit` | Its uploader | Imports it as the batch of that id. A repeat gets 409 `already_committed` |
+| `GET /batches` | Signed in | The audit view, newest first. Pass a page's `next` as `?after=` for the next page |
+| `GET /batches/:id` | Signed in | One batch, with its lines |
+
+## What's proved, and what isn't
+Proved, for every input:
+- An amount converts to its exact value, unless it's outside the grammar, has more fractional digits
+  than the exponent (even zeros) or doesn't fit in 64 bits. In just those cases it's refused.
+- Converting back gives the same number, with exactly as many fractional digits as the exponent.
+- Given a file's lines and the exponents, a batch is clean exactly when every line converts and every
+  currency's running total stays within signed 64 bits at every line.
+- The value that a commit hands to the database library is a clean batch: one exact amount for each
+  line, in order, and totals that add up. A batch that's refused adds nothing to that value.
+
+Checked at run time, by the database: a batch has as many lines as it says, its rows are never updated
+or deleted, and an exponent can't change under a committed line.
+
+Only tested: splitting a file into lines and cells, looking up the exponents, which reason a line is
+shown, the replies, signing in and ending sessions, who may do what, and the audit view. So is saving:
+that a commit stores what was shown, whole and once, through races, crashes and lost replies.
+test/largest.py sends the built server the largest files, and checks a batch against Python's fractions.
