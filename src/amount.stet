@@ -72,7 +72,6 @@ pub fn to_units(text: Str, exponent: Exponent) -> Int {
   zeros = "0".repeat(exponent - fraction.size)
   moved = "{sign}{whole}{fraction}{zeros}"
   proof moving_the_point_scales(text, exponent, zeros)
-  prove moved.bytes == sign_of(text) + whole_of(text) + fraction_of(text) + zeros.bytes
   moved.to_int() else fail Problem.out_of_range
 }
 

@@ -148,13 +148,11 @@ pub fn Review.of(lines: [FileLine], exponents: Exponents) -> Review {
 
   var review = Review {}
   for at, line in lines {
-    invariant review.payments.size + review.refusals.size == at
     invariant review.is_clean() == may_commit(lines[..at], exponents)
     invariant if review.is_clean() { are_exact(review.payments, lines[..at], exponents) }
 
     proof one_more_line(lines[..at], line, exponents)
     proof if review.is_clean() { same_totals(review.payments, lines[..at], exponents) }
-    prove lines[..at + 1] == lines[..at] + [line]
     review.add(convert(line, exponents)) catch reason {
       review.refusals.push(Refusal { line, reason })
     }

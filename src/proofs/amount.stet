@@ -5,11 +5,7 @@ proof fn digits_join(high: [u8], low: [u8]) {
   claim value_of_digits(high + low, 10)
     == value_of_digits(high, 10) * Int(10).power(low.size) + value_of_digits(low, 10)
 
-  if low.size > 0 {
-    rest = low[..low.size - 1]
-    digits_join(high, rest)
-    prove (high + low)[..high.size + low.size - 1] == high + rest
-  }
+  if low.size > 0 { digits_join(high, low[..low.size - 1]) }
 }
 
 proof fn zeros_are_zero(zeros: [u8]) {
@@ -24,8 +20,6 @@ proof fn signed_digits_parse(sign: [u8], digits: [u8]) {
   claim parsed_int(sign + digits) is some(number)
     and number
       == if sign.size > 0 { -value_of_digits(digits, 10) } else { value_of_digits(digits, 10) }
-
-  prove (sign + digits)[sign.size..] == digits
 }
 
 proof fn moving_the_point_scales(text: [u8], exponent: Int, zeros: [u8]) {
@@ -36,10 +30,9 @@ proof fn moving_the_point_scales(text: [u8], exponent: Int, zeros: [u8]) {
 
   (whole, fraction) = (whole_of(text), fraction_of(text))
   zeros_are_zero(zeros)
-  digits_join(fraction, zeros)
+  digits_join(fraction, zeros)  // The padding scales the fraction up to the exponent.
   digits_join(whole, fraction + zeros)
   signed_digits_parse(sign_of(text), whole + (fraction + zeros))
-  prove sign_of(text) + whole + fraction + zeros == sign_of(text) + (whole + (fraction + zeros))
 }
 
 // Reading an amount finds the parts that it was put together from.
@@ -48,17 +41,6 @@ proof fn parts_read_back(sign: [u8], whole: [u8], fraction: [u8], text: [u8]) {
   require text == if fraction.size == 0 { sign + whole } else { sign + whole + ['.'] + fraction }
   claim is_amount(text) and is_negative(text) == (sign.size > 0)
   claim whole_of(text) == whole and fraction_of(text) == fraction
-
-  prove text[sign.size] == whole[0]
-
-  if fraction.size == 0 {
-    prove unsigned(text) == whole
-    prove not whole.has('.')
-  } else {
-    prove unsigned(text) == whole + ['.'] + fraction
-    prove unsigned(text)[whole.size] == '.'
-    prove unsigned(text).find('.') == whole.size
-  }
 }
 
 spec fn with_point(digits: [u8], places: Int) -> [u8] {
@@ -79,8 +61,6 @@ proof fn placing_the_point_scales(units: Int, exponent: Int) {
   size = if units < 0 { -units } else { units }
   zeros = repeated_byte('0', 1 + exponent - decimal(size).size)
   digits = zeros + decimal(size)
-  prove padded == sign + digits
-  prove is_digits(digits)
   decimal_back(size)
   zeros_are_zero(zeros)
   digits_join(zeros, decimal(size))

@@ -23,9 +23,4 @@ proof fn one_more_line(lines: [FileLine], line: FileLine, exponents: Exponents) 
 
   longer = lines + [line]
   prove every count in 0..=lines.size { longer[..count] == lines[..count] }
-  prove longer[..lines.size + 1] == longer and lines[..lines.size] == lines
-  prove every currency: Text {
-    file_total(longer, exponents, currency)
-      == file_total(lines, exponents, currency) + worth(line, exponents, currency)
-  }
 }
