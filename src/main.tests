@@ -315,7 +315,7 @@ test "whatever fails during a commit, the batch is whole or absent, and a retry 
     at_once = rows_stored()
     expect at_once == [1, 2, 3] or (at_once == [0, 0, 0] and first.end is not :status(201))
 
-    // A commit whose client was cut off runs to its end, which takes at most 30 s.
+    // A commit whose client was cut off still runs to its end.
     wait(31s)
     is_saved = rows_stored() == [1, 2, 3]
     expect is_saved or rows_stored() == [0, 0, 0]

@@ -21,7 +21,10 @@ pub fn add_routes(edit router: http.Router<Text>) {
   router.with(http.Options { max_body: 1 << 20 }, group => group.change("POST /uploads", upload))
 
   // Saving the largest batch takes over 100 ms of CPU time, and as much again after each conflict.
-  router.with(http.Options { cpu: 5s }, group => group.change("POST /uploads/:id/commit", commit))
+  // Commits that conflict take turns, at about a second each.
+  router.with(http.Options { cpu: 5s, time_limit: 2m }, group => {
+    group.change("POST /uploads/:id/commit", commit)
+  })
 }
 
 // The exponents that an upload was shown with, of the currencies that it uses.

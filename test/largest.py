@@ -28,7 +28,7 @@ def call(method, path, token=None, body=None, content_type="application/json"):
     request = urllib.request.Request(os.environ["URL"] + path, body, headers, method=method)
     began = time.monotonic()
     try:
-        reply = urllib.request.urlopen(request, timeout=60)
+        reply = urllib.request.urlopen(request, timeout=150)
     except urllib.error.HTTPError as refusal:
         reply = refusal
     answer = json.load(reply)
