@@ -280,6 +280,20 @@ test "a batch isn't committed with another exponent than it was shown with" {
   })
 }
 
+test "a currency that nets to zero keeps its exponent like any other" {
+  with_server(() => {
+    (root, ann) = (admin(), add_operator("ann"))
+    id = upload_id(ann, each("USD,1\nUSD,-1", "USD,0\nUSD,-0"))
+    expect record(root, "USD", 3).status() == 200
+    expect commit(ann, id).text_at("code") == "exponent_changed" and rows_stored() == [0, 0, 0]
+
+    expect record(root, "USD", 2).status() == 200
+    expect commit(ann, id).json_at("totals")
+      == `[{"currency":"USD","exponent":2,"minor_units":"0","amount":"0.00"}]`
+    expect record(root, "USD", 3).text_at("code") == "exponent_in_use"
+  })
+}
+
 test "of several commits at once, one imports the batch" {
   with_server(() => {
     ann = add_operator("ann")

@@ -56,10 +56,16 @@ pub spec fn running_totals_fit(payments: [Payment]) -> Bool {
   }
 }
 
+// Just the currencies that have a payment have a total, even if that's zero. It's the sum of their
+// payments, and has the exponent that each of them has.
 pub spec fn totals_add_up(totals: Map<Text, Total>, payments: [Payment]) -> Bool {
-  every currency: Text {
-    (totals.get(currency)?.minor_units else 0) == total_of(payments, currency)
-  }
+  (every currency: Text {
+    totals.has(currency) == payments.any(payment => payment.currency == currency)
+      and (totals.get(currency)?.minor_units else 0) == total_of(payments, currency)
+  })
+    and every payment in payments {
+      totals.get(payment.currency) is some(total) and total.exponent == payment.exponent
+    }
 }
 
 spec fn is_convertible(line: FileLine, exponents: Exponents) -> Bool {
@@ -128,6 +134,10 @@ fn convert(line: FileLine, exponents: Exponents) -> Payment {
 }
 
 fn Review.add(edit self, take payment: Payment) {
+  proved require every earlier in @payments {
+    if earlier.currency == payment.currency { earlier.exponent == payment.exponent }
+  }
+
   claim succeeds
     == amount.fits_64_bits(total_of(old @payments, old payment.currency) + old payment.minor_units)
   claim @payments == if succeeds { old @payments + [old payment] } else { old @payments }
@@ -150,6 +160,9 @@ pub fn Review.of(lines: [FileLine], exponents: Exponents) -> Review {
   for at, line in lines {
     invariant review.is_clean() == may_commit(lines[..at], exponents)
     invariant if review.is_clean() { are_exact(review.payments, lines[..at], exponents) }
+    invariant every payment in review.payments {
+      exponents.get(payment.currency) == some(payment.exponent)
+    }
 
     proof one_more_line(lines[..at], line, exponents)
     proof if review.is_clean() { same_totals(review.payments, lines[..at], exponents) }

@@ -18,6 +18,11 @@ test "each line is converted by its own currency's exponent" {
   expect found.totals.get("JPY") == Total { exponent: 0, minor_units: 1234 }
 }
 
+test "a currency that nets to zero still has its total, and one with only refused lines has none" {
+  found = review(["USD,1", "JPY,1.5", "USD,-1"])
+  expect found.totals == Map.of_pairs([("USD", Total { exponent: 2, minor_units: 0 })])
+}
+
 test "each bad line has its reason, and the good ones are still converted" {
   found =
     review(["USD,1,000", "usd,1", "USD,+1", "JPY,1.0", "USD,{most}", "EUR,9{most}", "USD,0.01"])
