@@ -31,6 +31,8 @@
 ## Other rules
 - A refused line adds nothing to its currency's running total, so later lines are judged without it.
 - Empty lines are skipped, but counted in line numbers. A file with no other lines gets 400.
+- A byte-order mark is dropped from the start of any line, not just the first. It can't be seen,
+  and doesn't change an amount. A line that has nothing else is malformed, and not empty.
 - A file has no third column, since an unquoted `1,234.50` could then be read as an amount of 1.
 - A currency's code has 1 to 12 capital letters or digits, and a file has to spell it exactly.
 - A refused upload isn't stored at all, so it isn't in the audit view.

@@ -11,9 +11,66 @@ pub data Entry { currency: Text, amount: Text }
 // exactly two cells.
 pub data FileLine { number: Int, text: Text, entry: Entry? }
 
+// ## What a file holds
+
+// A line's cells, by the csv library's definition of RFC 4180, or none if it isn't two cells. A
+// byte-order mark at the start of any line is dropped.
+spec fn two_cells_of(line: [u8]) -> List<List<u8>>? {
+  record = csv.skip_to_record(csv.without_bom(line, true), false)
+  cells = csv.cells_of(record, ',')
+  if record != "" and csv.is_record(record, ',', 2) and cells.size == 2 { cells } else { none }
+}
+
+spec fn is_entry_of(entry: Entry?, line: [u8]) -> Bool {
+  match two_cells_of(line) {
+    some(cells) => entry is some(found) and found.currency == cells[0] and found.amount == cells[1]
+    none => entry is none
+  }
+}
+
+spec fn has_header(texts: [Str]) -> Bool {
+  texts.size > 0
+    and two_cells_of(texts[0]) is some(cells)
+    and cells[0] == "currency"
+    and cells[1] == "amount"
+}
+
+// The lines after the header, apart from the empty ones.
+spec fn body_of(texts: [Str]) -> [Str] {
+  if texts.size == 0 { [] } else { texts[1..].filter(text => text != "") }
+}
+
+pub spec fn are_in_order(lines: [FileLine]) -> Bool {
+  every later in 0..lines.size {
+    every earlier in 0..later { lines[earlier].number < lines[later].number }
+  }
+}
+
+pub spec fn is_batch_file(texts: [Str]) -> Bool {
+  has_header(texts) and 1 <= body_of(texts).size <= 10_000
+}
+
+spec fn is_line_of(line: FileLine, texts: [Str]) -> Bool {
+  2 <= line.number <= texts.size
+    and line.text == texts[line.number - 1]
+    and line.text != ""
+    and is_entry_of(line.entry, line.text)
+}
+
+// Each line of the body is there once and in order, with its own number, text and cells.
+pub spec fn are_lines_of(lines: [FileLine], texts: [Str]) -> Bool {
+  lines.size == body_of(texts).size
+    and are_in_order(lines)
+    and every line in lines { is_line_of(line, texts) }
+}
+
+// ## Reading
+
 // No valid cell has a line break, so each line is read by itself. A stray quote then spoils only
 // its own line.
 fn entry_of(line: Str) -> Entry? {
+  claim is_entry_of(result, line)
+
   var reader = csv.reader(line, ',')
   reader.max_cells = 2
   _ = reader.next() catch csv.ParseError(_) { return none }
@@ -24,7 +81,9 @@ fn entry_of(line: Str) -> Entry? {
 // Returns the lines after the header, apart from the empty ones. There's no third column, since an
 // unquoted 1,234.50 could then be read as an amount of 1 and something else.
 pub fn lines_of(file: Str) -> List<FileLine> {
+  claim succeeds == is_batch_file(file.lines())
   claim if succeeds { 1 <= result.size <= max_lines }
+  claim if succeeds { are_lines_of(result, file.lines()) }
 
   texts = file.lines()
   header = texts.first() else fail error.bad_request("the file is empty", code: "bad_file")
@@ -34,6 +93,9 @@ pub fn lines_of(file: Str) -> List<FileLine> {
 
   var lines = List<FileLine>()
   for index in 1..texts.size {
+    invariant lines.size == body_of(texts[..index]).size
+    invariant are_in_order(lines) and every line in lines { line.number <= index }
+
     text = texts[index]
     if text.is_empty() { continue }
     if lines.size == max_lines {
