@@ -74,7 +74,7 @@ spec fn is_convertible(line: FileLine, exponents: Exponents) -> Bool {
     and amount.problem_of(entry.amount, exponent) is none
 }
 
-spec fn is_exact(payment: Payment, line: FileLine, exponents: Exponents) -> Bool {
+pub spec fn is_exact(payment: Payment, line: FileLine, exponents: Exponents) -> Bool {
   line.entry is some(entry)
     and payment.line_number == line.number
     and payment.currency == entry.currency
@@ -108,11 +108,68 @@ pub spec fn may_commit(lines: [FileLine], exponents: Exponents) -> Bool {
   }
 }
 
+// Why a line can't be converted, whatever the other lines are.
+spec fn own_reason(line: FileLine, exponents: Exponents) -> Reason? {
+  entry = line.entry else return :malformed_line
+  exponent = exponents.get(entry.currency) else return :unknown_currency
+  match amount.problem_of(entry.amount, exponent) {
+    some(:malformed) => :malformed_amount
+    some(:too_precise) => :too_precise
+    some(:out_of_range) => :amount_out_of_range
+    none => none
+  }
+}
+
+// Why a line is refused after these have been accepted, or none if it's accepted too.
+spec fn reason_after(earlier: [FileLine], line: FileLine, exponents: Exponents) -> Reason? {
+  if own_reason(line, exponents) is some(reason) { return reason }
+  currency = (try line.entry).currency
+  total = file_total(earlier, exponents, currency) + worth(line, exponents, currency)
+  if amount.fits_64_bits(total) { none } else { :total_out_of_range }
+}
+
+spec fn accepted(lines: [FileLine], exponents: Exponents) -> [FileLine] {
+  last = lines.last() else return []
+  earlier = accepted(lines[..lines.size - 1], exponents)
+  if reason_after(earlier, last, exponents) is none { earlier + [last] } else { earlier }
+}
+
+pub spec fn reason_at(lines: [FileLine], at: Int, exponents: Exponents) -> Reason? {
+  line = try lines.get(at)
+  reason_after(accepted(lines[..at], exponents), line, exponents)
+}
+
+spec fn Review.numbers(self) -> [Int] {
+  @payments.map(payment => payment.line_number) + @refusals.map(refusal => refusal.line.number)
+}
+
+// Whatever has a line's number is that line's own value or reason.
+spec fn Review.agrees_with(self, lines: [FileLine], exponents: Exponents) -> Bool {
+  every at, line in lines {
+    (every payment in @payments {
+      if payment.line_number == line.number {
+        reason_at(lines, at, exponents) is none and is_exact(payment, line, exponents)
+      }
+    })
+      and every refusal in @refusals {
+        if refusal.line.number == line.number {
+          reason_at(lines, at, exponents) == some(refusal.reason) and refusal.line == line
+        }
+      }
+  }
+}
+
+// Each line is either a payment or a refusal, and just once.
+pub spec fn Review.accounts_for(self, lines: [FileLine], exponents: Exponents) -> Bool {
+  is_permutation(@numbers(), lines.map(line => line.number)) and @agrees_with(lines, exponents)
+}
+
 // ## Reviewing
 
 fn convert(line: FileLine, exponents: Exponents) -> Payment {
   claim succeeds == is_convertible(line, exponents)
   claim if succeeds { is_exact(result, line, exponents) }
+  claim if own_reason(line, exponents) is some(reason) { fails reason }
 
   entry = line.entry else fail Reason.malformed_line
   exponent = exponents.get(entry.currency) else fail Reason.unknown_currency
@@ -142,6 +199,7 @@ fn Review.add(edit self, take payment: Payment) {
     == amount.fits_64_bits(total_of(old @payments, old payment.currency) + old payment.minor_units)
   claim @payments == if succeeds { old @payments + [old payment] } else { old @payments }
   claim @refusals == old @refusals
+  claim succeeds or fails Reason.total_out_of_range
 
   so_far = @totals.get(payment.currency)?.minor_units else 0
   minor_units = so_far.checked_add(payment.minor_units) else fail Reason.total_out_of_range
@@ -155,17 +213,22 @@ pub fn Review.of(lines: [FileLine], exponents: Exponents) -> Review {
   claim result.payments.size + result.refusals.size == lines.size
   claim result.is_clean() == may_commit(lines, exponents)
   claim if result.is_clean() { are_exact(result.payments, lines, exponents) }
+  claim if batch_file.are_in_order(lines) { result.accounts_for(lines, exponents) }
 
   var review = Review {}
   for at, line in lines {
     invariant review.is_clean() == may_commit(lines[..at], exponents)
     invariant if review.is_clean() { are_exact(review.payments, lines[..at], exponents) }
+    invariant are_exact(review.payments, accepted(lines[..at], exponents), exponents)
+    invariant is_permutation(review.numbers(), lines[..at].map(each => each.number))
+    invariant if batch_file.are_in_order(lines) { review.agrees_with(lines, exponents) }
     invariant every payment in review.payments {
       exponents.get(payment.currency) == some(payment.exponent)
     }
 
     proof one_more_line(lines[..at], line, exponents)
     proof if review.is_clean() { same_totals(review.payments, lines[..at], exponents) }
+    proof same_totals(review.payments, accepted(lines[..at], exponents), exponents)
     review.add(convert(line, exponents)) catch reason {
       review.refusals.push(Refusal { line, reason })
     }
