@@ -139,7 +139,7 @@ pub spec fn reason_at(lines: [FileLine], at: Int, exponents: Exponents) -> Reaso
   reason_after(accepted(lines[..at], exponents), line, exponents)
 }
 
-spec fn Review.numbers(self) -> [Int] {
+pub spec fn Review.numbers(self) -> [Int] {
   @payments.map(payment => payment.line_number) + @refusals.map(refusal => refusal.line.number)
 }
 

@@ -2,7 +2,19 @@
 // number of over 15 digits.
 import json { Json, QuotedInt }
 import ./amount { Exponent }
-import ./review { Payment, Reason, Review, Total }
+import ./batch_file { FileLine }
+import ./review { Exponents, Payment, Reason, Refusal, Review, Total }
+
+part proofs/views
+
+// The text is that number, with as many fractional digits as the exponent.
+spec fn spells(text: [u8], units: Int, exponent: Int) -> Bool {
+  amount.is_amount(text)
+    and amount.fraction_of(text).size == exponent
+    and amount.exact_units(text, exponent) == units
+}
+
+// ## Lines
 
 pub data Converted {
   line: Int,
@@ -17,7 +29,33 @@ pub data Refused { line: Int, text: Text, reason: Reason, message: Text }
 pub type Line = converted(Converted) | refused(Refused)
 pub Line is Json { tag = :member("status") }
 
+// The reply has each of the file's lines once and in order, with its own value or reason.
+pub spec fn show_each_line(shown: [Line], lines: [FileLine], exponents: Exponents) -> Bool {
+  shown.size == lines.size and every at, line in lines {
+    shown[at].shows(line, review.reason_at(lines, at, exponents), exponents)
+  }
+}
+
+spec fn Line.shows(self, line: FileLine, reason: Reason?, exponents: Exponents) -> Bool {
+  match self {
+    :converted(converted) => reason is none
+      and line.entry is some(entry)
+      and exponents.get(entry.currency) is some(exponent)
+      and converted.line == line.number
+      and converted.currency == entry.currency
+      and converted.written == entry.amount
+      and Int(converted.minor_units) == amount.exact_units(entry.amount, exponent)
+      and spells(converted.amount, Int(converted.minor_units), exponent)
+    :refused(refused) => reason == some(refused.reason)
+      and refused.line == line.number
+      and refused.text == line.text
+      and refused.message == refused.reason.message
+  }
+}
+
 pub fn Line.of(payment: Payment) -> Line {
+  claim result.is_of_payment(payment)
+
   :converted(Converted {
     line: payment.line_number,
     currency: payment.currency,
@@ -36,6 +74,8 @@ fn Line.number(self) -> Int {
 
 // Returns all of the lines, in the file's order.
 pub fn lines_of(reviewed: Review) -> List<Line> {
+  claim are_of_review(result, reviewed)
+
   var lines = reviewed.payments.map(payment => Line.of(payment))
   for refusal in reviewed.refusals {
     (line, reason) = (refusal.line, refusal.reason)
@@ -51,10 +91,27 @@ pub fn lines_of(reviewed: Review) -> List<Line> {
   lines
 }
 
+// ## Totals
+
 pub data CurrencyTotal { currency: Text, exponent: Exponent, minor_units: QuotedInt, amount: Text }
 pub CurrencyTotal is Json
 
+spec fn CurrencyTotal.is_in(self, totals: Map<Text, Total>) -> Bool {
+  totals.get(@currency) is some(total)
+    and @exponent == total.exponent
+    and Int(@minor_units) == total.minor_units
+    and spells(@amount, total.minor_units, total.exponent)
+}
+
+// The reply has each currency once, with its own total.
+pub spec fn show_each_total(shown: [CurrencyTotal], totals: Map<Text, Total>) -> Bool {
+  is_permutation(shown.map(total => total.currency), totals.keys())
+    and every total in shown { total.is_in(totals) }
+}
+
 pub fn totals_of(totals: Map<Text, Total>) -> List<CurrencyTotal> {
+  claim show_each_total(result, totals)
+
   var shown = totals.map((currency, total) => CurrencyTotal {
     currency,
     exponent: total.exponent,
@@ -62,6 +119,11 @@ pub fn totals_of(totals: Map<Text, Total>) -> List<CurrencyTotal> {
     amount: amount.to_text(total.minor_units, total.exponent),
   })
 
+  prove shown.map(total => total.currency) == totals.keys()
+  prove every total in shown { total.is_in(totals) }
+  spec unsorted = shown
   shown.sort_by(total => total.currency[..])
+  prove is_permutation(shown, unsorted)
+  proof permutation_map(shown, unsorted, total => total.currency)
   shown
 }

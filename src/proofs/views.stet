@@ -1,0 +1,48 @@
+// Why sorting a review's payments and refusals by number gives the file's lines in order.
+part of views
+
+spec fn Line.is_of_payment(self, payment: Payment) -> Bool {
+  self is :converted(converted)
+    and converted.line == payment.line_number
+    and converted.currency == payment.currency
+    and converted.written == payment.written
+    and Int(converted.minor_units) == payment.minor_units
+    and spells(converted.amount, payment.minor_units, payment.exponent)
+}
+
+spec fn Line.is_of_refusal(self, refusal: Refusal) -> Bool {
+  self is :refused(refused)
+    and refused.line == refusal.line.number
+    and refused.text == refusal.line.text
+    and refused.reason == refusal.reason
+    and refused.message == refusal.reason.message
+}
+
+spec fn Line.is_in(self, reviewed: Review) -> Bool {
+  (any payment in reviewed.payments { @is_of_payment(payment) })
+    or any refusal in reviewed.refusals { @is_of_refusal(refusal) }
+}
+
+spec fn numbers_of(shown: [Line]) -> [Int] { shown.map(line => line.number()) }
+
+pub spec fn are_of_review(shown: [Line], reviewed: Review) -> Bool {
+  is_permutation(numbers_of(shown), reviewed.numbers())
+    and numbers_of(shown).sorted((a, b) => a < b)
+    and every line in shown { line.is_in(reviewed) }
+}
+
+pub proof fn each_line_is_shown(
+  shown: [Line],
+  reviewed: Review,
+  lines: [FileLine],
+  exponents: Exponents,
+) {
+  require batch_file.are_in_order(lines),
+    reviewed.accounts_for(lines, exponents),
+    are_of_review(shown, reviewed)
+  claim show_each_line(shown, lines, exponents)
+
+  numbers = lines.map(line => line.number)
+  permutation_transitive(numbers_of(shown), reviewed.numbers(), numbers)
+  permutation_sorted(numbers_of(shown), numbers, (a, b) => a < b)
+}
