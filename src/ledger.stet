@@ -56,6 +56,11 @@ fn Batch.fill(edit self, source: Source, lines: [FileLine], exponents: Exponents
     @is_whole() and review.are_exact(@lines.values(), lines, exponents)
   }
 
+  claim if succeeds {
+    @header?.source == some(source)
+      and every at, payment in @lines.values() { @lines.get(at) == some(payment) }
+  }
+
   // These two are about what's stored alone, however it was worked out.
   claim if succeeds { review.running_totals_fit(@lines.values()) }
   claim if succeeds { review.totals_add_up(@totals, @lines.values()) }
@@ -86,6 +91,14 @@ pub fn commit(
 ) -> Map<Text, Total> {
   key = access.tables_of_own_batches(operator).key(["{id}"])
   (_, saved) = db_group.update(edit tx, key, Batch {}, Batch.tables, Batch.is_whole, batch => {
+    // This is what db_group is left to save.
+    claim if succeeds {
+      (old batch).header is none
+        and review.are_exact(batch.lines.values(), lines, exponents)
+        and review.running_totals_fit(batch.lines.values())
+        and review.totals_add_up(batch.totals, batch.lines.values())
+    }
+
     batch.fill(source, lines, exponents)
   })
 

@@ -96,7 +96,7 @@ spec fn worth(line: FileLine, exponents: Exponents, currency: Text) -> Int {
   if entry.currency == currency { amount.exact_units(entry.amount, exponent) } else { 0 }
 }
 
-spec fn file_total(lines: [FileLine], exponents: Exponents, currency: Text) -> Int {
+pub spec fn file_total(lines: [FileLine], exponents: Exponents, currency: Text) -> Int {
   lines.sum(line => worth(line, exponents, currency))
 }
 
@@ -105,6 +105,17 @@ pub spec fn may_commit(lines: [FileLine], exponents: Exponents) -> Bool {
     every currency: Text {
       amount.fits_64_bits(file_total(lines[..count], exponents, currency))
     }
+  }
+}
+
+pub spec fn is_named(code: Text, lines: [FileLine]) -> Bool {
+  lines.any(line => line.entry?.currency == some(code))
+}
+
+// `used` has the exponents of the currencies that these lines name, and no others.
+pub spec fn are_used(used: Exponents, lines: [FileLine], exponents: Exponents) -> Bool {
+  every code: Text {
+    used.get(code) == if is_named(code, lines) { exponents.get(code) } else { none }
   }
 }
 

@@ -11,10 +11,10 @@ import server/http { Created, Response, SignedIn }
 import server/row
 import server/verbs { Verbs }
 import ./access
-import ./batch_file
+import ./batch_file { FileLine }
 import ./currencies
 import ./ledger { Source }
-import ./review { Exponents, Review }
+import ./review { Exponents, Payment, Review }
 import ./views { CurrencyTotal, Line }
 
 pub fn add_routes(edit router: http.Router<Text>) {
@@ -27,58 +27,129 @@ pub fn add_routes(edit router: http.Router<Text>) {
   })
 }
 
+// ## Uploading
+
 // The exponents that an upload was shown with, of the currencies that it uses.
 data Shown { exponents: Exponents }
 Shown is Json { is_saved = true }
 
 fn Shown.of(reviewed: Review) -> Shown {
+  claim every code: Text {
+    result.exponents.get(code) == reviewed.totals.get(code)?.exponent
+  }
+
   Shown {
     exponents: Map.of_pairs(reviewed.totals.map((code, total) => (copy code, total.exponent))),
   }
+}
+
+fn keep(edit tx: Tx, operator: SignedIn<Text>, file_name: Str, content: Str, shown: Shown) -> Int {
+  row.required(tx.execute_one<Int>("""
+    insert into {access.own_uploads(operator)} (file_name, content, shown)
+    values ({file_name}, {content}, {json.AsText(shown)}) returning id
+    """))
 }
 
 data Clean is Json { id: Int, totals: List<CurrencyTotal>, lines: List<Line> }
 data NotClean is Json { error: Text, code: Text, lines: List<Line> }
 
 fn upload(operator: SignedIn<Text>, edit tx: Tx, form: multipart.Form) -> Response {
+  claim before batch_file.lines_of(content) {
+    form.files.size == 1 and content.bytes == form.files[0].content
+  }
+
+  // Only a clean file is kept, and with it just the exponents that its lines were converted by.
+  claim before keep(_, _, _, content, shown) {
+    any batch_file.lines_of(file) returned lines {
+      file == content and any currencies.exponents(_) returned exponents {
+        review.may_commit(lines, exponents) and review.are_used(shown.exponents, lines, exponents)
+      }
+    }
+  }
+
+  // The reply shows each line. A clean file's also has its totals, and the id that it's kept by.
+  claim if succeeds {
+    any batch_file.lines_of(_) returned lines {
+      any currencies.exponents(_) returned exponents {
+        if review.may_commit(lines, exponents) {
+          result.status == 201 and any json.encode<Clean>(reply) returned body {
+            result.bytes() == some(body.bytes)
+              and views.show_each_line(reply.lines, lines, exponents)
+              and views.show_totals_of(reply.totals, lines, exponents)
+              and any keep returned kept_id { reply.id == kept_id }
+          }
+        } else {
+          result.status == 422 and any json.encode<NotClean>(reply) returned body {
+            result.bytes() == some(body.bytes)
+              and views.show_each_line(reply.lines, lines, exponents)
+          }
+        }
+      }
+    }
+  }
+
   error.check(form.files.size == 1, "send exactly one file", code: "bad_file")
   file = form.file("file")
     else fail error.bad_request("send it in the field named file", code: "bad_file")
   content =
     file.content.utf8() else fail error.bad_request("the file isn't UTF-8", code: "bad_file")
-  file_name = file.header.client_file_name
 
-  reviewed = Review.of(batch_file.lines_of(content), currencies.exponents(edit tx))
+  (file_lines, exponents) = (batch_file.lines_of(content), currencies.exponents(edit tx))
+  reviewed = Review.of(file_lines, exponents)
   lines = views.lines_of(reviewed)
+  proof views.each_line_is_shown(lines, reviewed, file_lines, exponents)
   if not reviewed.is_clean() {
     summary =
       "{reviewed.refusals.size} of {lines.size.with_noun("line", "lines")} can't be imported"
     return http.json(422, json.encode(NotClean { error: summary, code: "not_clean", lines }))
   }
 
-  id = row.required(tx.execute_one<Int>("""
-    insert into {access.own_uploads(operator)} (file_name, content, shown)
-    values ({file_name}, {content}, {json.AsText(Shown.of(reviewed))}) returning id
-    """))
-
-  http.json(201, json.encode(Clean { id, totals: views.totals_of(reviewed.totals), lines }))
+  id = keep(edit tx, operator, file.header.client_file_name, content, Shown.of(reviewed))
+  totals = views.totals_of(reviewed.totals)
+  proof views.each_total_is_shown(totals, reviewed, file_lines, exponents)
+  http.json(201, json.encode(Clean { id, totals, lines }))
 }
 
+// ## Committing
+
 data Kept is Row { file_name: Text, content: Text, shown: json.AsText<Shown> }
+
+fn take_kept(edit tx: Tx, operator: SignedIn<Text>, id: Int) -> Kept {
+  error.found(tx.execute_one<Kept>("""
+    delete from {access.own_uploads(operator)} where id = {id} returning *
+    """))
+}
+
 data Committed is Json { id: Int, line_count: Int, totals: List<CurrencyTotal> }
 
 // The batch takes its upload's id, so an upload can't become two batches.
 fn commit(operator: SignedIn<Text>, edit tx: Tx, id: Int) -> Created<Committed> {
+  // What's saved is this upload's own file, converted by the exponents that it was shown with.
+  claim before ledger.commit(_, _, batch_id, _, lines, exponents) {
+    any take_kept(_, _, upload_id) returned kept {
+      upload_id == id
+        and batch_id == id
+        and batch_file.are_lines_of(lines, kept.content.lines())
+        and identical(exponents, kept.shown.value.exponents)
+    }
+  }
+
+  // Those are still the recorded ones.
+  claim before ledger.commit(_, _, _, _, _, exponents) {
+    any currencies.exponents(_) returned recorded {
+      every code, exponent in exponents { recorded.get(code) == some(exponent) }
+    }
+  }
+
+  claim if succeeds { ledger.commit returned _ }
+
   if tx.one<Int>("select id from {access.own_batches(operator)} where id = {id}") is not none {
     fail ledger.already_committed()
   }
 
-  kept = error.found(tx.execute_one<Kept>("""
-    delete from {access.own_uploads(operator)} where id = {id} returning *
-    """))
-
-  exponents = currencies.exponents(edit tx)
-  if kept.shown.value.exponents.any((code, shown) => exponents.get(code) != some(shown)) {
+  kept = take_kept(edit tx, operator, id)
+  (shown, recorded) = (kept.shown.value.exponents, currencies.exponents(edit tx))
+  if shown.any((code, exponent) => recorded.get(code) != some(exponent)) {
     fail error.conflict(
       "an exponent has changed, so upload the file again",
       code: "exponent_changed",
@@ -87,6 +158,26 @@ fn commit(operator: SignedIn<Text>, edit tx: Tx, id: Int) -> Created<Committed> 
 
   lines = batch_file.lines_of(kept.content)
   source = Source { file_name: kept.file_name, file_sha256: codec.hex(sha256.sha256(kept.content)) }
-  totals = ledger.commit(edit tx, operator, id, source, lines, exponents)
+  totals = ledger.commit(edit tx, operator, id, source, lines, shown)
   Created(Committed { id, line_count: lines.size, totals: views.totals_of(totals) })
+}
+
+// This joins the claims of `upload` to those of `commit`. By the exponents that were kept, a file
+// that was shown as clean is still clean, and each line that's saved is the one that was shown.
+pub proof fn what_is_saved_was_shown(
+  lines: [FileLine],
+  exponents: Exponents,
+  shown: [Line],
+  kept: Exponents,
+  saved: [Payment],
+) {
+  require review.may_commit(lines, exponents), views.show_each_line(shown, lines, exponents)
+  require review.are_used(kept, lines, exponents)
+  claim review.may_commit(lines, kept)
+  claim if review.are_exact(saved, lines, kept) {
+    shown.size == saved.size and every at, payment in saved { shown[at].is_of_payment(payment) }
+  }
+
+  review.used_exponents_are_enough(kept, lines, exponents)
+  review.clean_lines_are_accepted(lines, exponents)
 }

@@ -109,6 +109,22 @@ pub spec fn show_each_total(shown: [CurrencyTotal], totals: Map<Text, Total>) ->
     and every total in shown { total.is_in(totals) }
 }
 
+// The same, going by the file alone.
+pub spec fn show_totals_of(
+  shown: [CurrencyTotal],
+  lines: [FileLine],
+  exponents: Exponents,
+) -> Bool {
+  (every code: Text {
+    shown.map(total => total.currency).count_of(code) == Int(review.is_named(code, lines))
+  })
+    and every total in shown {
+      exponents.get(total.currency) == some(total.exponent)
+        and Int(total.minor_units) == review.file_total(lines, exponents, total.currency)
+        and spells(total.amount, Int(total.minor_units), total.exponent)
+    }
+}
+
 pub fn totals_of(totals: Map<Text, Total>) -> List<CurrencyTotal> {
   claim show_each_total(result, totals)
 

@@ -1,7 +1,7 @@
 // Lemmas about running totals, for the claims in review.stet.
 part of review
 
-proof fn same_totals(payments: [Payment], lines: [FileLine], exponents: Exponents) {
+pub proof fn same_totals(payments: [Payment], lines: [FileLine], exponents: Exponents) {
   require are_exact(payments, lines, exponents)
   claim every currency: Text {
     total_of(payments, currency) == file_total(lines, exponents, currency)
@@ -23,4 +23,33 @@ proof fn one_more_line(lines: [FileLine], line: FileLine, exponents: Exponents) 
 
   longer = lines + [line]
   prove every count in 0..=lines.size { longer[..count] == lines[..count] }
+}
+
+pub proof fn clean_lines_are_accepted(lines: [FileLine], exponents: Exponents) {
+  require may_commit(lines, exponents)
+  claim accepted(lines, exponents) == lines
+  claim every at in 0..lines.size { reason_at(lines, at, exponents) is none }
+
+  if lines.last() is some(last) {
+    earlier = lines[..lines.size - 1]
+    one_more_line(earlier, last, exponents)
+    clean_lines_are_accepted(earlier, exponents)
+    prove every at in 0..earlier.size { earlier[..at] == lines[..at] }
+  }
+}
+
+// A file is judged by the exponents of its own currencies alone.
+pub proof fn used_exponents_are_enough(used: Exponents, lines: [FileLine], exponents: Exponents) {
+  require are_used(used, lines, exponents)
+  claim may_commit(lines, used) == may_commit(lines, exponents)
+
+  prove every line in lines {
+    if line.entry is some(entry) { used.get(entry.currency) == exponents.get(entry.currency) }
+  }
+
+  prove every count in 0..=lines.size {
+    every currency: Text {
+      file_total(lines[..count], used, currency) == file_total(lines[..count], exponents, currency)
+    }
+  }
 }

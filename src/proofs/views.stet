@@ -1,7 +1,7 @@
-// Why sorting a review's payments and refusals by number gives the file's lines in order.
+// Lemmas that tie a reply's lines and totals to the file that was reviewed.
 part of views
 
-spec fn Line.is_of_payment(self, payment: Payment) -> Bool {
+pub spec fn Line.is_of_payment(self, payment: Payment) -> Bool {
   self is :converted(converted)
     and converted.line == payment.line_number
     and converted.currency == payment.currency
@@ -31,6 +31,7 @@ pub spec fn are_of_review(shown: [Line], reviewed: Review) -> Bool {
     and every line in shown { line.is_in(reviewed) }
 }
 
+// Sorting a review's payments and refusals by number gives the file's lines in order.
 pub proof fn each_line_is_shown(
   shown: [Line],
   reviewed: Review,
@@ -45,4 +46,23 @@ pub proof fn each_line_is_shown(
   numbers = lines.map(line => line.number)
   permutation_transitive(numbers_of(shown), reviewed.numbers(), numbers)
   permutation_sorted(numbers_of(shown), numbers, (a, b) => a < b)
+}
+
+pub proof fn each_total_is_shown(
+  shown: [CurrencyTotal],
+  reviewed: Review,
+  lines: [FileLine],
+  exponents: Exponents,
+) {
+  require review.are_exact(reviewed.payments, lines, exponents),
+    show_each_total(shown, reviewed.totals)
+  claim show_totals_of(shown, lines, exponents)
+
+  review.same_totals(reviewed.payments, lines, exponents)
+  prove every code: Text { reviewed.totals.has(code) == review.is_named(code, lines) }
+  prove every code: Text {
+    shown.map(total => total.currency).count_of(code) == reviewed.totals.keys().count_of(code)
+  } by {
+    permutation_count_of(shown.map(total => total.currency), reviewed.totals.keys(), code)
+  }
 }
