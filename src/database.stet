@@ -87,5 +87,24 @@ pub Migrations is db.Schema {
       "line_count = (select count(*) from batch_line where batch_id = batch.id)",
     ),
     jobs_sql.create_calls_table,
+
+    // A batch has as many lines as it says, and its totals are just their sums, so neither a line
+    // nor a total can be added later. Each rule that reads batch_line slows a large commit, so
+    // this one says both, and replaces the one that only counted.
+    db_rules.always(
+      "batch_adds_up",
+      "batch",
+      """
+        (select sum(lines.count) = batch.line_count
+            and bool_and(lines.minor_units is not distinct from total.minor_units)
+          from (
+            select currency, exponent, count(*) as count, sum(minor_units) as minor_units
+            from batch_line where batch_id = batch.id group by currency, exponent) lines
+          full join (
+            select currency, exponent, minor_units from batch_total where batch_id = batch.id) total
+          on total.currency = lines.currency and total.exponent = lines.exponent)
+        """,
+    ),
+    db_rules.drop("batch_has_its_lines"),
   ]
 }

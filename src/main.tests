@@ -1,5 +1,6 @@
 // These tests run the real server beside an empty database, on a simulated network and clock.
 import codec
+import error
 import json
 import keys { FakeKeys }
 import multipart
@@ -18,8 +19,9 @@ with scenarios
 // The test database accepts any client, so its password is empty.
 with Keys, KeyChecks = FakeKeys.with_keys([("DATABASE_URL", "".bytes)])
 
+const admin_settings: [Str] = ["ADMIN_NAME=root", "ADMIN_PASSWORD=the password of root"]
+
 fn with_server(scene: fn()) {
-  admin_settings = ["ADMIN_NAME=root", "ADMIN_PASSWORD=the password of root"]
   inserts: List<Sql> = ["insert into currency values ('USD', 2), ('JPY', 0)"]
   test_db.run(main, database.Migrations.steps, settings: admin_settings, inserts: inserts, scene)
 }
@@ -428,11 +430,74 @@ test "the database refuses to rewrite a committed batch" {
     expect breaks("update batch_line set minor_units = 0", "line_is_final")
     expect breaks("delete from batch_total", "total_is_kept")
     expect breaks("delete from batch_line where position = 0", "line_is_kept")
+    expect breaks("insert into batch_line values (1, 2, 4, 'USD', '5', 2, 500)", "batch_adds_up")
+    expect breaks("insert into batch_line values (1, 2, 4, 'USD', '0', 2, 0)", "batch_adds_up")
+    expect breaks("insert into batch_total values (1, 'JPY', 0, 0)", "batch_adds_up")
+    expect breaks("insert into batch_total values (1, 'JPY', 0, 5)", "batch_adds_up")
     expect breaks(
-      "insert into batch_line values (1, 2, 4, 'USD', '5', 2, 500)",
-      "batch_has_its_lines",
+      """
+        with lines as (delete from batch_line), totals as (delete from batch_total)
+        delete from batch
+        """,
+      "batch_is_kept",
     )
     expect breaks("update currency set exponent = 3 where code = 'USD'", "currency_exponent_fkey")
+
+    // The rules' triggers refuse these too, with a code in place of a rule's name.
+    expect run_sql("truncate batch cascade") fails error.Error { code: "55000", .. }
+    expect run_sql("truncate batch_total") fails error.Error { code: "55000", .. }
+    expect run_sql("truncate batch_line") fails error.Error { code: "55000", .. }
     expect rows_stored() == [1, 1, 2] and stored_units() == ["100", "200"]
+  })
+}
+
+// Stores a batch as another program might. Its dollars net to zero, and its yen come to 7.
+fn batch_with_totals(currencies: [Text], units: [Int]) -> sql.Statement {
+  """
+    with header as (
+      insert into batch select 1, id, 'a.csv', '', 4 from st_member where name = 'root'
+    ), lines as (
+      insert into batch_line values
+        (1, 0, 2, 'USD', '1', 2, 100), (1, 1, 3, 'JPY', '3', 0, 3),
+        (1, 2, 4, 'USD', '-1', 2, -100), (1, 3, 5, 'JPY', '4', 0, 4)
+    )
+    insert into batch_total
+    select 1, code, exponent, units
+    from unnest({currencies}::text[], {units}::bigint[]) total (code, units) join currency using (code)
+    """
+}
+
+test "the database takes a batch only if its totals are the sums of its lines" {
+  with_server(() => {
+    expect record(admin(), "EUR", 2).status() == 200
+    expect breaks("insert into batch select 1, id, 'a.csv', '', 1 from st_member", "batch_adds_up")
+    expect breaks(batch_with_totals([], []), "batch_adds_up")
+    expect breaks(batch_with_totals(["JPY"], [7]), "batch_adds_up")
+    expect breaks(batch_with_totals(["JPY", "USD"], [8, 0]), "batch_adds_up")
+    expect breaks(batch_with_totals(["JPY", "USD"], [0, 7]), "batch_adds_up")
+    expect breaks(batch_with_totals(["JPY", "EUR"], [7, 0]), "batch_adds_up")
+    expect breaks(batch_with_totals(["JPY", "USD", "EUR"], [7, 0, 0]), "batch_adds_up")
+    expect rows_stored() == [0, 0, 0]
+
+    run_sql(batch_with_totals(["JPY", "USD"], [7, 0]))
+    expect rows_stored() == [1, 2, 4]
+  })
+}
+
+test "a batch from before totals were checked survives that migration" {
+  earlier_steps = database.Migrations.steps[..17]
+  inserts: List<Sql> = [
+    "insert into currency values ('USD', 2), ('JPY', 0)",
+    "insert into st_member (id, name, login_name, stamp) values ('m1', 'ann', 'ann', '')",
+    """
+      with header as (insert into batch values (1, 'm1', 'a.csv', '', 2)),
+        totals as (insert into batch_total values (1, 'USD', 2, 0))
+      insert into batch_line values (1, 0, 2, 'USD', '1', 2, 100), (1, 1, 3, 'USD', '-1', 2, -100)
+      """,
+  ]
+
+  test_db.run(main, earlier_steps, settings: admin_settings, inserts: inserts, () => {
+    expect admin().get("/batches/1").int_at("lines.size") == 2
+    expect breaks("insert into batch_total values (1, 'JPY', 0, 0)", "batch_adds_up")
   })
 }
