@@ -21,6 +21,18 @@ import ./database
 import ./sessions
 import ./uploads
 
+// Only signing in is open to strangers. This covers routes that are added later too.
+claim before http.Router.adds(_, route, _) {
+  route.text == "POST /login" or route.entry is :credential | :staff
+}
+
+// Only an administrator changes currencies, or reaches accounts.
+claim before http.Router.adds(_, route, _) {
+  if route.text.contains(" /operators") or (route.writes and route.text.contains(" /currencies")) {
+    route.entry is :staff
+  }
+}
+
 fn add_routes(edit router: http.Router<Text>) {
   router.ignore_idempotency_keys()
   accounts.add_routes(edit router)

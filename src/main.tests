@@ -8,6 +8,7 @@ import sha256
 import sql
 import tasks
 import time
+import server/access_test { Customer }
 import server/db { Schema }
 import server/scenarios {
   Reply, TestClient, anonymous, as_user, becomes_true, kill, move_clock, start, wait,
@@ -166,7 +167,7 @@ test "a currency needs a plain code and an exponent from 0 to 18" {
 // ## Uploads
 
 fn send_form(client: TestClient, parts: [multipart.Part]) -> Reply {
-  form = multipart.encode(parts)
+  form = multipart.encode(parts) catch _ { panic("a test's form is well formed") }
   client.with_header("content-type", form.content_type)
     .call_with_bytes("POST", "/uploads", form.body)
 }
@@ -500,4 +501,55 @@ test "a batch from before totals were checked survives that migration" {
     expect admin().get("/batches/1").int_at("lines.size") == 2
     expect breaks("insert into batch_total values (1, 'JPY', 0, 0)", "batch_adds_up")
   })
+}
+
+// ## Every route
+
+fn change_password(client: TestClient, name: Str) -> TestClient {
+  password = "the password of {name}"
+  change = json.object().text("old_password", password).text("new_password", password).finish()
+  as_user(name).with_login(client.post("/password", change))
+}
+
+// Returns a session of this account's for each way that its owner can end one.
+fn ended_sessions(name: Str) -> List<TestClient> {
+  before_new_password = log_in(name)
+  here = change_password(log_in(name), name)
+  other_desk = log_in(name)
+  expect here.delete("/sessions/others").status() == 204
+  expect here.post("/logout", "").status() == 204
+  [before_new_password, other_desk, here]
+}
+
+fn disabled_session(root: TestClient, name: Str) -> TestClient {
+  id = root.post("/operators", credentials(name)).text_at("id")
+  session = log_in(name)
+  expect root.post("/operators/{id}/disable", "").status() == 204
+  session
+}
+
+fn set_up_operator(name: Str) -> Customer {
+  _ = add_operator(name)
+  var shut_out = ended_sessions(name)
+  (root, operator) = (admin(), log_in(name))
+  shut_out.push(disabled_session(root, "former {name}"))
+  shut_out.push(anonymous())
+
+  _ = import_batch(operator, "USD,1.5\nJPY,2")
+  _ = upload_id(operator, "USD,3")
+  expect record(root, "BHD", 3).status() == 200
+  Customer {
+    people: [operator],
+    staff: [root],
+    staff_only: ["/operators/*", "PUT /currencies/:code"],
+    refused: shut_out.map(client => (copy client, "/* except /login")),
+    never_changes: [([operator], "select * from currency")],
+  }
+}
+
+// This finds the routes by itself, so it covers those that are added later.
+test "each route refuses strangers, ended sessions, and operators who reach for what isn't theirs" {
+  set_time_limit(5m)
+  shared: List<access_test.Exception> = [:shared("GET /batches/*"), :shared("GET /currencies")]
+  access_test.run(with_server, set_up_operator, shared, read_rows: test_db.rows)
 }
