@@ -10,6 +10,7 @@ import tasks
 import time
 import server/access_test { Customer }
 import server/db { Schema }
+import server/request_search
 import server/scenarios {
   Reply, TestClient, anonymous, as_user, becomes_true, kill, move_clock, start, wait,
 }
@@ -323,6 +324,24 @@ test "when a commit races a change of exponent, just one of them happens" {
   })
 }
 
+test "a commit that races the end of its session is imported if it says so, and otherwise not" {
+  with_server(() => {
+    (left_behind, here) = (add_operator("ann"), log_in("ann"))
+    id = upload_id(left_behind, "USD,1")
+    statuses = simulate(only: [], () => tasks.map_index(2, i => {
+      if i == 0 {
+        commit(left_behind, id).status()
+      } else {
+        here.delete("/sessions/others").status()
+      }
+    }))
+
+    expect statuses == if rows_stored() == [0, 0, 0] { [401, 204] } else { [201, 204] }
+    expect not is_signed_in(left_behind)
+    expect commit(here, id).status() == if statuses[0] == 201 { 409 } else { 201 }
+  })
+}
+
 test "whatever fails during a commit, the batch is whole or absent, and a retry imports it once" {
   set_time_limit(5m)
   with_server(() => {
@@ -452,6 +471,16 @@ test "the database refuses to rewrite a committed batch" {
   })
 }
 
+test "a commit checks its file again, and one that's refused leaves nothing behind" {
+  with_server(() => {
+    ann = add_operator("ann")
+    id = upload_id(ann, "USD,1\nJPY,9223372036854775807")
+    run_sql("update upload set content = content || {each("JPY,1", "USD,1.000")}")
+    expect commit(ann, id).text_at("code") == "not_clean"
+    expect rows_stored() == [0, 0, 0] and uploads_kept() == 1
+  })
+}
+
 // Stores a batch as another program might. Its dollars net to zero, and its yen come to 7.
 fn batch_with_totals(currencies: [Text], units: [Int]) -> sql.Statement {
   """
@@ -552,4 +581,139 @@ test "each route refuses strangers, ended sessions, and operators who reach for 
   set_time_limit(5m)
   shared: List<access_test.Exception> = [:shared("GET /batches/*"), :shared("GET /currencies")]
   access_test.run(with_server, set_up_operator, shared, read_rows: test_db.rows)
+}
+
+test "no sequence of requests breaks one of the database's rules, or gets a 500" (
+  seed: request_search.Seed,
+) {
+  set_time_limit(5m)
+  request_search.run(with_server, seed, set_up_operator, requests: 40)
+}
+
+// ## A plain model of uploads, commits and exponents
+
+type Who = ann | bo
+type Places = Int where 0 <= it <= 2
+type Pick = Int where 0 <= it <= 2
+
+table Coin | code: Str {
+  dollar   | "USD"
+  yen      | "JPY"
+}
+
+// Its value is `digits` / 10^`places`.
+table Amount | text: Str              | digits: Int               | places: Int {
+  one        | "1"                    | 1                         | 0
+  minus_one  | "-1"                   | -1                        | 0
+  half       | "0.5"                  | 5                         | 1
+  most       | "92233720368547758.07" | 9_223_372_036_854_775_807 | 2
+}
+
+data ModelLine { coin: Coin, amount: Amount }
+
+// A commit picks one of the latest uploads.
+type Action =
+  | upload(Who, ModelLine, ModelLine?)
+  | commit(Who, Pick)
+  | record(Coin, Places)
+  | restart
+
+type Actions = List<Action> where it.size <= 16
+
+data ModelUpload { id: Int, owner: Who, coins: List<Coin>, exponents: [Int; 2], units: List<Int> }
+
+data Model {
+  exponents: [Int; 2] = [2, 0],
+  uploads: List<ModelUpload> = [],
+  committed: List<ModelUpload> = [],
+}
+
+// Returns none if the batch has to be refused.
+fn Model.convert(self, lines: [ModelLine]) -> List<Int>? {
+  var totals = [0, 0], converted = List<Int>()
+  for line in lines {
+    coin = Int(line.coin)
+    if line.amount.places > @exponents[coin] { return none }
+    units = try line.amount.digits.checked_mul(Int(10).pow(@exponents[coin] - line.amount.places))
+    totals[coin] = try totals[coin].checked_add(units)
+    converted.push(units)
+  }
+
+  converted
+}
+
+fn units_in(reply: Reply) -> List<Int> {
+  List.filled_by(reply.int_at("lines.size"), at => at).map(at => {
+    reply.text_at("lines.{at}.minor_units").to_int() else panic("minor units are a number")
+  })
+}
+
+fn Model.upload(edit self, client: TestClient, owner: Who, lines: [ModelLine]) {
+  reply = upload(client, lines.map(line => "{line.coin.code},{line.amount.text}").join("\n"))
+  units = @convert(lines) else {
+    expect reply.status() == 422
+    return
+  }
+
+  expect reply.status() == 201 and units_in(reply) == units
+  coins = lines.map(line => line.coin)
+  @uploads.push(ModelUpload { id: reply.int_at("id"), owner, coins, exponents: @exponents, units })
+}
+
+fn Model.commit(edit self, client: TestClient, who: Who, pick: Pick) {
+  if @uploads.is_empty() { return }
+  picked = @uploads[@uploads.size - 1 - pick % @uploads.size]
+  reply = commit(client, picked.id)
+  if who != picked.owner {
+    expect reply.status() == 404
+  } else if @committed.has(picked) {
+    expect reply.text_at("code") == "already_committed"
+  } else if picked.coins.any(coin => picked.exponents[Int(coin)] != @exponents[Int(coin)]) {
+    expect reply.text_at("code") == "exponent_changed"
+  } else {
+    expect reply.status() == 201
+    @committed.push(picked)
+  }
+}
+
+fn Model.record(edit self, root: TestClient, coin: Coin, exponent: Places) {
+  reply = record(root, coin.code, exponent)
+  if exponent != @exponents[Int(coin)] and @committed.any(batch => batch.coins.has(coin)) {
+    expect reply.text_at("code") == "exponent_in_use"
+  } else {
+    expect reply.status() == 200
+    @exponents[Int(coin)] = exponent
+  }
+}
+
+test "the server agrees with a plain model" (actions: Actions) {
+  set_time_limit(5m)
+  with_server(() => {
+    (root, clients) = (admin(), [add_operator("ann"), add_operator("bo")])
+    var model = Model {}
+
+    // There's something to commit from the start, which nets to zero.
+    model.upload(clients[0], :ann, [
+      ModelLine { coin: :dollar, amount: :one },
+      ModelLine { coin: :dollar, amount: :minus_one },
+    ])
+    for action in actions {
+      match action {
+        :upload(who, first, second) => {
+          lines: List<ModelLine> = if second is some(line) { [first, line] } else { [first] }
+          model.upload(clients[Int(who)], who, lines)
+        }
+        :commit(who, pick) => model.commit(clients[Int(who)], who, pick)
+        :record(coin, exponent) => model.record(root, coin, exponent)
+        :restart => restart_after(1s)
+      }
+    }
+
+    expect root.get("/batches").int_at("items.size") == model.committed.size
+    expect stored_units().size == model.committed.sum(batch => batch.units.size)
+    for batch in model.committed {
+      stored = root.get("/batches/{batch.id}")
+      expect stored.text_at("operator") == batch.owner.name and units_in(stored) == batch.units
+    }
+  })
 }
