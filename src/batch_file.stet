@@ -93,9 +93,6 @@ pub fn lines_of(file: Str) -> List<FileLine> {
 
   var lines = List<FileLine>()
   for index in 1..texts.size {
-    invariant lines.size == body_of(texts[..index]).size
-    invariant are_in_order(lines) and every line in lines { line.number <= index }
-
     text = texts[index]
     if text.is_empty() { continue }
     if lines.size == max_lines {

@@ -136,10 +136,6 @@ pub fn totals_of(totals: Map<Text, Total>) -> List<CurrencyTotal> {
   })
 
   prove shown.map(total => total.currency) == totals.keys()
-  prove every total in shown { total.is_in(totals) }
-  spec unsorted = shown
   shown.sort_by(total => total.currency[..])
-  prove is_permutation(shown, unsorted)
-  proof permutation_map(shown, unsorted, total => total.currency)
   shown
 }

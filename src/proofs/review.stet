@@ -34,7 +34,6 @@ pub proof fn clean_lines_are_accepted(lines: [FileLine], exponents: Exponents) {
     earlier = lines[..lines.size - 1]
     one_more_line(earlier, last, exponents)
     clean_lines_are_accepted(earlier, exponents)
-    prove every at in 0..earlier.size { earlier[..at] == lines[..at] }
   }
 }
 
@@ -42,10 +41,6 @@ pub proof fn clean_lines_are_accepted(lines: [FileLine], exponents: Exponents) {
 pub proof fn used_exponents_are_enough(used: Exponents, lines: [FileLine], exponents: Exponents) {
   require are_used(used, lines, exponents)
   claim may_commit(lines, used) == may_commit(lines, exponents)
-
-  prove every line in lines {
-    if line.entry is some(entry) { used.get(entry.currency) == exponents.get(entry.currency) }
-  }
 
   prove every count in 0..=lines.size {
     every currency: Text {

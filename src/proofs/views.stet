@@ -44,7 +44,6 @@ pub proof fn each_line_is_shown(
   claim show_each_line(shown, lines, exponents)
 
   numbers = lines.map(line => line.number)
-  permutation_transitive(numbers_of(shown), reviewed.numbers(), numbers)
   permutation_sorted(numbers_of(shown), numbers, (a, b) => a < b)
 }
 
