@@ -540,33 +540,43 @@ fn change_password(client: TestClient, name: Str) -> TestClient {
   as_user(name).with_login(client.post("/password", change))
 }
 
-// Returns a session of this account's for each way that its owner can end one.
-fn ended_sessions(name: Str) -> List<TestClient> {
-  before_new_password = log_in(name)
-  here = change_password(log_in(name), name)
-  other_desk = log_in(name)
-  expect here.delete("/sessions/others").status() == 204
-  expect here.post("/logout", "").status() == 204
-  [before_new_password, other_desk, here]
-}
+// Returns a session for each way to end one. Each has its own account, so that one way can't cover
+// for another.
+fn ended_sessions(root: TestClient, name: Str) -> List<TestClient> {
+  signed_out = add_operator("{name} 1")
+  expect signed_out.post("/logout", "").status() == 204
 
-fn disabled_session(root: TestClient, name: Str) -> TestClient {
-  id = root.post("/operators", credentials(name)).text_at("id")
-  session = log_in(name)
+  left_behind = add_operator("{name} 2")
+  expect log_in("{name} 2").delete("/sessions/others").status() == 204
+
+  before_new_password = add_operator("{name} 3")
+  expect is_signed_in(change_password(log_in("{name} 3"), "{name} 3"))
+
+  id = root.post("/operators", credentials("{name} 4")).text_at("id")
+  disabled = log_in("{name} 4")
   expect root.post("/operators/{id}/disable", "").status() == 204
-  session
+  [signed_out, left_behind, before_new_password, disabled]
 }
 
-fn set_up_operator(name: Str) -> Customer {
-  _ = add_operator(name)
-  var shut_out = ended_sessions(name)
-  (root, operator) = (admin(), log_in(name))
-  shut_out.push(disabled_session(root, "former {name}"))
-  shut_out.push(anonymous())
-
+fn do_some_work(root: TestClient, operator: TestClient) {
   _ = import_batch(operator, "USD,1.5\nJPY,2")
   _ = upload_id(operator, "USD,3")
   expect record(root, "BHD", 3).status() == 200
+}
+
+fn set_up_operator(name: Str) -> Customer {
+  (root, operator) = (admin(), add_operator(name))
+  do_some_work(root, operator)
+  Customer { people: [operator], staff: [root] }
+}
+
+fn set_up_with_ended_sessions(name: Str) -> Customer {
+  root = admin()
+  shut_out = ended_sessions(root, name) + [anonymous()]
+
+  // The test needs to see a change of password that works.
+  operator = change_password(add_operator(name), name)
+  do_some_work(root, operator)
   Customer {
     people: [operator],
     staff: [root],
@@ -580,14 +590,14 @@ fn set_up_operator(name: Str) -> Customer {
 test "each route refuses strangers, ended sessions, and operators who reach for what isn't theirs" {
   set_time_limit(5m)
   shared: List<access_test.Exception> = [:shared("GET /batches/*"), :shared("GET /currencies")]
-  access_test.run(with_server, set_up_operator, shared, read_rows: test_db.rows)
+  access_test.run(with_server, set_up_with_ended_sessions, shared, read_rows: test_db.rows)
 }
 
 test "no sequence of requests breaks one of the database's rules, or gets a 500" (
   seed: request_search.Seed,
 ) {
   set_time_limit(5m)
-  request_search.run(with_server, seed, set_up_operator, requests: 40)
+  request_search.run(with_server, seed, set_up_operator, requests: 60)
 }
 
 // ## A plain model of uploads, commits and exponents
