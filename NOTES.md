@@ -22,7 +22,8 @@
 2. An amount with too many fractional digits, or a sign or separator outside the grammar, is
    refused. It's never rounded or guessed at.
 3. No currency's running total leaves signed 64 bits at any line of a committed batch.
-4. A batch is imported whole or not at all. A refused batch leaves no lines behind.
+4. A batch is imported whole or not at all. A refused batch leaves no lines behind, and an imported
+   one has a total for each of its currencies, which is the sum of those lines.
 5. What I commit is what I was shown, and it's imported once, however often I ask.
 6. What was imported, by whom and when, never changes afterward.
 7. Only someone who is signed in can import or look, only an administrator sets exponents, and a

@@ -67,15 +67,38 @@ Proved, for every input:
 - An amount converts to its exact value, unless it's outside the grammar, has more fractional digits
   than the exponent (even zeros) or doesn't fit in 64 bits. In just those cases it's refused.
 - Converting back gives the same number, with exactly as many fractional digits as the exponent.
+- A file's text is read as a batch exactly when it has the header and 1 to 10,000 lines that aren't
+  empty. Each of those is read once and in order, with its own number, text and cells. What a cell
+  is comes from the csv library's definition of RFC 4180.
 - Given a file's lines and the exponents, a batch is clean exactly when every line converts and every
   currency's running total stays within signed 64 bits at every line.
+- If an upload gets as far as showing its lines, it's answered with 201 when it's clean, and otherwise
+  with 422. The value that's sent as JSON has each line once and in order, with its own amount or
+  reason. A clean one's also has one total for each of its currencies, even if that nets to zero.
+- Only a clean file is passed on to be kept, together with the exponents that it was shown with.
+- A commit converts the kept file by the kept exponents, and only if they're the ones that it has
+  just looked up. So if the database gives back what was kept, each line is the one that was shown.
 - The value that a commit hands to the database library is a clean batch: one exact amount for each
-  line, in order, and totals that add up. A batch that's refused adds nothing to that value.
+  line, in order, and for each of its currencies one total, which adds up and has its lines'
+  exponent. A batch that's refused adds nothing to that value.
+- Every route but `POST /login` asks for a session. Those under /operators, and those that write
+  under /currencies, ask for an administrator's. That covers routes that are added later.
 
-Checked at run time, by the database: a batch has as many lines as it says, its rows are never updated
-or deleted, and an exponent can't change under a committed line.
+The proofs stop at the libraries and at SQL. They don't say which rows a statement reads or writes,
+or that the server library judges a session rightly, and they don't rule out a request that fails.
 
-Only tested: splitting a file into lines and cells, looking up the exponents, which reason a line is
-shown, the replies, signing in and ending sessions, who may do what, and the audit view. So is saving:
-that a commit stores what was shown, whole and once, through races, crashes and lost replies.
-test/largest.py sends the built server the largest files, and checks a batch against Python's fractions.
+Checked at run time, by the database, whichever program writes: a batch has as many lines as it says,
+and its totals are just the sums of those lines. Its rows are never updated, deleted or added to, and
+an exponent can't change under a committed line.
+
+Only tested:
+- That a valid request is accepted, reading the form, looking up the exponents, the reply to a commit,
+  and the audit view. Generated sequences of uploads, commits, changes of exponent and restarts are
+  compared with a plain model.
+- Saving: that an upload comes back as it was kept, and that a commit stores it whole and once,
+  through races, crashes and lost replies.
+- Signing in, ending sessions, and who may commit an upload. Every route but `POST /login` is tried
+  with no session, and with one that was ended by signing out, from another desk, by a new password
+  or by disabling the account. A session that has timed out is tried on one route.
+- test/largest.py sends the built server the largest files, and checks a batch against Python's
+  fractions.
