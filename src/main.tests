@@ -119,6 +119,22 @@ test "when two desks end each other's sessions at once, whoever is told it worke
   })
 }
 
+test "an administrator's session that's ended during its request adds no operator" {
+  with_server(() => {
+    (left_behind, here) = (admin(), admin())
+    (added, _) = tasks.all(
+      () => left_behind.with_slow_body(1s).post("/operators", credentials("eve")),
+      () => {
+        wait(200ms)
+        expect here.delete("/sessions/others").status() == 204
+      },
+    )
+
+    expect added.status() == 401
+    expect anonymous().post("/login", credentials("eve")).status() == 401
+  })
+}
+
 test "a session ends after half an hour unused, and after twelve hours in any case" {
   with_server(() => {
     (left_behind, in_use) = (add_operator("ann"), log_in("ann"))
