@@ -12,7 +12,7 @@ import server/access_test { Customer }
 import server/db { Schema }
 import server/request_search
 import server/scenarios {
-  Reply, TestClient, anonymous, as_user, becomes_true, kill, move_clock, start, wait,
+  Reply, TestClient, anonymous, as_user, becomes_true, kill, move_clock, served_routes, start, wait,
 }
 import server/test_db
 
@@ -550,10 +550,13 @@ test "a batch from before totals were checked survives that migration" {
 
 // ## Every route
 
-fn change_password(client: TestClient, name: Str) -> TestClient {
+fn same_password(name: Str) -> Text {
   password = "the password of {name}"
-  change = json.object().text("old_password", password).text("new_password", password).finish()
-  as_user(name).with_login(client.post("/password", change))
+  json.object().text("old_password", password).text("new_password", password).finish()
+}
+
+fn change_password(client: TestClient, name: Str) -> TestClient {
+  as_user(name).with_login(client.post("/password", same_password(name)))
 }
 
 // Returns a session for each way to end one. Each has its own account, so that one way can't cover
@@ -607,6 +610,69 @@ test "each route refuses strangers, ended sessions, and operators who reach for 
   set_time_limit(5m)
   shared: List<access_test.Exception> = [:shared("GET /batches/*"), :shared("GET /currencies")]
   access_test.run(with_server, set_up_with_ended_sessions, shared, read_rows: test_db.rows)
+}
+
+// Sends a request that works for a live administrator. Each has a body, so that it can be slow.
+fn send_write(client: TestClient, route: Str, upload_to_commit: Int, operator_id: Str) -> Reply {
+  match route {
+    "POST /logout" => client.post("/logout", `{}`)
+    "POST /password" => client.post("/password", same_password("root"))
+    "DELETE /sessions/others" => client.call("DELETE", "/sessions/others", `{}`)
+    "POST /operators" => client.post("/operators", credentials("eve"))
+    "POST /operators/:id/disable" => client.post("/operators/{operator_id}/disable", `{}`)
+    "PUT /currencies/:code" => record(client, "BHD", 3)
+    "POST /uploads" => upload(client, "USD,1")
+    "POST /uploads/:id/commit" => client.post("/uploads/{upload_to_commit}/commit", `{}`)
+    else => panic("add a request for {route} here")
+  }
+}
+
+fn saved_rows() -> List<Text> {
+  column("""
+    select st_member::text from st_member
+    union all select sum::text from st_session
+    union all select currency::text from currency
+    union all select upload::text from upload
+    union all select batch::text from batch
+    order by 1
+    """)
+}
+
+type Ending = signing_out | from_another_desk | new_password
+
+fn Ending.end(self, session: TestClient, other_desk: TestClient) {
+  match self {
+    :signing_out => expect session.post("/logout", "").status() == 204
+    :from_another_desk => expect other_desk.delete("/sessions/others").status() == 204
+    :new_password => expect is_signed_in(change_password(other_desk, "root"))
+  }
+}
+
+// This asks the server for its routes, so it fails for a new one until `send_write` has it.
+test "no route saves anything for a session that ends while its request is arriving" {
+  set_time_limit(5m)
+  ending = each(Ending.all)
+  with_server(() => {
+    operator_id = admin().post("/operators", credentials("ann")).text_at("id")
+    id = upload_id(admin(), "USD,2")
+    for (method, path) in served_routes() {
+      route = "{method} {path}"
+      if method == "GET" or route == "POST /login" { continue }
+
+      (left_behind, here) = (admin(), admin())
+      (late, saved_at_end) = tasks.all(
+        () => send_write(left_behind.with_slow_body(1s), route, id, operator_id),
+        () => {
+          wait(200ms)
+          ending.end(left_behind, here)
+          saved_rows()
+        },
+      )
+
+      expect (route, late.status()) == (route, 401) and saved_rows() == saved_at_end
+      expect send_write(admin().with_slow_body(1s), route, id, operator_id).status() < 300
+    }
+  })
 }
 
 test "no sequence of requests breaks one of the database's rules, or gets a 500" (
