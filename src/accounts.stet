@@ -1,5 +1,7 @@
 // Signing in, and the accounts that administrators manage.
+import error
 import json { Json }
+import unicode
 import server/account { Password }
 import server/db { Tx }
 import server/http { Anyone, NoLimit, Request, Response, SignedIn, Staff }
@@ -54,9 +56,16 @@ fn change_password(caller: SignedIn<Text>, request: Request, change: PasswordCha
   )
 }
 
+// The account is added in the administrator's own transaction, which fails once their session has
+// ended. `members.sign_up` is for public routes, and wouldn't check that.
 fn add_operator(_: Staff<Text>, request: Request) -> Response {
-  login = members.login_in(request, "name")
-  members.sign_up(request, login, accounts, (_, added) => account_reply(201, added.to_member()))
+  (name, password) = (account.text_in(request, "name"), account.text_in(request, "password"))
+  is_own_name = unicode.name_key(password) == unicode.name_key(name)
+  error.check(not is_own_name, "a password can't be the operator's name", code: "bad_password")
+
+  hash = members.hash_password(password, accounts)
+  added = db.transaction(tx => members.add_account(edit tx, name, hash, accounts).to_member())
+  account_reply(201, added)
 }
 
 data AccountList is Json { items: List<Account> }

@@ -80,6 +80,25 @@ test "only an administrator adds, lists and disables operators" {
   })
 }
 
+test "a new operator needs a plain name, and a password that isn't easy to guess" {
+  with_server(() => {
+    root = admin()
+    for password in ["7 chars", "iloveyou", "Åsa Lindqvist", "åSA lINDQVIST"] {
+      body = json.object().text("name", "Åsa Lindqvist").text("password", password).finish()
+      refused = root.post("/operators", body)
+      expect refused.status() == 400 and refused.text_at("code") == "bad_password"
+    }
+
+    for name in ["", "ann ", "a\u{200b}nn"] {
+      expect root.post("/operators", credentials(name)).text_at("code") == "bad_name"
+    }
+
+    expect root.get("/operators").int_at("items.size") == 1
+    expect root.post("/operators", "name=ann&password=the+password+of+ann", :form).status() == 201
+    expect is_signed_in(log_in("ann"))
+  })
+}
+
 test "a new password shuts out whoever knew the old one" {
   with_server(() => {
     (ann, other_desk) = (add_operator("ann"), log_in("ann"))
@@ -669,7 +688,9 @@ test "no route saves anything for a session that ends while its request is arriv
         },
       )
 
-      expect (route, late.status()) == (route, 401) and saved_rows() == saved_at_end
+      // Signing out has nothing left to do, and says that it's done.
+      status = if route == "POST /logout" { 204 } else { 401 }
+      expect (route, late.status()) == (route, status) and saved_rows() == saved_at_end
       expect send_write(admin().with_slow_body(1s), route, id, operator_id).status() < 300
     }
   })
