@@ -12,7 +12,8 @@ import server/access_test { Customer }
 import server/db { Schema }
 import server/request_search
 import server/scenarios {
-  Reply, TestClient, anonymous, as_user, becomes_true, kill, move_clock, served_routes, start, wait,
+  Reply, TestClient, anonymous, as_user, becomes_true, fill_in_path, kill, move_clock,
+  served_routes, start, wait,
 }
 import server/test_db
 
@@ -165,6 +166,18 @@ test "a session ends after half an hour unused, and after twelve hours in any ca
 
     move_clock(25m)
     expect not is_signed_in(in_use)
+  })
+}
+
+test "ending other sessions also ends one that's just about to time out" {
+  with_server(() => {
+    _ = add_operator("ann")
+    for unused_for in [29m, 30m - 1s, 30m, 30m + 1s, 31m] {
+      left_behind = log_in("ann")
+      move_clock(unused_for)
+      expect log_in("ann").delete("/sessions/others").status() == 204
+      expect not is_signed_in(left_behind)
+    }
   })
 }
 
@@ -629,6 +642,28 @@ test "each route refuses strangers, ended sessions, and operators who reach for 
   set_time_limit(5m)
   shared: List<access_test.Exception> = [:shared("GET /batches/*"), :shared("GET /currencies")]
   access_test.run(with_server, set_up_with_ended_sessions, shared, read_rows: test_db.rows)
+}
+
+fn routes_that_accept(client: TestClient) -> List<Text> {
+  served_routes()
+    .filter(
+      ((method, path)) => client.call(method, fill_in_path(path, ["1"])[0], "").status() != 401
+    )
+    .map(((method, path)) => "{method} {path}")
+}
+
+test "each route refuses a session that has timed out, whether unused or too old" {
+  with_server(() => {
+    (unused, too_old) = (admin(), admin())
+    for turn in 1..=28 {
+      move_clock(25m)
+      expect is_signed_in(too_old)
+      if turn == 2 { expect routes_that_accept(unused) == ["POST /login"] }
+    }
+
+    move_clock(25m)
+    expect routes_that_accept(too_old) == ["POST /login"]
+  })
 }
 
 // Sends a request that works for a live administrator. Each has a body, so that it can be slow.
