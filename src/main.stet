@@ -26,7 +26,7 @@ claim before http.Router.adds(_, route, _) {
   route.text == "POST /login" or route.entry is :credential | :staff
 }
 
-// Only an administrator changes currencies, or reaches accounts.
+// The routes under /operators, and those that write under /currencies, are an administrator's.
 claim before http.Router.adds(_, route, _) {
   if route.text.contains(" /operators") or (route.writes and route.text.contains(" /currencies")) {
     route.entry is :staff

@@ -305,6 +305,7 @@ test "an upload is imported when its own operator commits it, and only once" {
 
     committed = commit(ann, id)
     expect committed.status() == 201 and committed.text_at("totals.1.minor_units") == "123443"
+    expect committed.int_at("id") == id and committed.int_at("line_count") == 3
     expect commit(ann, id).text_at("code") == "already_committed"
     expect stored_units() == ["123450", "-9223372036854775808", "-7"]
     expect uploads_kept() == 0
