@@ -1,6 +1,14 @@
 # Notes
 
 ## Open questions
+- **How is an administrator shut out?** Today nobody can: disabling one gets 403 `outranked`, even
+  from another administrator. So one who leaves, or whose password is stolen, keeps their access.
+  The alternative is to let administrators disable each other, and then a stolen account could too.
+- **May an administrator know an operator's password?** They choose the first one, and nothing makes
+  the operator change it. Until they do, the administrator can import in their name, and the audit
+  view can't tell. The alternative is an invitation, with which the operator chooses their own.
+- **How much may one operator upload?** We set no limit on the number of uploads, each of up to
+  1 MiB and kept for a day, so a signed-in script could fill the disk. A quota needs a number.
 - **What is the grammar of an amount?** SPEC.md speaks of a declared grammar and doesn't give one.
   We took the narrowest that fits its examples: an optional `-`, digits, and optionally a `.` with
   more digits. Leading zeros and `-0` are accepted, since their value isn't in doubt.
@@ -27,7 +35,7 @@
 5. What I commit is what I was shown, and it's imported once, however often I ask.
 6. What was imported, by whom and when, never changes afterward.
 7. Only someone who is signed in can import or look, only an administrator sets exponents, and a
-   session that I've ended can do nothing.
+   session that I've ended can start nothing, and saves nothing that it had started.
 
 ## Other rules
 - A refused line adds nothing to its currency's running total, so later lines are judged without it.
@@ -42,8 +50,12 @@
   commit gets 409 `exponent_changed`, and the file has to be uploaded again.
 - Changing an exponent that a committed batch uses gets 409 `exponent_in_use`.
 - An `idempotency-key` header is ignored. An upload that's sent twice makes two uploads.
-- A session ends after 30 minutes unused, or 12 hours after signing in.
+- A session ends after 30 minutes unused, or 12 hours after signing in. An account has at most 20,
+  and another sign-in ends the one that has been unused longest.
+- A read that had already begun when its session ended may still be answered.
+- Large commits take turns. If dozens come at once, some may get 503, and can be sent again.
 - An administrator can do all that an operator can. To add another, restart with a new `ADMIN_NAME`.
-- An administrator chooses an operator's first password, so could act as them until they change it.
+- A password has at least 8 characters and isn't a well-known one. A first password also can't be
+  the account's name.
 - Accounts are never removed or renamed, and a disabled one stays disabled. Someone who forgets
   their password needs a new account.
