@@ -480,6 +480,26 @@ test "a committed batch reads back as it was shown, even once its operator is di
   })
 }
 
+test "a session that's ended during a read isn't shown a later batch" {
+  path = each("/batches", "/batches/1", "/currencies", "/operators")
+  name = if path == "/operators" { "root" } else { "ann" }
+  with_server(() => {
+    _ = add_operator("ann")
+    (left_behind, here) = (log_in(name), log_in(name))
+    (late, _) = tasks.all(
+      () => left_behind.with_slow_body(1s).call("GET", path, `{}`),
+      () => {
+        wait(200ms)
+        expect here.delete("/sessions/others").status() == 204
+        expect import_batch(here, "USD,1234.5") == 1
+      },
+    )
+
+    expect late.status() == 401 and not late.contains("123450")
+    expect here.with_slow_body(1s).call("GET", path, `{}`).status() == 200
+  })
+}
+
 fn run_sql(statement: sql.Statement) {
   with db.Pool = db.new_pool(), db.Db = test_db.of_scene() {
     db.transaction(tx => tx.execute(statement))
