@@ -12,7 +12,7 @@ import server/access_test { Customer }
 import server/db { Schema }
 import server/request_search
 import server/scenarios {
-  Reply, TestClient, anonymous, as_user, becomes_true, fill_in_path, kill, move_clock,
+  Call, Reply, TestClient, anonymous, as_user, becomes_true, fill_in_path, kill, move_clock,
   served_routes, start, wait,
 }
 import server/test_db
@@ -713,13 +713,14 @@ fn saved_rows() -> List<Text> {
     """)
 }
 
-type Ending = signing_out | from_another_desk | new_password
+type Ending = signing_out | from_another_desk | new_password | timing_out
 
 fn Ending.end(self, session: TestClient, other_desk: TestClient) {
   match self {
     :signing_out => expect session.post("/logout", "").status() == 204
     :from_another_desk => expect other_desk.delete("/sessions/others").status() == 204
     :new_password => expect is_signed_in(change_password(other_desk, "root"))
+    :timing_out => move_clock(12h)
   }
 }
 
@@ -729,12 +730,12 @@ test "no route saves anything for a session that ends while its request is arriv
   ending = each(Ending.all)
   with_server(() => {
     operator_id = admin().post("/operators", credentials("ann")).text_at("id")
-    id = upload_id(admin(), "USD,2")
     for (method, path) in served_routes() {
       route = "{method} {path}"
       if method == "GET" or route == "POST /login" { continue }
 
       (left_behind, here) = (admin(), admin())
+      id = upload_id(here, "USD,2")
       (late, saved_at_end) = tasks.all(
         () => send_write(left_behind.with_slow_body(1s), route, id, operator_id),
         () => {
@@ -748,6 +749,81 @@ test "no route saves anything for a session that ends while its request is arriv
       status = if route == "POST /logout" { 204 } else { 401 }
       expect (route, late.status()) == (route, status) and saved_rows() == saved_at_end
       expect send_write(admin().with_slow_body(1s), route, id, operator_id).status() < 300
+    }
+  })
+}
+
+// A write shows something even when it's refused: a file's lines, that a name or an exponent is in
+// use, or that a guess at the password is wrong.
+fn prying_call(client: TestClient, method: Str, pattern: Str) -> Call {
+  path = pattern.replace(":id", "1").replace(":code", "USD")
+  match "{method} {pattern}" {
+    "POST /uploads" => {
+      // This is larger than any other route's body may be.
+      file = "currency,amount\nUSD,1\nUSD,1.{"0".repeat(70_000)}\n"
+      part = "content-disposition: form-data; name=file; filename=a.csv\r\n\r\n{file}"
+      client.with_header("content-type", "multipart/form-data; boundary=edge")
+        .new_request(method, path, "--edge\r\n{part}\r\n--edge--\r\n")
+    }
+    "POST /operators" => client.new_request(method, path, credentials("root"))
+    "POST /password" => client.new_request(method, path, same_password("nobody"))
+    "PUT /currencies/:code" => client.new_request(method, path, `{"exponent":3}`)
+    else => client.new_request(method, path, `{}`)
+  }
+}
+
+type Framing = by_length | in_chunks
+
+fn Framing.bytes_of(self, call: Call) -> List<u8> {
+  var text = "{call.method} {call.path} HTTP/1.1\r\nhost: 127.0.0.1\r\nconnection: close\r\n"
+  for (name, value) in call.headers { text += "{name}: {value}\r\n" }
+  if not text.contains("content-type") { text += "content-type: application/json\r\n" }
+
+  (body, size) = (call.body, call.body.size)
+  text += match self {
+    :by_length => "content-length: {size}\r\n\r\n{body}"
+    :in_chunks => "transfer-encoding: chunked\r\n\r\n{size.hex(1)}\r\n{body}\r\n0\r\n\r\n"
+  }
+
+  text.into_bytes()
+}
+
+// Holds back a request's last byte until `meanwhile` has run. Returns the reply's status and body.
+fn send_around(request: [u8], meanwhile: fn()) -> (Text, Text) {
+  expect scenarios.write_bytes("desk", request[..request.size - 1], 100ms).bytes().is_empty()
+  meanwhile()
+  reply = scenarios.write_bytes("desk", request.last_items(1), 5s).bytes().utf8_lossy()
+  scenarios.close("desk")
+  (reply.words().get(1) else "no reply", reply.cut_text("\r\n\r\n").1 else "")
+}
+
+fn is_only_an_error(body: Str) -> Bool {
+  json.parse(body).root().entries().all(entry => entry.name is "error" | "code")
+}
+
+fn routes_with_a_session() -> List<(Text, Text)> {
+  routes = served_routes().filter(((_, path)) => path != "/login")
+  routes + routes.filter(((method, _)) => method == "GET").map(((_, path)) => ("HEAD", copy path))
+}
+
+test "no route shows anything to a session that ends while its request is arriving" {
+  set_time_limit(5m)
+  (ending, framing) = (each(Ending.all), each(Framing.all))
+  with_server(() => {
+    expect import_batch(admin(), "USD,1") == 1
+    for (method, path) in routes_with_a_session() {
+      (left_behind, here) = (admin(), admin())
+      request = framing.bytes_of(prying_call(left_behind, method, path))
+      (status, body) = send_around(request, () => ending.end(left_behind, here))
+
+      // Signing out has nothing left to do, and says that it's done.
+      expect (method, path, status) == (method, path, if path == "/logout" { "204" } else { "401" })
+      expect body == "" or is_only_an_error(body)
+
+      // A live session gets the answer that it would if the request had come all at once.
+      slow = send_around(framing.bytes_of(prying_call(admin(), method, path)), () => {})
+      expect slow.0 == "{prying_call(admin(), method, path).send().status()}"
+      expect slow.0 is not "400" | "401"
     }
   })
 }
