@@ -34,8 +34,9 @@
    one has a total for each of its currencies, which is the sum of those lines.
 5. What I commit is what I was shown, and it's imported once, however often I ask.
 6. What was imported, by whom and when, never changes afterward.
-7. Only someone who is signed in can import or look, only an administrator sets exponents, and a
-   session that I've ended can start nothing, and saves nothing that it had started.
+7. Only someone who is signed in can import or look, and only an administrator sets exponents. Once
+   my session has ended, no request of its that was still arriving, or comes later, is shown
+   anything or saves anything. After I've ended it, it saves nothing that it had started.
 
 ## Other rules
 - A refused line adds nothing to its currency's running total, so later lines are judged without it.
@@ -52,7 +53,8 @@
 - An `idempotency-key` header is ignored. An upload that's sent twice makes two uploads.
 - A session ends after 30 minutes unused, or 12 hours after signing in. An account has at most 20,
   and another sign-in ends the one that has been unused longest.
-- A read that had already begun when its session ended may still be answered.
+- A read that had wholly arrived before its session ended may still be answered. Any request that
+  was still arriving gets 401, even one to sign out.
 - Large commits take turns. If dozens come at once, some may get 503, and can be sent again.
 - An administrator can do all that an operator can. To add another, restart with a new `ADMIN_NAME`.
 - A password has at least 8 characters and isn't a well-known one. A first password also can't be

@@ -99,7 +99,7 @@ Only tested:
   through races, crashes and lost replies.
 - Signing in, ending sessions, and who may commit an upload. Every route but `POST /login` is tried
   with no session, and with one that has timed out, or was ended by signing out, from another desk,
-  by a new password or by disabling the account. Those that write are also tried with a session that
-  ends, in the first three of those ways, while the request is arriving.
+  by a new password or by disabling the account. Each is also tried with a session that ends, in the
+  first four of those ways, while the request is arriving.
 - test/largest.py sends the built server the largest files, and checks a batch against Python's
   fractions.

@@ -2,6 +2,7 @@
 // functions, and the library adds the owner's condition, so a handler can't forget it.
 import json { Json }
 import sql
+import server/auth
 import server/db_group
 import server/http { SignedIn, Staff }
 import server/members
@@ -19,6 +20,13 @@ pub Role is Json
 // Desks are shared, so a session that's left behind soon ends by itself.
 pub const accounts = members_sql.Accounts {
   options: members.Options { lifetime: 12h, idle_timeout: 30m, record_devices: true },
+}
+
+// A session can end while a body is arriving, so it only counts once the whole request is here. For
+// `:down`, the server reads the body and asks again. A stranger is refused without that wait.
+pub fn identify_caller(request: http.SignInRequest) -> auth.SignIn<Text> {
+  caller = members_sql.identify_caller(request, accounts)
+  if caller is :known(_) and request.with_body() is none { :down } else { caller }
 }
 
 // ## Tables

@@ -9,7 +9,6 @@ import server/config
 import server/db { Db }
 import server/http
 import server/members
-import server/members_sql
 import server/session
 import server/session_sql
 import ./access { Role }
@@ -35,11 +34,14 @@ claim before http.Router.adds(_, route, _) {
 
 fn add_routes(edit router: http.Router<Text>) {
   router.ignore_idempotency_keys()
-  accounts.add_routes(edit router)
-  sessions.add_routes(edit router)
-  currencies.add_routes(edit router)
-  uploads.add_routes(edit router)
-  audit.add_routes(edit router)
+  router.with(http.Options { max_body: 65_536 }, group => {
+    accounts.add_routes(edit group)
+    sessions.add_routes(edit group)
+    currencies.add_routes(edit group)
+    uploads.add_routes(edit group)
+    audit.add_routes(edit group)
+  })
+
   router.background(cleanup.run)
 }
 
@@ -48,7 +50,10 @@ fn main() {
   system.private_file_modes()
   host = settings.host("HOST") else "127.0.0.1"
   port = settings.port("PORT") else 8080
-  http_config = http.Config { max_body: 65_536, staff_role: Int(Role.administrator) }
+
+  // This has to be the largest limit of any route, or `access.identify_caller` couldn't wait for
+  // that route's body.
+  http_config = http.Config { max_body: uploads.max_body, staff_role: Int(Role.administrator) }
 
   // Check the settings first, since a migration can't be undone.
   http_config.validate(host)
@@ -67,14 +72,7 @@ fn main() {
       Int(Role.administrator),
     )
     cores.each(config.core_count(port), _ => {
-      http.serve(
-        host,
-        port,
-        http_config,
-        request => members_sql.identify_caller(request, access.accounts),
-        http.json_errors,
-        add_routes,
-      )
+      http.serve(host, port, http_config, access.identify_caller, http.json_errors, add_routes)
     })
   }
 }

@@ -702,10 +702,11 @@ fn send_write(client: TestClient, route: Str, upload_to_commit: Int, operator_id
   }
 }
 
+// This leaves out sessions that have run out, whose rows are deleted when they're next looked up.
 fn saved_rows() -> List<Text> {
   column("""
     select st_member::text from st_member
-    union all select sum::text from st_session
+    union all select sum::text from st_session where ends > now()
     union all select currency::text from currency
     union all select upload::text from upload
     union all select batch::text from batch
@@ -745,10 +746,11 @@ test "no route saves anything for a session that ends while its request is arriv
         },
       )
 
-      // Signing out has nothing left to do, and says that it's done.
-      status = if route == "POST /logout" { 204 } else { 401 }
-      expect (route, late.status()) == (route, status) and saved_rows() == saved_at_end
+      expect (route, late.status()) == (route, 401) and saved_rows() == saved_at_end
       expect send_write(admin().with_slow_body(1s), route, id, operator_id).status() < 300
+
+      // Or the job that deletes day-old uploads could change the rows in a later turn.
+      run_sql("delete from upload")
     }
   })
 }
@@ -815,9 +817,7 @@ test "no route shows anything to a session that ends while its request is arrivi
       (left_behind, here) = (admin(), admin())
       request = framing.bytes_of(prying_call(left_behind, method, path))
       (status, body) = send_around(request, () => ending.end(left_behind, here))
-
-      // Signing out has nothing left to do, and says that it's done.
-      expect (method, path, status) == (method, path, if path == "/logout" { "204" } else { "401" })
+      expect (method, path, status) == (method, path, "401")
       expect body == "" or is_only_an_error(body)
 
       // A live session gets the answer that it would if the request had come all at once.
@@ -825,6 +825,20 @@ test "no route shows anything to a session that ends while its request is arrivi
       expect slow.0 == "{prying_call(admin(), method, path).send().status()}"
       expect slow.0 is not "400" | "401"
     }
+  })
+}
+
+test "only an upload may be over 64 KiB, and a stranger's is refused before it has arrived" {
+  with_server(() => {
+    for (method, path) in served_routes() {
+      limit = if path == "/uploads" { 1 << 20 } else { 65_536 }
+      reply = admin().call(method, fill_in_path(path, ["1"])[0], " ".repeat(limit + 1))
+      expect (method, path, reply.status()) == (method, path, 413)
+    }
+
+    stranger = anonymous().with_header("authorization", "Bearer s_{"0".repeat(64)}")
+    request = Framing.by_length.bytes_of(prying_call(stranger, "POST", "/uploads"))
+    expect scenarios.write_bytes("desk", request[..1000], 1s).bytes().starts_with("HTTP/1.1 401")
   })
 }
 

@@ -17,8 +17,10 @@ import ./ledger { Source }
 import ./review { Exponents, Payment, Review }
 import ./views { CurrencyTotal, Line }
 
+pub const max_body = 1 << 20
+
 pub fn add_routes(edit router: http.Router<Text>) {
-  router.with(http.Options { max_body: 1 << 20 }, group => group.change("POST /uploads", upload))
+  router.with(http.Options { max_body }, group => group.change("POST /uploads", upload))
 
   // Saving the largest batch takes over 100 ms of CPU time, and as much again after each conflict.
   // Commits that conflict take turns, at about a second each.
