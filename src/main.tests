@@ -13,7 +13,7 @@ import server/db { Schema }
 import server/request_search
 import server/scenarios {
   Call, Reply, TestClient, anonymous, as_user, becomes_true, fill_in_path, kill, move_clock,
-  served_routes, start, wait,
+  served_routes, set_peer, start, wait,
 }
 import server/test_db
 
@@ -751,6 +751,46 @@ test "no route saves anything for a session that ends while its request is arriv
 
       // Or the job that deletes day-old uploads could change the rows in a later turn.
       run_sql("delete from upload")
+    }
+  })
+}
+
+// Ends the session once its request has made this many calls to a slow database.
+fn send_write_ended_after(
+  calls: Int,
+  route: Str,
+  upload_to_commit: Int,
+  operator_id: Str,
+) -> Reply {
+  root = admin()
+  set_peer("sql", :slow(100ms))
+  (late, saved_at_end) = tasks.all(
+    () => send_write(root, route, upload_to_commit, operator_id),
+    () => {
+      wait(100ms * calls + 50ms)
+      set_peer("sql", :ok)
+      run_sql("delete from st_session")
+      saved_rows()
+    },
+  )
+
+  expect (route, late.status()) == (route, 401) and saved_rows() == saved_at_end
+  late
+}
+
+// The session ends later each time, until it's the route that refuses, with `session_ended`.
+test "no route saves anything for a session that's ended just after it was looked up" {
+  with_server(() => {
+    operator_id = admin().post("/operators", credentials("ann")).text_at("id")
+    id = upload_id(admin(), "USD,2")
+    for (method, path) in served_routes() {
+      route = "{method} {path}"
+      if method == "GET" or route is "POST /login" | "POST /logout" { continue }
+
+      var calls = 0
+      while not send_write_ended_after(calls, route, id, operator_id).contains("session_ended") {
+        calls += 1
+      }
     }
   })
 }
