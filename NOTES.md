@@ -1,29 +1,10 @@
 # Notes
 
 ## Open questions
-- **How is an administrator shut out?** Today nobody can: disabling one gets 403 `outranked`, even
-  from another administrator. So one who leaves, or whose password is stolen, keeps their access.
-  The alternative is to let administrators disable each other, and then a stolen account could too.
-- **May an administrator know an operator's password?** They choose the first one, and nothing makes
-  the operator change it. Until they do, the administrator can import in their name, and the audit
-  view can't tell. The alternative is an invitation, with which the operator chooses their own.
-- **How much may one operator upload?** We set no limit on the number of uploads, each of up to
-  1 MiB and kept for a day, so a signed-in script could fill the disk. A quota needs a number.
-- **What is the grammar of an amount?** SPEC.md speaks of a declared grammar and doesn't give one.
-  We took the narrowest that fits its examples: an optional `-`, digits, and optionally a `.` with
-  more digits. Leading zeros and `-0` are accepted, since their value isn't in doubt.
-- **Is the exponent 2 or 100 for dollars?** SPEC.md calls it "how many minor units make a major
-  one", but also compares it with a count of digits. We took 2, as ISO 4217 does.
-- **Does a running total carry over from earlier batches?** We took it to start at zero in each
-  batch. A sum over several batches may not fit in 64 bits.
-- **May an exponent change?** We allow it only until a batch is committed in that currency, since
-  it would change what the stored minor units mean. After that, a new exponent needs a new code.
-- **Who may see the audit view?** We took the operators to be one team, so anyone who is signed in
-  sees every committed batch.
-- **Is the import form a web page?** We built the service that takes its multipart request, with
-  JSON replies and bearer tokens, and no page.
-- **Is the same file, uploaded again, a mistake?** A partner may send equal batches on purpose, so
-  each upload may be committed. The audit view has the file's SHA-256, which shows a repeat.
+- **May an operator's password be changed back to the first one?** We allow it, since later changes
+  are to stay as they were. So an administrator could replace it, import, and put it back. It would
+  then still work, and the operator's only sign would be `must_change_password` false before they've
+  changed it. The alternative is to keep the first password's hash, and refuse it for good.
 
 ## Rules that must always hold
 1. An amount is imported at exactly the value that the partner wrote, and reads back as that number.
@@ -37,8 +18,19 @@
 7. Only someone who is signed in can import or look, and only an administrator sets exponents. Once
    my session has ended, no request of its that was still arriving, or comes later, is shown
    anything or saves anything. After I've ended it, it saves nothing that it had started.
+8. There's always at least one administrator who isn't disabled, however requests race.
+9. An operator imports nothing until their first password has been replaced by a different one.
+   Accounts from before this rule are exempt.
 
 ## Other rules
+- An amount is an optional `-`, digits, and optionally a `.` with more digits. Leading zeros and
+  `-0` are accepted.
+- An exponent is a count of digits, so it's 2 for dollars.
+- Running totals start at zero in each batch. A sum over several batches may not fit in 64 bits.
+- Everyone who's signed in sees every committed batch.
+- The service has no web page. It takes the form's multipart request, and replies with JSON.
+- Each upload of the same file may be committed. The audit view's SHA-256 shows a repeat.
+- There's no upload quota, since only our own staff can upload, and we can disable them.
 - A refused line adds nothing to its currency's running total, so later lines are judged without it.
 - Empty lines are skipped, but counted in line numbers. A file with no other lines gets 400.
 - A byte-order mark is dropped from the start of any line, not just the first. It can't be seen,
@@ -49,7 +41,7 @@
 - A clean upload that isn't committed is deleted about a day later. Batch ids therefore have gaps.
 - If the exponent of one of an upload's currencies differs from the one that it was shown with, its
   commit gets 409 `exponent_changed`, and the file has to be uploaded again.
-- Changing an exponent that a committed batch uses gets 409 `exponent_in_use`.
+- An exponent is fixed once a committed batch uses it. Changing it then gets 409 `exponent_in_use`.
 - An `idempotency-key` header is ignored. An upload that's sent twice makes two uploads.
 - A session ends after 30 minutes unused, or 12 hours after signing in. An account has at most 20,
   and another sign-in ends the one that has been unused longest.
@@ -57,7 +49,12 @@
   was still arriving gets 401, even one to sign out.
 - Large commits take turns. If dozens come at once, some may get 503, and can be sent again.
 - An administrator can do all that an operator can. To add another, restart with a new `ADMIN_NAME`.
+- An administrator may disable any other account. Disabling yourself gets 403 `outranked`. If two
+  disable each other at once, at most one succeeds.
+- An operator who still has their first password gets 403 `first_password` for an upload, whatever
+  its form holds. Changing that password to itself gets 400 `bad_password`, even with its accents
+  encoded another way. A later change may keep the password, or go back to an earlier one.
 - A password has at least 8 characters and isn't a well-known one. A first password also can't be
   the account's name.
-- Accounts are never removed or renamed, and a disabled one stays disabled. Someone who forgets
-  their password needs a new account.
+- Accounts are never removed or renamed, and a disabled one stays disabled, even if it's named in
+  `ADMIN_NAME`. Someone who forgets their password needs a new account.
