@@ -10,7 +10,7 @@ Build it with `stet release`, and start the program in out/ with these settings:
 | Setting | Meaning |
 |-|-|
 | `DATABASE_URL` | A Postgres 14 or later. The server creates its tables as it starts |
-| `ADMIN_NAME`, `ADMIN_PASSWORD` | The first administrator, who is added once |
+| `ADMIN_NAME`, `ADMIN_PASSWORD` | An administrator to add. Each name is added only once |
 | `HOST`, `PORT` | Where it listens, by default 127.0.0.1 and 8080 |
 | `HOSTS` | The names that it answers to, once it's deployed. Put a TLS proxy in front of it |
 
@@ -31,6 +31,15 @@ curl -H "$ann" -X POST $api/uploads/1/commit
 curl -H "$ann" $api/batches
 curl -H "$ann" -X DELETE $api/sessions/others
 ```
+
+## If an administrator leaves, or their account is stolen
+Another administrator disables them, with `POST /operators/:id/disable`. Their sessions end, they
+can't sign in, and their batches stay in the audit view under their name.
+
+A stolen account can disable the other administrators too. To recover, restart with an `ADMIN_NAME`
+that no account has had, and a new `ADMIN_PASSWORD`. That adds an administrator, who can disable any
+other. Restarting with a disabled one's name doesn't bring them back. Then look in `GET /operators`
+for accounts that the thief added, and disable those as well.
 
 ## Batch files
 A batch is a UTF-8 CSV file whose first line is `currency,amount`. It may have 10,000 lines after
@@ -54,7 +63,7 @@ round them.
 | `POST /password` | Signed in | Takes `old_password` and `new_password`, ends all of your sessions, and returns a new `token` |
 | `GET /sessions`, `DELETE /sessions/others` | Signed in | Lists your sessions, or ends all but this one |
 | `GET /operators`, `POST /operators` | Administrator | Lists the accounts, or adds one from `name` and `password` |
-| `POST /operators/:id/disable` | Administrator | Shuts an operator out |
+| `POST /operators/:id/disable` | Administrator | Shuts out an operator or another administrator, for good |
 | `GET /currencies` | Signed in | Lists the exponents |
 | `PUT /currencies/:code` | Administrator | Records an `exponent`, from 0 to 18 |
 | `POST /uploads` | Signed in | Takes a multipart form with a `file`. Returns its lines, with 201 and an `id` if it's clean, or else with 422 |
@@ -83,13 +92,14 @@ Proved, for every input:
   exponent. A batch that's refused adds nothing to that value.
 - Every route but `POST /login` asks for a session. Those under /operators, and those that write
   under /currencies, ask for an administrator's. That covers routes that are added later.
+- An administrator is given permission to disable an account exactly when its id isn't their own.
 
 The proofs stop at the libraries and at SQL. They don't say which rows a statement reads or writes,
 or that the server library judges a session rightly, and they don't rule out a request that fails.
 
 Checked at run time, by the database, whichever program writes: a batch has as many lines as it says,
 and its totals are just the sums of those lines. Its rows are never updated, deleted or added to, and
-an exponent can't change under a committed line.
+an exponent can't change under a committed line. The last administrator can't be disabled or demoted.
 
 Only tested:
 - That a valid request is accepted, reading the form, looking up the exponents, the reply to a commit,
@@ -99,7 +109,8 @@ Only tested:
   through races, crashes and lost replies.
 - Signing in, ending sessions, and who may commit an upload. Every route but `POST /login` is tried
   with no session, and with one that has timed out, or was ended by signing out, from another desk,
-  by a new password or by disabling the account. Each is also tried with a session that ends, in the
-  first four of those ways, while the request is arriving.
+  by a new password or by disabling the account. Each is also tried with a session that ends, in each
+  of those ways, while the request is arriving.
+- Disabling an administrator, also when two or three disable each other at once.
 - test/largest.py sends the built server the largest files, and checks a batch against Python's
   fractions.

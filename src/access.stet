@@ -1,5 +1,6 @@
 // Who is calling, and which rows they may reach. A statement takes each table from one of these
 // functions, and the library adds the owner's condition, so a handler can't forget it.
+import error
 import json { Json }
 import sql
 import server/auth
@@ -27,6 +28,15 @@ pub const accounts = members_sql.Accounts {
 pub fn identify_caller(request: http.SignInRequest) -> auth.SignIn<Text> {
   caller = members_sql.identify_caller(request, accounts)
   if caller is :known(_) and request.with_body() is none { :down } else { caller }
+}
+
+// An administrator may disable anyone else. The library's `as_staff` wouldn't cover their peers.
+// Whoever does it is still enabled afterward, since a write fails once its session has ended.
+pub fn permission_to_disable(admin: Staff<Text>, id: Str) -> members.Permission {
+  claim succeeds == (id != admin.id)
+
+  if id == admin.id { fail error.forbidden(code: "outranked") }
+  members.allowed_by_app()
 }
 
 // ## Tables

@@ -76,5 +76,5 @@ fn list_operators(_: Staff<Text>) -> AccountList {
 
 // An account is never removed, since the audit view names it.
 fn disable_operator(admin: Staff<Text>, edit tx: Tx, id: Str) {
-  members.disable(edit tx, id, members.as_staff(admin), accounts)
+  members.disable(edit tx, id, access.permission_to_disable(admin, id), accounts)
 }

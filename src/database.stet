@@ -106,5 +106,12 @@ pub Migrations is db.Schema {
         """,
     ),
     db_rules.drop("batch_has_its_lines"),
+
+    // Role 0 is an operator's.
+    db_rules.on_update(
+      "an_administrator_is_left",
+      "st_member",
+      "old.role = 0 or exists (select 1 from st_member where role > 0 and not disabled)",
+    ),
   ]
 }

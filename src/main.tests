@@ -601,6 +601,83 @@ test "a batch from before totals were checked survives that migration" {
   })
 }
 
+// ## Administrators
+
+fn restart_with_admin(name: Str) {
+  start(["ADMIN_NAME={name}", "ADMIN_PASSWORD=the password of {name}"])
+}
+
+fn id_of(name: Str) -> Text {
+  at = column("select name from st_member order by id").find(name) else panic("it has an account")
+  column("select id from st_member order by id")[at]
+}
+
+fn disable(client: TestClient, name: Str) -> Reply {
+  client.post("/operators/{id_of(name)}/disable", "")
+}
+
+fn is_shut_out(name: Str) -> Bool {
+  reply = anonymous().post("/login", credentials(name))
+  reply.status() == 403 and reply.text_at("code") == "shut_out"
+}
+
+test "an administrator shuts out another for good, but not themselves" {
+  with_server(() => {
+    root = admin()
+    id = import_batch(root, "USD,1234.5")
+    restart_with_admin("mia")
+    mia = log_in("mia")
+    refused = disable(mia, "mia")
+    expect refused.status() == 403 and refused.text_at("code") == "outranked"
+    for unknown in ["nobody", id_of("mia").upper_ascii(), "{id_of("mia")}%20"] {
+      expect mia.post("/operators/{unknown}/disable", "").status() == 404
+    }
+
+    expect disable(add_operator("ann"), "root").status() == 403 and is_signed_in(root)
+
+    expect disable(mia, "root").status() == 204
+    expect not is_signed_in(root) and is_shut_out("root")
+    restart_with_admin(each("root", "ROOT"))
+    expect not is_signed_in(root) and is_shut_out("root")
+    expect mia.get("/operators").int_at("items.size") == 3
+    expect mia.get("/batches").text_at("items.0.operator") == "root"
+    expect mia.get("/batches/{id}").text_at("operator") == "root"
+  })
+}
+
+test "when administrators each disable the next at once, one is always left" {
+  set_time_limit(5m)
+  names = ["root", "mia", "ned"][..each(2, 3)]
+  with_server(() => {
+    for name in names[1..] { restart_with_admin(name) }
+    (desks, ids) = (names.map(name => log_in(name)), names.map(name => id_of(name)))
+    statuses = simulate(only: [], () => tasks.map_index(names.size, at => {
+      desks[at].post("/operators/{ids[(at + 1) % names.size]}/disable", "").status()
+    }))
+
+    expect statuses.has(204) and statuses.has(401)
+    for at, status in statuses {
+      next = names[(at + 1) % names.size]
+      if status == 204 {
+        expect is_shut_out(next)
+      } else {
+        expect status == 401 and log_in(next).get("/operators").status() == 200
+      }
+    }
+  })
+}
+
+test "the database refuses to lose its last administrator" {
+  with_server(() => {
+    _ = add_operator("ann")
+    restart_with_admin("mia")
+    expect breaks("update st_member set disabled = true where role > 0", "an_administrator_is_left")
+    expect disable(admin(), "mia").status() == 204
+    expect breaks("update st_member set role = 0 where name = 'root'", "an_administrator_is_left")
+    expect is_signed_in(admin())
+  })
+}
+
 // ## Every route
 
 fn same_password(name: Str) -> Text {
@@ -714,7 +791,7 @@ fn saved_rows() -> List<Text> {
     """)
 }
 
-type Ending = signing_out | from_another_desk | new_password | timing_out
+type Ending = signing_out | from_another_desk | new_password | timing_out | being_disabled
 
 fn Ending.end(self, session: TestClient, other_desk: TestClient) {
   match self {
@@ -722,6 +799,10 @@ fn Ending.end(self, session: TestClient, other_desk: TestClient) {
     :from_another_desk => expect other_desk.delete("/sessions/others").status() == 204
     :new_password => expect is_signed_in(change_password(other_desk, "root"))
     :timing_out => move_clock(12h)
+    :being_disabled => {
+      expect disable(log_in("mia"), "root").status() == 204
+      run_sql("update st_member set disabled = false where name = 'root'")  // For the next route.
+    }
   }
 }
 
@@ -730,6 +811,7 @@ test "no route saves anything for a session that ends while its request is arriv
   set_time_limit(5m)
   ending = each(Ending.all)
   with_server(() => {
+    restart_with_admin("mia")
     operator_id = admin().post("/operators", credentials("ann")).text_at("id")
     for (method, path) in served_routes() {
       route = "{method} {path}"
@@ -852,6 +934,7 @@ test "no route shows anything to a session that ends while its request is arrivi
   set_time_limit(5m)
   (ending, framing) = (each(Ending.all), each(Framing.all))
   with_server(() => {
+    restart_with_admin("mia")
     expect import_batch(admin(), "USD,1") == 1
     for (method, path) in routes_with_a_session() {
       (left_behind, here) = (admin(), admin())
