@@ -41,6 +41,25 @@ pub fn permission_to_disable(admin: Staff<Text>, id: Str) -> members.Permission 
 
 // ## Tables
 
+pub type FirstPasswords {}
+
+FirstPasswords is tables.OfMember {
+  name = "first_password"
+  member_column = "operator_id"
+}
+
+pub fn own_first_password(operator: auth.Owner) -> sql.Writable<FirstPasswords> {
+  FirstPasswords.writable(operator)
+}
+
+pub data FirstPassword is sql.Row { operator_id: Text }
+
+// Whoever is shown an account may also see whether it still has its first password.
+pub fn first_passwords_of(shown: [members.Member]) -> sql.Rows<FirstPassword> {
+  ids = shown.map(member => copy member.id)
+  FirstPasswords.whole().any_owner_read<FirstPassword>("operator_id = any({ids})")
+}
+
 pub type Currencies {}
 
 Currencies is tables.Unowned {

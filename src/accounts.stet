@@ -22,38 +22,61 @@ pub fn add_routes(edit router: http.Router<Text>) {
   router.change("POST /operators/:id/disable", disable_operator)
 }
 
-data Account is Json { id: Text, name: Text, role: Role, disabled: Bool }
-
-fn Account.of(member: members.Member) -> Account {
-  role = if member.role >= Int(Role.administrator) { Role.administrator } else { Role.operator }
-  Account { id: member.id, name: member.name, role, disabled: member.disabled }
+data Account is Json {
+  id: Text,
+  name: Text,
+  role: Role,
+  disabled: Bool,
+  must_change_password: Bool,
 }
 
-fn account_reply(status: u16, member: members.Member) -> Response {
-  http.json(status, json.encode(Account.of(member)))
+fn accounts_of(edit tx: Tx, shown: [members.Member]) -> List<Account> {
+  must_change = Set.of(tx.all<Text>("select operator_id from {access.first_passwords_of(shown)}"))
+  shown.map(member => Account {
+    id: member.id,
+    name: member.name,
+    role: if member.role >= Int(Role.administrator) { :administrator } else { :operator },
+    disabled: member.disabled,
+    must_change_password: must_change.has(member.id),
+  })
+}
+
+fn account_reply(edit tx: Tx, status: u16, member: members.Member) -> Response {
+  http.json(status, json.encode(accounts_of(edit tx, [member])[0]))
 }
 
 fn log_in(_: Anyone<NoLimit>, request: Request) -> Response {
   login = members.login_in(request, "name")
-  members.log_in(request, login, accounts, (_, member) => account_reply(200, member))
+  members.log_in(request, login, accounts, (tx, member) => account_reply(edit tx, 200, member))
 }
 
 fn log_out(caller: SignedIn<Text>, request: Request) -> Response {
   members.log_out(request, caller, accounts)
 }
 
-data PasswordChange is Json { old_password: Password, new_password: Password }
+// These are Texts because a `Password` can't be compared.
+data PasswordChange is Json { old_password: Text, new_password: Text }
+
+// A password is hashed in its NFC form, so it's the same one however its accents are encoded.
+fn PasswordChange.is_different(self) -> Bool {
+  unicode.nfc(@old_password) != unicode.nfc(@new_password)
+}
+
+// Call this in the transaction that saves the change, once the old password has been checked.
+fn retire_first_password(edit tx: Tx, caller: SignedIn<Text>, change: PasswordChange) {
+  was_first = tx.execute_and_count("delete from {access.own_first_password(caller.owner())}") > 0
+  if was_first and not change.is_different() {
+    fail error.bad_request("choose a password other than your first", code: "bad_password")
+  }
+}
 
 // This ends all of the caller's sessions, and the reply has the token of a new one.
 fn change_password(caller: SignedIn<Text>, request: Request, change: PasswordChange) -> Response {
-  members.new_password(
-    request,
-    caller,
-    change.old_password,
-    change.new_password,
-    accounts,
-    (_, member) => account_reply(200, member),
-  )
+  (old_password, new_password) = (Password(change.old_password), Password(change.new_password))
+  members.new_password(request, caller, old_password, new_password, accounts, (tx, member) => {
+    retire_first_password(edit tx, caller, change)
+    account_reply(edit tx, 200, member)
+  })
 }
 
 // The account is added in the administrator's own transaction, which fails once their session has
@@ -64,14 +87,18 @@ fn add_operator(_: Staff<Text>, request: Request) -> Response {
   error.check(not is_own_name, "a password can't be the operator's name", code: "bad_password")
 
   hash = members.hash_password(password, accounts)
-  added = db.transaction(tx => members.add_account(edit tx, name, hash, accounts).to_member())
-  account_reply(201, added)
+  db.transaction(tx => {
+    added = members.add_account(edit tx, name, hash, accounts)
+    tx.execute("insert into {access.own_first_password(added.owner())} (set_at) values (now())")
+    account_reply(edit tx, 201, added.to_member())
+  })
 }
 
 data AccountList is Json { items: List<Account> }
 
 fn list_operators(_: Staff<Text>) -> AccountList {
-  AccountList { items: members_sql.list().items.map(member => Account.of(member)) }
+  everyone = members_sql.list().items
+  AccountList { items: db.snapshot(tx => accounts_of(edit tx, everyone)) }
 }
 
 // An account is never removed, since the audit view names it.

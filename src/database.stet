@@ -113,5 +113,15 @@ pub Migrations is db.Schema {
       "st_member",
       "old.role = 0 or exists (select 1 from st_member where role > 0 and not disabled)",
     ),
+
+    // An operator has a row here from when they're added until they replace that password.
+    db.step(
+      "create_first_password",
+      """
+        create table first_password (
+          operator_id text primary key references st_member,
+          set_at timestamptz not null)
+        """,
+    ),
   ]
 }

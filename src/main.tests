@@ -12,8 +12,8 @@ import server/access_test { Customer }
 import server/db { Schema }
 import server/request_search
 import server/scenarios {
-  Call, Reply, TestClient, anonymous, as_user, becomes_true, fill_in_path, kill, move_clock,
-  served_routes, set_peer, start, wait,
+  Call, Reply, TestClient, anonymous, as_user, becomes_true, checkpoint, fill_in_path, kill,
+  move_clock, served_routes, set_peer, start, wait,
 }
 import server/test_db
 
@@ -31,9 +31,15 @@ fn with_server(scene: fn()) {
 
 // ## Accounts
 
-fn credentials(name: Str) -> Text {
-  json.object().text("name", name).text("password", "the password of {name}").finish()
+fn with_password(name: Str, password: Str) -> Text {
+  json.object().text("name", name).text("password", password).finish()
 }
+
+fn password_change(before: Str, after: Str) -> Text {
+  json.object().text("old_password", before).text("new_password", after).finish()
+}
+
+fn credentials(name: Str) -> Text { with_password(name, "the password of {name}") }
 
 fn log_in(name: Str) -> TestClient {
   as_user(name).with_login(anonymous().post("/login", credentials(name)))
@@ -42,8 +48,9 @@ fn log_in(name: Str) -> TestClient {
 fn admin() -> TestClient { log_in("root") }
 
 fn add_operator(name: Str) -> TestClient {
-  expect admin().post("/operators", credentials(name)).status() == 201
-  log_in(name)
+  change = password_change("a first password", "the password of {name}")
+  as_user(name)
+    .with_login(add_with_first_password(name, "a first password").post("/password", change))
 }
 
 fn is_signed_in(client: TestClient) -> Bool {
@@ -107,6 +114,85 @@ test "a new password shuts out whoever knew the old one" {
     expect is_signed_in(as_user("ann").with_login(ann.post("/password", change)))
     expect not is_signed_in(other_desk)
     expect anonymous().post("/login", credentials("ann")).status() == 401
+  })
+}
+
+// ## First passwords
+
+fn must_change(account: Reply) -> Bool { account.json_at("must_change_password") == "true" }
+
+fn listed_as_must_change() -> List<Text> {
+  listed = admin().get("/operators")
+  List.filled_by(
+    listed.int_at("items.size"),
+    at => listed.json_at("items.{at}.must_change_password"),
+  )
+}
+
+// Returns a session that was begun with that password.
+fn add_with_first_password(name: Str, password: Str) -> TestClient {
+  added = admin().post("/operators", with_password(name, password))
+  expect added.status() == 201 and must_change(added)
+  signed_in = anonymous().post("/login", with_password(name, password))
+  expect must_change(signed_in)
+  as_user(name).with_login(signed_in)
+}
+
+test "an account says whether it still has its first password" {
+  with_server(() => {
+    ann = add_with_first_password("ann", "a first password")
+    _ = add_with_first_password("bo", "a first password")
+    expect anonymous().post("/login", credentials("root")).json_at("must_change_password")
+      == "false"
+    expect listed_as_must_change() == ["false", "true", "true"]
+
+    changed = ann.post("/password", password_change("a first password", "the password of ann"))
+    expect changed.status() == 200 and changed.json_at("must_change_password") == "false"
+    expect not must_change(anonymous().post("/login", credentials("ann")))
+    expect listed_as_must_change() == ["false", "false", "true"]
+  })
+}
+
+test "a first password isn't replaced by itself, or by a change that's refused" {
+  (first, again) = each(
+    ("a first password", "a first password"),
+    ("caf\u{e9} au lait", "cafe\u{301} au lait"),
+    ("cafe\u{301} au lait", "caf\u{e9} au lait"),
+  )
+
+  with_server(() => {
+    ann = add_with_first_password("ann", first)
+    saved_before = saved_rows()
+    for (before, after, status) in [
+      (first, again, 400),
+      (again, first, 400),
+      (first, "iloveyou", 400),
+      ("a wrong guess", "a wrong guess", 403),
+      ("a wrong guess", first, 403),
+    ] {
+      refused = ann.post("/password", password_change(before, after))
+      expect refused.status() == status and refused.text_at("code") == "bad_password"
+      expect saved_rows() == saved_before and is_signed_in(ann)
+    }
+
+    expect must_change(anonymous().post("/login", with_password("ann", again)))
+  })
+}
+
+test "any other password replaces the first, and a later change may keep it" {
+  other = each(
+    "A first password",
+    "a first password ",
+    "a first password\u{0}",
+    "\u{ff41} first password",
+  )
+  with_server(() => {
+    ann = add_with_first_password("ann", "a first password")
+    changed = ann.post("/password", password_change("a first password", other))
+    expect not must_change(changed)
+    expect anonymous().post("/login", with_password("ann", "a first password")).status() == 401
+    kept = as_user("ann").with_login(changed).post("/password", password_change(other, other))
+    expect kept.status() == 200 and not must_change(kept)
   })
 }
 
@@ -681,24 +767,34 @@ test "the database refuses to lose its last administrator" {
 // ## Every route
 
 fn same_password(name: Str) -> Text {
-  password = "the password of {name}"
-  json.object().text("old_password", password).text("new_password", password).finish()
+  password_change("the password of {name}", "the password of {name}")
 }
 
 fn change_password(client: TestClient, name: Str) -> TestClient {
   as_user(name).with_login(client.post("/password", same_password(name)))
 }
 
+// The searches below copy the first change of password that they see, so it has to be one that can
+// be repeated. This operator needs no other, like one from before first passwords were tracked.
+fn add_settled_operator(name: Str) -> TestClient {
+  id = admin().post("/operators", credentials(name)).text_at("id")
+  run_sql("delete from first_password where operator_id = {id}") catch _ {
+    panic("the database is up")
+  }
+
+  log_in(name)
+}
+
 // Returns a session for each way to end one. Each has its own account, so that one way can't cover
 // for another.
 fn ended_sessions(root: TestClient, name: Str) -> List<TestClient> {
-  signed_out = add_operator("{name} 1")
+  signed_out = add_settled_operator("{name} 1")
   expect signed_out.post("/logout", "").status() == 204
 
-  left_behind = add_operator("{name} 2")
+  left_behind = add_settled_operator("{name} 2")
   expect log_in("{name} 2").delete("/sessions/others").status() == 204
 
-  before_new_password = add_operator("{name} 3")
+  before_new_password = add_settled_operator("{name} 3")
   expect is_signed_in(change_password(log_in("{name} 3"), "{name} 3"))
 
   id = root.post("/operators", credentials("{name} 4")).text_at("id")
@@ -714,7 +810,7 @@ fn do_some_work(root: TestClient, operator: TestClient) {
 }
 
 fn set_up_operator(name: Str) -> Customer {
-  (root, operator) = (admin(), add_operator(name))
+  (root, operator) = (admin(), add_settled_operator(name))
   do_some_work(root, operator)
   Customer { people: [operator], staff: [root] }
 }
@@ -724,7 +820,7 @@ fn set_up_with_ended_sessions(name: Str) -> Customer {
   shut_out = ended_sessions(root, name) + [anonymous()]
 
   // The test needs to see a change of password that works.
-  operator = change_password(add_operator(name), name)
+  operator = change_password(add_settled_operator(name), name)
   do_some_work(root, operator)
   Customer {
     people: [operator],
@@ -784,6 +880,7 @@ fn saved_rows() -> List<Text> {
   column("""
     select st_member::text from st_member
     union all select sum::text from st_session where ends > now()
+    union all select first_password::text from first_password
     union all select currency::text from currency
     union all select upload::text from upload
     union all select batch::text from batch
@@ -837,30 +934,8 @@ test "no route saves anything for a session that ends while its request is arriv
   })
 }
 
-// Ends the session once its request has made this many calls to a slow database.
-fn send_write_ended_after(
-  calls: Int,
-  route: Str,
-  upload_to_commit: Int,
-  operator_id: Str,
-) -> Reply {
-  root = admin()
-  set_peer("sql", :slow(100ms))
-  (late, saved_at_end) = tasks.all(
-    () => send_write(root, route, upload_to_commit, operator_id),
-    () => {
-      wait(100ms * calls + 50ms)
-      set_peer("sql", :ok)
-      run_sql("delete from st_session")
-      saved_rows()
-    },
-  )
-
-  expect (route, late.status()) == (route, 401) and saved_rows() == saved_at_end
-  late
-}
-
-// The session ends later each time, until it's the route that refuses, with `session_ended`.
+// The server logs a write's attempt once it has found the session. A slow database leaves time to
+// end that session before the route can save.
 test "no route saves anything for a session that's ended just after it was looked up" {
   with_server(() => {
     operator_id = admin().post("/operators", credentials("ann")).text_at("id")
@@ -869,10 +944,20 @@ test "no route saves anything for a session that's ended just after it was looke
       route = "{method} {path}"
       if method == "GET" or route is "POST /login" | "POST /logout" { continue }
 
-      var calls = 0
-      while not send_write_ended_after(calls, route, id, operator_id).contains("session_ended") {
-        calls += 1
-      }
+      (left_behind, here, since) = (admin(), admin(), checkpoint())
+      set_peer("sql", :slow(100ms))
+      (late, saved_at_end) = tasks.all(
+        () => send_write(left_behind, route, id, operator_id),
+        () => {
+          while not since.was_logged("audit: attempt") { wait(10ms) }
+          set_peer("sql", :ok)
+          expect here.delete("/sessions/others").status() == 204
+          saved_rows()
+        },
+      )
+
+      expect (route, late.status()) == (route, 401) and late.text_at("code") == "session_ended"
+      expect saved_rows() == saved_at_end
     }
   })
 }
