@@ -18,19 +18,33 @@ Then, with the same `ADMIN_NAME` and `ADMIN_PASSWORD` in your shell:
 
 ```sh
 api=http://127.0.0.1:8080
-log_in() { curl -s $api/login -d "name=$1" --data-urlencode "password=$2" | sed 's/.*"token":"\([^"]*\)".*/\1/'; }
+token() { sed 's/.*"token":"\([^"]*\)".*/\1/'; }
+log_in() { curl -s $api/login -d "name=$1" --data-urlencode "password=$2" | token; }
 
 admin="Authorization: Bearer $(log_in "$ADMIN_NAME" "$ADMIN_PASSWORD")"
 curl -H "$admin" -X PUT $api/currencies/USD --json '{"exponent": 2}'
 curl -H "$admin" $api/operators --json '{"name": "ann", "password": "a first password"}'
 
 ann="Authorization: Bearer $(log_in ann 'a first password')"
+change='{"old_password": "a first password", "new_password": "one that only ann knows"}'
+ann="Authorization: Bearer $(curl -s -H "$ann" $api/password --json "$change" | token)"
 printf 'currency,amount\nUSD,1234.5\nUSD,-0.07\n' > acme.csv
 curl -H "$ann" $api/uploads -F file=@acme.csv    # the reply's id is 1
 curl -H "$ann" -X POST $api/uploads/1/commit
 curl -H "$ann" $api/batches
 curl -H "$ann" -X DELETE $api/sessions/others
 ```
+
+## First passwords
+An administrator chooses an operator's first password, so the operator has to replace it with a
+different one before they can upload. Until then, `POST /uploads` gets 403 `first_password`, and their
+account has `must_change_password` true wherever it's shown. That's false for administrators, and for
+accounts that an earlier version added, so stop any copies of that version when you upgrade.
+
+This has a limit: the administrator could make the change themselves, and import in the operator's
+name. The operator's first password then fails, so they'd notice. But the administrator could also
+change it back afterward. So an operator should report it if their first password fails, or if
+their first sign-in has `must_change_password` false.
 
 ## If an administrator leaves, or their account is stolen
 Another administrator disables them, with `POST /operators/:id/disable`. Their sessions end, they
@@ -66,7 +80,7 @@ round them.
 | `POST /operators/:id/disable` | Administrator | Shuts out an operator or another administrator, for good |
 | `GET /currencies` | Signed in | Lists the exponents |
 | `PUT /currencies/:code` | Administrator | Records an `exponent`, from 0 to 18 |
-| `POST /uploads` | Signed in | Takes a multipart form with a `file`. Returns its lines, with 201 and an `id` if it's clean, or else with 422 |
+| `POST /uploads` | Signed in, and not with a first password | Takes a multipart form with a `file`. Returns its lines, with 201 and an `id` if it's clean, or else with 422 |
 | `POST /uploads/:id/commit` | Its uploader | Imports it as the batch of that id. A repeat gets 409 `already_committed` |
 | `GET /batches` | Signed in | The audit view, newest first. Pass a page's `next` as `?after=` for the next page |
 | `GET /batches/:id` | Signed in | One batch, with its lines |
@@ -99,7 +113,8 @@ or that the server library judges a session rightly, and they don't rule out a r
 
 Checked at run time, by the database, whichever program writes: a batch has as many lines as it says,
 and its totals are just the sums of those lines. Its rows are never updated, deleted or added to, and
-an exponent can't change under a committed line. The last administrator can't be disabled or demoted.
+an exponent can't change under a committed line. The last administrator can't be disabled or
+demoted, and no batch is added for an operator who is recorded as having their first password.
 
 Only tested:
 - That a valid request is accepted, reading the form, looking up the exponents, the reply to a commit,
@@ -112,5 +127,7 @@ Only tested:
   by a new password or by disabling the account. Each is also tried with a session that ends, in each
   of those ways, while the request is arriving.
 - Disabling an administrator, also when two or three disable each other at once.
+- That a new operator is recorded as having their first password, and refused an upload, until a
+  different one is saved, through a race and through crashes.
 - test/largest.py sends the built server the largest files, and checks a batch against Python's
   fractions.

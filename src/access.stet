@@ -4,11 +4,13 @@ import error
 import json { Json }
 import sql
 import server/auth
+import server/db { Tx }
 import server/db_group
 import server/http { SignedIn, Staff }
 import server/members
 import server/members_sql
 import server/tables
+import server/verbs
 import ./audit { Import, ImportedLine, ImportedTotal }
 import ./currencies { Currency }
 
@@ -28,6 +30,22 @@ pub const accounts = members_sql.Accounts {
 pub fn identify_caller(request: http.SignInRequest) -> auth.SignIn<Text> {
   caller = members_sql.identify_caller(request, accounts)
   if caller is :known(_) and request.with_body() is none { :down } else { caller }
+}
+
+// Someone who may upload. An administrator chose each operator's first password, so until it's
+// replaced, the audit view couldn't say which of the two had imported a batch.
+pub check Uploader { pub readonly caller: SignedIn<Text> }
+
+pub Uploader is verbs.Caller<Text> {
+  checks = ["own password"]
+
+  fn admit(take by: SignedIn<Text>, _: (), edit tx: Tx) -> Uploader {
+    if tx.one<Text>("select operator_id from {FirstPasswords.readable(by.owner())}") is not none {
+      fail error.forbidden("change your first password before you upload", code: "first_password")
+    }
+
+    Uploader { caller: by }
+  }
 }
 
 // An administrator may disable anyone else. The library's `as_staff` wouldn't cover their peers.

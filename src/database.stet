@@ -123,5 +123,10 @@ pub Migrations is db.Schema {
           set_at timestamptz not null)
         """,
     ),
+    db_rules.on_insert(
+      "importer_has_own_password",
+      "batch",
+      "not exists (select 1 from first_password where operator_id = new.operator_id)",
+    ),
   ]
 }

@@ -687,6 +687,98 @@ test "a batch from before totals were checked survives that migration" {
   })
 }
 
+// ## Importing with a first password
+
+fn is_told_to_change_password(reply: Reply) -> Bool {
+  reply.status() == 403 and reply.text_at("code") == "first_password"
+}
+
+test "an operator uploads only once their first password has been replaced" {
+  with_server(() => {
+    ann = add_with_first_password("ann", "a first password")
+    for path in ["/batches", "/currencies", "/sessions"] { expect ann.get(path).status() == 200 }
+    for lines in ["USD,1234.5", "USD,1.000", ""] {
+      expect is_told_to_change_password(upload(ann, lines))
+    }
+
+    expect is_told_to_change_password(ann.post("/uploads", "not a form"))
+    expect commit(ann, 1).status() == 404
+    restart_after(1s)
+    expect is_told_to_change_password(upload(ann, "USD,1234.5"))
+
+    same = ann.post("/password", password_change("a first password", "a first password"))
+    expect same.status() == 400 and same.text_at("code") == "bad_password"
+    expect is_told_to_change_password(upload(ann, "USD,1234.5")) and uploads_kept() == 0
+
+    changed = ann.post("/password", password_change("a first password", "one that only ann knows"))
+    expect changed.status() == 200 and not must_change(changed)
+    expect upload(ann, "USD,1234.5").status() == 401
+    herself = as_user("ann").with_login(changed)
+    shown = upload(herself, "USD,1234.5")
+    expect shown.status() == 201 and shown.text_at("lines.0.minor_units") == "123450"
+    expect commit(herself, shown.int_at("id")).status() == 201
+    expect listed_as_must_change() == ["false", "false"]
+  })
+}
+
+test "whoever else knew the first password can't upload as it's being replaced" {
+  with_server(() => {
+    ann = add_with_first_password("ann", "a first password")
+    other = as_user("ann")
+      .with_login(anonymous().post("/login", with_password("ann", "a first password")))
+    change = password_change("a first password", "the password of ann")
+    statuses = simulate(only: [], () => tasks.map_index(2, i => {
+      if i == 0 { ann.post("/password", change).status() } else { upload(other, "USD,1").status() }
+    }))
+
+    expect statuses[0] == 200 and statuses[1] is 401 | 403
+    expect uploads_kept() == 0 and not is_signed_in(other)
+  })
+}
+
+test "whatever fails during a first change, only the new password lets an operator upload" {
+  set_time_limit(5m)
+  with_server(() => {
+    ann = add_with_first_password("ann", "a first password")
+    change = password_change("a first password", "the password of ann")
+    changed = simulate(() => ann.post("/password", change))
+
+    // A request whose client was cut off may still be running.
+    wait(61s)
+    by_first = anonymous().post("/login", with_password("ann", "a first password"))
+    if by_first.status() == 200 {
+      expect changed.end is not :status(200)
+      expect is_told_to_change_password(upload(as_user("ann").with_login(by_first), "USD,1"))
+    } else {
+      expect upload(log_in("ann"), "USD,1").status() == 201
+    }
+  })
+}
+
+test "the database takes no batch from an operator who has their first password" {
+  with_server(() => {
+    run_sql("insert into first_password select id, now() from st_member")
+    expect breaks(batch_with_totals(["JPY", "USD"], [7, 0]), "importer_has_own_password")
+  })
+}
+
+test "an operator from before first passwords were tracked can still import" {
+  earlier_steps = database.Migrations.steps[..19]
+  inserts: List<Sql> = [
+    "insert into currency values ('USD', 2)",
+    "insert into st_member (id, name, login_name, stamp) values ('m1', 'ann', 'ann', '')",
+  ]
+
+  test_db.run(main, earlier_steps, settings: admin_settings, inserts: inserts, () => {
+    // She borrows root's password, since a hash from outside this run wouldn't match.
+    run_sql("update st_member set stamp = (select stamp from st_member where name = 'root')")
+    signed_in = anonymous().post("/login", with_password("ann", "the password of root"))
+    expect signed_in.json_at("must_change_password") == "false"
+    expect import_batch(as_user("ann").with_login(signed_in), "USD,1234.5") == 1
+    expect admin().get("/batches/1").text_at("operator") == "ann"
+  })
+}
+
 // ## Administrators
 
 fn restart_with_admin(name: Str) {

@@ -10,7 +10,7 @@ import server/db { Tx }
 import server/http { Created, Response, SignedIn }
 import server/row
 import server/verbs { Verbs }
-import ./access
+import ./access { Uploader }
 import ./batch_file { FileLine }
 import ./currencies
 import ./ledger { Source }
@@ -45,9 +45,9 @@ fn Shown.of(reviewed: Review) -> Shown {
   }
 }
 
-fn keep(edit tx: Tx, operator: SignedIn<Text>, file_name: Str, content: Str, shown: Shown) -> Int {
+fn keep(edit tx: Tx, uploader: Uploader, file_name: Str, content: Str, shown: Shown) -> Int {
   row.required(tx.execute_one<Int>("""
-    insert into {access.own_uploads(operator)} (file_name, content, shown)
+    insert into {access.own_uploads(uploader.caller)} (file_name, content, shown)
     values ({file_name}, {content}, {json.AsText(shown)}) returning id
     """))
 }
@@ -55,7 +55,7 @@ fn keep(edit tx: Tx, operator: SignedIn<Text>, file_name: Str, content: Str, sho
 data Clean is Json { id: Int, totals: List<CurrencyTotal>, lines: List<Line> }
 data NotClean is Json { error: Text, code: Text, lines: List<Line> }
 
-fn upload(operator: SignedIn<Text>, edit tx: Tx, form: multipart.Form) -> Response {
+fn upload(uploader: Uploader, edit tx: Tx, form: multipart.Form) -> Response {
   claim before batch_file.lines_of(content) {
     form.files.size == 1 and content.bytes == form.files[0].content
   }
@@ -106,7 +106,7 @@ fn upload(operator: SignedIn<Text>, edit tx: Tx, form: multipart.Form) -> Respon
     return http.json(422, json.encode(NotClean { error: summary, code: "not_clean", lines }))
   }
 
-  id = keep(edit tx, operator, file.header.client_file_name, content, Shown.of(reviewed))
+  id = keep(edit tx, uploader, file.header.client_file_name, content, Shown.of(reviewed))
   totals = views.totals_of(reviewed.totals)
   proof views.each_total_is_shown(totals, reviewed, file_lines, exponents)
   http.json(201, json.encode(Clean { id, totals, lines }))
