@@ -48,7 +48,8 @@ their first sign-in has `must_change_password` false.
 
 ## If an administrator leaves, or their account is stolen
 Another administrator disables them, with `POST /operators/:id/disable`. Their sessions end, they
-can't sign in, and their batches stay in the audit view under their name.
+can't sign in, and their batches stay in the audit view under their name. They still know any first
+password that they chose, so have those operators change theirs.
 
 A stolen account can disable the other administrators too. To recover, restart with an `ADMIN_NAME`
 that no account has had, and a new `ADMIN_PASSWORD`. That adds an administrator, who can disable any
