@@ -1,10 +1,7 @@
 # Notes
 
 ## Open questions
-- **May an operator's password be changed back to the first one?** We allow it, since later changes
-  are to stay as they were. So an administrator could replace it, import, and put it back. It would
-  then still work, and the operator's only sign would be `must_change_password` false before they've
-  changed it. The alternative is to keep the first password's hash, and refuse it for good.
+None.
 
 ## Rules that must always hold
 1. An amount is imported at exactly the value that the partner wrote, and reads back as that number.
@@ -15,12 +12,17 @@
    one has a total for each of its currencies, which is the sum of those lines.
 5. What I commit is what I was shown, and it's imported once, however often I ask.
 6. What was imported, by whom and when, never changes afterward.
-7. Only someone who is signed in can import or look, and only an administrator sets exponents. Once
-   my session has ended, no request of its that was still arriving, or comes later, is shown
-   anything or saves anything. After I've ended it, it saves nothing that it had started.
+7. Only someone who is signed in can import or look, and only an administrator sets exponents,
+   records partners or voids a batch. Once my session has ended, no request of its that was still
+   arriving, or comes later, is shown anything or saves anything. After I've ended it, it saves
+   nothing that it had started.
 8. There's always at least one administrator who isn't disabled, however requests race.
 9. An operator imports nothing until their first password has been replaced by a different one.
    Accounts from before this rule are exempt.
+10. No two lines of batches that aren't voided have the same partner and reference, however commits
+    and voids race.
+11. Each line is imported under the partner and reference that I was shown.
+12. Voiding changes nothing of what was imported, by whom or when, and its own record never changes.
 
 ## Other rules
 - An amount is an optional `-`, digits, and optionally a `.` with more digits. Leading zeros and
@@ -29,19 +31,30 @@
 - Running totals start at zero in each batch. A sum over several batches may not fit in 64 bits.
 - Everyone who's signed in sees every committed batch.
 - The service has no web page. It takes the form's multipart request, and replies with JSON.
-- Each upload of the same file may be committed. The audit view's SHA-256 shows a repeat.
+- Each upload of the same two-column file may be committed. Its SHA-256 shows a repeat.
 - There's no upload quota, since only our own staff can upload, and we can disable them.
 - A refused line adds nothing to its currency's running total, so later lines are judged without it.
 - Empty lines are skipped, but counted in line numbers. A file with no other lines gets 400.
 - A byte-order mark is dropped from the start of any line, not just the first. It can't be seen,
   and doesn't change an amount. A line that has nothing else is malformed, and not empty.
-- A file has no third column, since an unquoted `1,234.50` could then be read as an amount of 1.
-- A currency's code has 1 to 12 capital letters or digits, and a file has to spell it exactly.
+- No column follows the amount, since an unquoted `1,234.50` could then be read as an amount of 1.
+- A currency's or a partner's code has 1 to 12 capital letters or digits, and has to be spelled
+  exactly. Partners are never removed.
+- A `partner` field counts even if it's empty, so a two-column file that's sent with one gets 400
+  `bad_partner`. A file with a bad header, or too few or too many lines, is refused for that first.
+- A refused line shows its text, and no `reference`.
+- An upload reserves no references. A commit is refused for `already_committed`, then for
+  `exponent_changed`, and then for `already_imported`.
+- A void's reason has 1 to 200 Unicode characters, and is kept as it was sent. It can't be all white
+  space of any kind, or have a NUL. A bad reason gets 400 even for an unknown or a voided batch.
+- Tracing with no `reference`, or an empty one, gets 400 even for an unknown partner. One that no
+  file could have finds nothing. `GET /batches?partner=` with no code gets 404.
 - A refused upload isn't stored at all, so it isn't in the audit view.
 - A clean upload that isn't committed is deleted about a day later. Batch ids therefore have gaps.
 - If the exponent of one of an upload's currencies differs from the one that it was shown with, its
   commit gets 409 `exponent_changed`, and the file has to be uploaded again.
-- An exponent is fixed once a committed batch uses it. Changing it then gets 409 `exponent_in_use`.
+- An exponent is fixed once a committed batch uses it, even if that's later voided. Changing it then
+  gets 409 `exponent_in_use`.
 - An `idempotency-key` header is ignored. An upload that's sent twice makes two uploads.
 - A session ends after 30 minutes unused, or 12 hours after signing in. An account has at most 20,
   and another sign-in ends the one that has been unused longest.
@@ -53,7 +66,8 @@
   disable each other at once, at most one succeeds.
 - An operator who still has their first password gets 403 `first_password` for an upload, whatever
   its form holds. Changing that password to itself gets 400 `bad_password`, even with its accents
-  encoded another way. A later change may keep the password, or go back to an earlier one.
+  encoded another way. A later change may keep the password, or go back to any earlier one,
+  even the first.
 - A password has at least 8 characters and isn't a well-known one. A first password also can't be
   the account's name.
 - Accounts are never removed or renamed, and a disabled one stays disabled, even if it's named in
