@@ -13,6 +13,7 @@ import server/tables
 import server/verbs
 import ./audit { Import, ImportedLine, ImportedTotal }
 import ./currencies { Currency }
+import ./partners { Partner }
 
 // ## Callers
 
@@ -89,6 +90,19 @@ pub fn currencies() -> sql.Rows<Currency> { Currencies.readable() }
 
 pub fn currencies_to_change(admin: Staff<Text>) -> sql.Writable<Currencies, sql.Everyone> {
   Currencies.whole().for_staff(admin)
+}
+
+pub type Partners {}
+
+Partners is tables.Unowned {
+  name = "partner"
+  Public = Partner
+}
+
+pub fn partners() -> sql.Rows<Partner> { Partners.readable() }
+
+pub fn partners_to_change(admin: Staff<Text>) -> sql.Writable<Partners, sql.Everyone> {
+  Partners.whole().for_staff(admin)
 }
 
 pub type Uploads {}

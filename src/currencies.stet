@@ -15,7 +15,7 @@ pub fn add_routes(edit router: http.Router<Text>) {
 }
 
 // This is wider than ISO 4217, to leave room for codes such as USDC.
-type Code = Text where 1 <= it.size <= 12 and it.bytes.all(c => c is 'A'..='Z' | '0'..='9')
+pub type Code = Text where 1 <= it.size <= 12 and it.bytes.all(c => c is 'A'..='Z' | '0'..='9')
 
 pub data Currency { code: Text, exponent: Exponent }
 pub Currency is Json, Row

@@ -128,5 +128,6 @@ pub Migrations is db.Schema {
       "batch",
       "not exists (select 1 from first_password where operator_id = new.operator_id)",
     ),
+    db.step("create_partner", "create table partner (code text primary key)"),
   ]
 }

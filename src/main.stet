@@ -17,6 +17,7 @@ import ./audit
 import ./cleanup
 import ./currencies
 import ./database
+import ./partners
 import ./sessions
 import ./uploads
 
@@ -32,12 +33,18 @@ claim before http.Router.adds(_, route, _) {
   }
 }
 
+// So are those that write under /partners.
+claim before http.Router.adds(_, route, _) {
+  if route.writes and route.text.contains(" /partners") { route.entry is :staff }
+}
+
 fn add_routes(edit router: http.Router<Text>) {
   router.ignore_idempotency_keys()
   router.with(http.Options { max_body: 65_536 }, group => {
     accounts.add_routes(edit group)
     sessions.add_routes(edit group)
     currencies.add_routes(edit group)
+    partners.add_routes(edit group)
     uploads.add_routes(edit group)
     audit.add_routes(edit group)
   })

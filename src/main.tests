@@ -299,6 +299,28 @@ test "a currency needs a plain code and an exponent from 0 to 18" {
   })
 }
 
+// ## Partners
+
+fn record_partner(client: TestClient, code: Str) -> Reply { client.put("/partners/{code}", "") }
+
+test "only an administrator records a partner, and everyone sees them in order" {
+  with_server(() => {
+    (root, ann) = (admin(), add_operator("ann"))
+    for code in ["BETA", "ACME", "ACME"] {
+      recorded = record_partner(root, code)
+      expect recorded.status() == 200 and recorded.body == "\{\"code\":\"{code}\"}"
+    }
+
+    for code in ["acme", "AC%20ME", "ABCDEFGHIJKLM"] {
+      expect record_partner(root, code).status() == 400
+    }
+
+    expect record_partner(ann, "GAMMA").status() == 403
+    expect record_partner(anonymous(), "GAMMA").status() == 401
+    expect ann.get("/partners").json_at("items") == `[{"code":"ACME"},{"code":"BETA"}]`
+  })
+}
+
 // ## Uploads
 
 fn send_form(client: TestClient, parts: [multipart.Part]) -> Reply {
@@ -899,6 +921,7 @@ fn do_some_work(root: TestClient, operator: TestClient) {
   _ = import_batch(operator, "USD,1.5\nJPY,2")
   _ = upload_id(operator, "USD,3")
   expect record(root, "BHD", 3).status() == 200
+  expect record_partner(root, "ACME").status() == 200
 }
 
 fn set_up_operator(name: Str) -> Customer {
@@ -917,16 +940,20 @@ fn set_up_with_ended_sessions(name: Str) -> Customer {
   Customer {
     people: [operator],
     staff: [root],
-    staff_only: ["/operators/*", "PUT /currencies/:code"],
+    staff_only: ["/operators/*", "PUT /currencies/:code", "PUT /partners/:code"],
     refused: shut_out.map(client => (copy client, "/* except /login")),
-    never_changes: [([operator], "select * from currency")],
+    never_changes: [([operator], "select * from currency"), ([operator], "select * from partner")],
   }
 }
 
 // This finds the routes by itself, so it covers those that are added later.
 test "each route refuses strangers, ended sessions, and operators who reach for what isn't theirs" {
   set_time_limit(5m)
-  shared: List<access_test.Exception> = [:shared("GET /batches/*"), :shared("GET /currencies")]
+  shared: List<access_test.Exception> = [
+    :shared("GET /batches/*"),
+    :shared("GET /currencies"),
+    :shared("GET /partners/*"),
+  ]
   access_test.run(with_server, set_up_with_ended_sessions, shared, read_rows: test_db.rows)
 }
 
@@ -961,6 +988,7 @@ fn send_write(client: TestClient, route: Str, upload_to_commit: Int, operator_id
     "POST /operators" => client.post("/operators", credentials("eve"))
     "POST /operators/:id/disable" => client.post("/operators/{operator_id}/disable", `{}`)
     "PUT /currencies/:code" => record(client, "BHD", 3)
+    "PUT /partners/:code" => client.put("/partners/GAMMA", `{}`)
     "POST /uploads" => upload(client, "USD,1")
     "POST /uploads/:id/commit" => client.post("/uploads/{upload_to_commit}/commit", `{}`)
     else => panic("add a request for {route} here")
@@ -974,6 +1002,7 @@ fn saved_rows() -> List<Text> {
     union all select sum::text from st_session where ends > now()
     union all select first_password::text from first_password
     union all select currency::text from currency
+    union all select partner::text from partner
     union all select upload::text from upload
     union all select batch::text from batch
     order by 1

@@ -1,0 +1,32 @@
+// The partners whose files give each payment a reference.
+import error
+import json { Json }
+import sql { Row }
+import server/db { Tx }
+import server/http { SignedIn, Staff }
+import server/verbs { Verbs }
+import ./access
+import ./currencies { Code }
+
+pub fn add_routes(edit router: http.Router<Text>) {
+  router.read("GET /partners", list_partners)
+  router.change("PUT /partners/:code", record_partner)
+}
+
+pub data Partner { code: Text }
+pub Partner is Json, Row
+
+data PartnerList is Json { items: List<Partner> }
+
+fn list_partners(_: SignedIn<Text>) -> PartnerList {
+  PartnerList { items: db.all<Partner>("select * from {access.partners()} order by code") }
+}
+
+fn record_partner(admin: Staff<Text>, edit tx: Tx, code: Str) -> Partner {
+  error.check(Code.of(code) is not none, "a code has 1 to 12 capital letters or digits")
+  tx.execute("""
+    insert into {access.partners_to_change(admin)} (code) values ({code}) on conflict do nothing
+    """)
+
+  Partner { code }
+}
