@@ -19,6 +19,7 @@ pub fn add_routes(edit router: http.Router<Text>) {
 pub data Import {
   id: Int,
   operator_id: Text,
+  partner: Text? = none,
   file_name: Text,
   file_sha256: Text,
   line_count: Int,

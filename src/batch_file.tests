@@ -19,6 +19,17 @@ test "a line that isn't two cells has no entry, and doesn't spoil the next" {
   expect lines[0].text == bad
 }
 
+test "under the header with references, a line has an entry only if it's three cells" {
+  bad = each("USD,1", "A,USD,1,234.50", "A,USD,1,", "A", "\"A,USD,1")
+  lines = lines_of("\u{feff}\"reference\",currency,amount\r\n{bad}\n\"A,1\",USD,1.5\n,JPY,\n")
+  expect has_references(lines) and not has_references(lines_of("currency,amount\n{bad}"))
+  expect lines.map(line => line.entry) == [
+    none,
+    Entry { reference: "A,1", currency: "USD", amount: "1.5" },
+    Entry { reference: "", currency: "JPY", amount: "" },
+  ]
+}
+
 test "a byte-order mark is dropped from the start of any line, and from nowhere else" {
   mark = "\u{feff}"
   lines = lines_of("currency,amount\n{mark}USD,1\nUSD,{mark}1\n{mark}{mark}USD,1\n{mark}\n")
@@ -51,7 +62,9 @@ test "every line of up to six awkward characters has the cells that a plain read
   var lines: List<Text> = [""]
   for _ in 0..6 {
     lines = lines.flat_map(line => ["1", ",", "\"", "\r", " ", "\u{feff}"].map(c => line + c))
-    for line in lines { expect (line, entry_of(line)) == (line, plain_entry(line)) }
+    for line in lines {
+      expect (line, entry_of(line, :two_columns)) == (line, plain_entry(line))
+    }
   }
 }
 
@@ -81,7 +94,7 @@ test "a file reads back as the lines that it was written from" (
       (written.entry.currency.replace("\n", ""), written.entry.amount.replace("\n", ""))
     text = "{spelled(currency, written.quotes.0)},{spelled(amount, written.quotes.1)}"
     file.add(text)
-    expected.push(FileLine { number, text, entry: entry(currency, amount) })
+    expected.push(FileLine { number, text, layout: :two_columns, entry: entry(currency, amount) })
   }
 
   expect lines_of(file + each("", "\n", "\r\n\n")) == expected
@@ -94,12 +107,17 @@ test "a file needs the header and a line" {
     "USD,1\nUSD,2",
     "amount,currency\n1,USD",
     "currency,amount,x\nUSD,1,2",
+    "reference,currency,amount\n\n",
+    "currency,amount,reference\nUSD,1,A",
+    "Reference,currency,amount\nA,USD,1",
+    "reference,currency,amount,x\nA,USD,1,2",
   )
   expect lines_of(file) fails error.Error { status: 400, .. }
 }
 
 test "a file may have the most lines, and no more" {
-  file = "currency,amount\n{"USD,1\n".repeat(max_lines)}"
+  (header, line) = each(("currency,amount", "USD,1\n"), ("reference,currency,amount", "A,USD,1\n"))
+  file = "{header}\n{line.repeat(max_lines)}"
   expect lines_of(file).size == max_lines
-  expect lines_of("{file}USD,1") fails error.Error { status: 413, .. }
+  expect lines_of(file + line) fails error.Error { status: 413, .. }
 }

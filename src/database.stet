@@ -129,5 +129,10 @@ pub Migrations is db.Schema {
       "not exists (select 1 from first_password where operator_id = new.operator_id)",
     ),
     db.step("create_partner", "create table partner (code text primary key)"),
+
+    // These are null for a file with two columns.
+    db.step("add_upload_partner", "alter table upload add column partner text references partner"),
+    db.step("add_batch_partner", "alter table batch add column partner text references partner"),
+    db.step("add_line_reference", "alter table batch_line add column reference text"),
   ]
 }

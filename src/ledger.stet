@@ -9,7 +9,7 @@ import ./access
 import ./batch_file { FileLine }
 import ./review { Exponents, Payment, Review, Total }
 
-pub data Source { file_name: Text, file_sha256: Text }
+pub data Source { partner: Text? = none, file_name: Text, file_sha256: Text }
 
 data Header is Row { source: Source, line_count: Int }
 pub Source is Row

@@ -709,6 +709,97 @@ test "a batch from before totals were checked survives that migration" {
   })
 }
 
+// ## Files with references
+
+const file_a: Str = "INV-1,USD,1234.5\nINV-2,USD,-0.07"
+
+fn with_partners(scene: fn()) {
+  with_server(() => {
+    root = admin()
+    for code in ["ACME", "BETA"] { expect record_partner(root, code).status() == 200 }
+    scene()
+  })
+}
+
+fn send_file(client: TestClient, partners: [Str], file: Str) -> Reply {
+  var parts: List<multipart.Part> = [:file("file", "acme.csv", "text/csv", file.bytes)]
+  for code in partners { parts.push(:field("partner", code)) }
+  send_form(client, parts)
+}
+
+fn upload_for(client: TestClient, partner: Str, lines: Str) -> Reply {
+  send_file(client, [partner], "reference,currency,amount\n{lines}\n")
+}
+
+fn import_for(client: TestClient, partner: Str, lines: Str) -> Int {
+  commit(client, upload_for(client, partner, lines).int_at("id")).int_at("id")
+}
+
+fn is_refused(reply: Reply, status: Int, code: Str) -> Bool {
+  reply.status() == status and reply.text_at("code") == code
+}
+
+test "a file with references needs exactly one recorded partner, and any other file needs none" {
+  with_partners(() => {
+    (ann, file) = (add_operator("ann"), "reference,currency,amount\n{file_a}")
+    expect is_refused(send_file(ann, [], file), 400, "bad_partner")
+    for code in ["acme", "GAMMA", "", "ACME ", "ACME\u{0}"] {
+      expect is_refused(send_file(ann, [code], file), 400, "bad_partner")
+    }
+
+    for code in ["ACME", "BETA", ""] {
+      expect is_refused(send_file(ann, ["ACME", code], file), 400, "bad_partner")
+      expect is_refused(send_file(ann, [code], "currency,amount\nUSD,1"), 400, "bad_partner")
+    }
+
+    expect is_refused(send_file(ann, [], "reference,currency,amount\nUSD,1"), 400, "bad_partner")
+    expect is_refused(upload_for(ann, "GAMMA", ""), 400, "bad_file") and uploads_kept() == 0
+  })
+}
+
+test "a file with two columns can be imported twice, and shows no partner or reference" {
+  with_partners(() => {
+    ann = add_operator("ann")
+    for _ in 0..2 {
+      shown = upload(ann, "USD,1")
+      committed = commit(ann, shown.int_at("id"))
+      expect committed.status() == 201
+      for reply in [
+        shown,
+        committed,
+        ann.get("/batches"),
+        ann.get("/batches/{shown.int_at("id")}"),
+      ] {
+        expect not reply.body.contains("partner") and not reply.body.contains("reference")
+      }
+    }
+
+    expect upload(ann, "INV-1,USD,1").json_at("lines.0")
+      == `{"status":"refused","line":2,"text":"INV-1,USD,1","reason":"malformed_line","message":"The line has to be a currency and an amount, with one comma between them."}`
+  })
+}
+
+test "each line is imported under the partner and reference that were shown" {
+  with_partners(() => {
+    ann = add_operator("ann")
+    (shown, other) = (upload_for(ann, "ACME", file_a), upload_for(ann, "BETA", file_a))
+    expect shown.status() == 201 and shown.text_at("totals.0.minor_units") == "123443"
+    expect shown.json_at("lines.0")
+      == `{"status":"converted","line":2,"reference":"INV-1","currency":"USD","written":"1234.5","minor_units":"123450","amount":"1234.50"}`
+    expect shown.int_at("lines.1.line") == 3 and shown.text_at("lines.1.reference") == "INV-2"
+    expect shown.text_at("lines.1.minor_units") == "-7"
+
+    for (uploaded, partner) in [(shown, "ACME"), (other, "BETA")] {
+      id = uploaded.int_at("id")
+      committed = commit(ann, id)
+      stored = ann.get("/batches/{id}")
+      expect committed.status() == 201 and stored.json_at("lines") == shown.json_at("lines")
+      for reply in [uploaded, committed, stored] { expect reply.text_at("partner") == partner }
+      expect ann.get("/batches").text_at("items.0.partner") == partner
+    }
+  })
+}
+
 // ## Importing with a first password
 
 fn is_told_to_change_password(reply: Reply) -> Bool {

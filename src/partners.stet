@@ -30,3 +30,9 @@ fn record_partner(admin: Staff<Text>, edit tx: Tx, code: Str) -> Partner {
 
   Partner { code }
 }
+
+// A text that isn't a code may have a NUL, which the database would refuse to look up.
+pub fn is_recorded(edit tx: Tx, code: Str) -> Bool {
+  Code.of(code) is not none
+    and tx.one<Text>("select code from {access.partners()} where code = {code}") is not none
+}

@@ -2,7 +2,7 @@
 import json { Json }
 import sql { Row }
 import ./amount { Exponent }
-import ./batch_file { FileLine }
+import ./batch_file { FileLine, Layout }
 
 part proofs/review
 
@@ -10,6 +10,7 @@ pub type Exponents = Map<Text, Exponent>
 
 pub data Payment {
   line_number: Int,
+  reference: Text? = none,
   currency: Text,
   written: Text,
   exponent: Exponent,
@@ -31,6 +32,14 @@ pub table Reason      | message: Str {
 }
 
 pub Reason is Json
+
+pub fn Reason.message_for(self, layout: Layout) -> Str {
+  if self is :malformed_line and layout is :with_references {
+    return "The line has to be a reference, a currency and an amount, with commas between them."
+  }
+
+  @message
+}
 
 pub data Refusal { line: FileLine, reason: Reason }
 
@@ -77,6 +86,7 @@ spec fn is_convertible(line: FileLine, exponents: Exponents) -> Bool {
 pub spec fn is_exact(payment: Payment, line: FileLine, exponents: Exponents) -> Bool {
   line.entry is some(entry)
     and payment.line_number == line.number
+    and payment.reference == entry.reference
     and payment.currency == entry.currency
     and payment.written == entry.amount
     and exponents.get(entry.currency) == some(payment.exponent)
@@ -194,6 +204,7 @@ fn convert(line: FileLine, exponents: Exponents) -> Payment {
 
   Payment {
     line_number: line.number,
+    reference: entry.reference,
     currency: entry.currency,
     written: entry.amount,
     exponent,

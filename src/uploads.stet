@@ -14,6 +14,7 @@ import ./access { Uploader }
 import ./batch_file { FileLine }
 import ./currencies
 import ./ledger { Source }
+import ./partners
 import ./review { Exponents, Payment, Review }
 import ./views { CurrencyTotal, Line }
 
@@ -45,14 +46,38 @@ fn Shown.of(reviewed: Review) -> Shown {
   }
 }
 
-fn keep(edit tx: Tx, uploader: Uploader, file_name: Str, content: Str, shown: Shown) -> Int {
+// A file with references needs exactly one partner, and any other file needs none.
+fn partner_of(edit tx: Tx, form: multipart.Form, lines: [FileLine]) -> Text? {
+  sent = form.fields.get_all("partner")
+  if not batch_file.has_references(lines) {
+    error.check(sent.is_empty(), "a file without references has no partner", code: "bad_partner")
+    return none
+  }
+
+  error.check(sent.size == 1, "send exactly one partner with this file", code: "bad_partner")
+  error.check(
+    partners.is_recorded(edit tx, sent[0]),
+    "no partner has that code",
+    code: "bad_partner",
+  )
+  sent[0]
+}
+
+fn keep(
+  edit tx: Tx,
+  uploader: Uploader,
+  partner: Text?,
+  file_name: Str,
+  content: Str,
+  shown: Shown,
+) -> Int {
   row.required(tx.execute_one<Int>("""
-    insert into {access.own_uploads(uploader.caller)} (file_name, content, shown)
-    values ({file_name}, {content}, {json.AsText(shown)}) returning id
+    insert into {access.own_uploads(uploader.caller)} (partner, file_name, content, shown)
+    values ({partner}, {file_name}, {content}, {json.AsText(shown)}) returning id
     """))
 }
 
-data Clean is Json { id: Int, totals: List<CurrencyTotal>, lines: List<Line> }
+data Clean is Json { id: Int, partner: Text?, totals: List<CurrencyTotal>, lines: List<Line> }
 data NotClean is Json { error: Text, code: Text, lines: List<Line> }
 
 fn upload(uploader: Uploader, edit tx: Tx, form: multipart.Form) -> Response {
@@ -61,7 +86,7 @@ fn upload(uploader: Uploader, edit tx: Tx, form: multipart.Form) -> Response {
   }
 
   // Only a clean file is kept, and with it just the exponents that its lines were converted by.
-  claim before keep(_, _, _, content, shown) {
+  claim before keep(_, _, _, _, content, shown) {
     any batch_file.lines_of(file) returned lines {
       file == content and any currencies.exponents(_) returned exponents {
         review.may_commit(lines, exponents) and review.are_used(shown.exponents, lines, exponents)
@@ -97,6 +122,7 @@ fn upload(uploader: Uploader, edit tx: Tx, form: multipart.Form) -> Response {
     file.content.utf8() else fail error.bad_request("the file isn't UTF-8", code: "bad_file")
 
   (file_lines, exponents) = (batch_file.lines_of(content), currencies.exponents(edit tx))
+  partner = partner_of(edit tx, form, file_lines)
   reviewed = Review.of(file_lines, exponents)
   lines = views.lines_of(reviewed)
   proof views.each_line_is_shown(lines, reviewed, file_lines, exponents)
@@ -106,15 +132,20 @@ fn upload(uploader: Uploader, edit tx: Tx, form: multipart.Form) -> Response {
     return http.json(422, json.encode(NotClean { error: summary, code: "not_clean", lines }))
   }
 
-  id = keep(edit tx, uploader, file.header.client_file_name, content, Shown.of(reviewed))
+  id = keep(edit tx, uploader, partner, file.header.client_file_name, content, Shown.of(reviewed))
   totals = views.totals_of(reviewed.totals)
   proof views.each_total_is_shown(totals, reviewed, file_lines, exponents)
-  http.json(201, json.encode(Clean { id, totals, lines }))
+  http.json(201, json.encode(Clean { id, partner, totals, lines }))
 }
 
 // ## Committing
 
-data Kept is Row { file_name: Text, content: Text, shown: json.AsText<Shown> }
+data Kept is Row {
+  partner: Text? = none,
+  file_name: Text,
+  content: Text,
+  shown: json.AsText<Shown>,
+}
 
 fn take_kept(edit tx: Tx, operator: SignedIn<Text>, id: Int) -> Kept {
   error.found(tx.execute_one<Kept>("""
@@ -122,15 +153,17 @@ fn take_kept(edit tx: Tx, operator: SignedIn<Text>, id: Int) -> Kept {
     """))
 }
 
-data Committed is Json { id: Int, line_count: Int, totals: List<CurrencyTotal> }
+data Committed is Json { id: Int, partner: Text?, line_count: Int, totals: List<CurrencyTotal> }
 
 // The batch takes its upload's id, so an upload can't become two batches.
 fn commit(operator: SignedIn<Text>, edit tx: Tx, id: Int) -> Created<Committed> {
-  // What's saved is this upload's own file, converted by the exponents that it was shown with.
-  claim before ledger.commit(_, _, batch_id, _, lines, exponents) {
+  // What's saved is this upload's own file, under the partner and by the exponents that it was
+  // shown with.
+  claim before ledger.commit(_, _, batch_id, source, lines, exponents) {
     any take_kept(_, _, upload_id) returned kept {
       upload_id == id
         and batch_id == id
+        and source.partner == kept.partner
         and batch_file.are_lines_of(lines, kept.content.lines())
         and identical(exponents, kept.shown.value.exponents)
     }
@@ -159,9 +192,19 @@ fn commit(operator: SignedIn<Text>, edit tx: Tx, id: Int) -> Created<Committed> 
   }
 
   lines = batch_file.lines_of(kept.content)
-  source = Source { file_name: kept.file_name, file_sha256: codec.hex(sha256.sha256(kept.content)) }
+  source = Source {
+    partner: kept.partner,
+    file_name: kept.file_name,
+    file_sha256: codec.hex(sha256.sha256(kept.content)),
+  }
+
   totals = ledger.commit(edit tx, operator, id, source, lines, shown)
-  Created(Committed { id, line_count: lines.size, totals: views.totals_of(totals) })
+  Created(Committed {
+    id,
+    partner: kept.partner,
+    line_count: lines.size,
+    totals: views.totals_of(totals),
+  })
 }
 
 // This joins the claims of `upload` to those of `commit`. By the exponents that were kept, a file

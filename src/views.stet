@@ -18,6 +18,7 @@ spec fn spells(text: [u8], units: Int, exponent: Int) -> Bool {
 
 pub data Converted {
   line: Int,
+  reference: Text?,
   currency: Text,
   written: Text,
   minor_units: QuotedInt,
@@ -42,6 +43,7 @@ spec fn Line.shows(self, line: FileLine, reason: Reason?, exponents: Exponents) 
       and line.entry is some(entry)
       and exponents.get(entry.currency) is some(exponent)
       and converted.line == line.number
+      and converted.reference == entry.reference
       and converted.currency == entry.currency
       and converted.written == entry.amount
       and Int(converted.minor_units) == amount.exact_units(entry.amount, exponent)
@@ -49,7 +51,7 @@ spec fn Line.shows(self, line: FileLine, reason: Reason?, exponents: Exponents) 
     :refused(refused) => reason == some(refused.reason)
       and refused.line == line.number
       and refused.text == line.text
-      and refused.message == refused.reason.message
+      and refused.message == refused.reason.message_for(line.layout)
   }
 }
 
@@ -58,6 +60,7 @@ pub fn Line.of(payment: Payment) -> Line {
 
   :converted(Converted {
     line: payment.line_number,
+    reference: payment.reference,
     currency: payment.currency,
     written: payment.written,
     minor_units: QuotedInt(payment.minor_units),
@@ -83,7 +86,7 @@ pub fn lines_of(reviewed: Review) -> List<Line> {
       line: line.number,
       text: line.text,
       reason,
-      message: reason.message,
+      message: reason.message_for(line.layout),
     }))
   }
 

@@ -4,6 +4,7 @@ part of views
 pub spec fn Line.is_of_payment(self, payment: Payment) -> Bool {
   self is :converted(converted)
     and converted.line == payment.line_number
+    and converted.reference == payment.reference
     and converted.currency == payment.currency
     and converted.written == payment.written
     and Int(converted.minor_units) == payment.minor_units
@@ -15,7 +16,7 @@ spec fn Line.is_of_refusal(self, refusal: Refusal) -> Bool {
     and refused.line == refusal.line.number
     and refused.text == refusal.line.text
     and refused.reason == refusal.reason
-    and refused.message == refusal.reason.message
+    and refused.message == refusal.reason.message_for(refusal.line.layout)
 }
 
 spec fn Line.is_in(self, reviewed: Review) -> Bool {
