@@ -15,8 +15,6 @@ pub data Entry { reference: Text? = none, currency: Text, amount: Text }
 // exactly one cell for each column.
 pub data FileLine { number: Int, text: Text, layout: Layout, entry: Entry? }
 
-pub fn FileLine.reference(self) -> Str? { try (try @entry).reference }
-
 pub fn has_references(lines: [FileLine]) -> Bool {
   lines.any(line => line.layout is :with_references)
 }

@@ -800,6 +800,16 @@ test "each line is imported under the partner and reference that were shown" {
   })
 }
 
+test "a commit checks its file's references again" {
+  with_partners(() => {
+    ann = add_operator("ann")
+    id = upload_for(ann, "ACME", file_a).int_at("id")
+    run_sql("update upload set content = content || {each("INV-1,USD,1", "INV 3,USD,1")}")
+    expect commit(ann, id).text_at("code") == "not_clean"
+    expect rows_stored() == [0, 0, 0] and uploads_kept() == 1
+  })
+}
+
 // ## Importing with a first password
 
 fn is_told_to_change_password(reply: Reply) -> Bool {

@@ -3,6 +3,7 @@ import json { Json }
 import sql { Row }
 import ./amount { Exponent }
 import ./batch_file { FileLine, Layout }
+import ./references { Problem }
 
 part proofs/review
 
@@ -24,6 +25,8 @@ pub Total is Row
 
 pub table Reason      | message: Str {
   malformed_line      | "The line has to be a currency and an amount, with one comma between them."
+  malformed_reference | "The reference has to be 1 to 35 ASCII letters, digits, hyphens, underscores, dots or slashes."
+  repeated_reference  | "An earlier line of this file has the same reference."
   unknown_currency    | "No exponent is recorded for this currency."
   malformed_amount    | "The amount has to be digits, with an optional leading minus and decimal point."
   too_precise         | "The amount has more fractional digits than its currency's exponent."
@@ -41,7 +44,13 @@ pub fn Reason.message_for(self, layout: Layout) -> Str {
   @message
 }
 
-pub data Refusal { line: FileLine, reason: Reason }
+table reason_for(problem: Problem) -> Reason {
+  :malformed   => :malformed_reference
+  :repeated(_) => :repeated_reference
+}
+
+// If the reason is about the line's reference, `problem` says more.
+pub data Refusal { line: FileLine, reason: Reason, problem: Problem? }
 
 // A refused line adds nothing to its currency's total.
 pub type Review {
@@ -110,12 +119,16 @@ pub spec fn file_total(lines: [FileLine], exponents: Exponents, currency: Text) 
   lines.sum(line => worth(line, exponents, currency))
 }
 
-pub spec fn may_commit(lines: [FileLine], exponents: Exponents) -> Bool {
+pub spec fn amounts_fit(lines: [FileLine], exponents: Exponents) -> Bool {
   (every line in lines { is_convertible(line, exponents) }) and every count in 0..=lines.size {
     every currency: Text {
       amount.fits_64_bits(file_total(lines[..count], exponents, currency))
     }
   }
+}
+
+pub spec fn may_commit(lines: [FileLine], exponents: Exponents) -> Bool {
+  references.are_new(lines) and amounts_fit(lines, exponents)
 }
 
 pub spec fn is_named(code: Text, lines: [FileLine]) -> Bool {
@@ -141,7 +154,7 @@ spec fn own_reason(line: FileLine, exponents: Exponents) -> Reason? {
   }
 }
 
-// Why a line is refused after these have been accepted, or none if it's accepted too.
+// Why a line's amount is refused after these have been accepted, or none if it isn't.
 spec fn reason_after(earlier: [FileLine], line: FileLine, exponents: Exponents) -> Reason? {
   if own_reason(line, exponents) is some(reason) { return reason }
   currency = (try line.entry).currency
@@ -151,12 +164,20 @@ spec fn reason_after(earlier: [FileLine], line: FileLine, exponents: Exponents) 
 
 spec fn accepted(lines: [FileLine], exponents: Exponents) -> [FileLine] {
   last = lines.last() else return []
-  earlier = accepted(lines[..lines.size - 1], exponents)
+  before = lines[..lines.size - 1]
+  earlier = accepted(before, exponents)
+  if references.problem_after(before, last) is not none { return earlier }
   if reason_after(earlier, last, exponents) is none { earlier + [last] } else { earlier }
 }
 
 pub spec fn reason_at(lines: [FileLine], at: Int, exponents: Exponents) -> Reason? {
   line = try lines.get(at)
+  match references.problem_after(lines[..at], line) {
+    some(:malformed) => return :malformed_reference
+    some(:repeated(_)) => return :repeated_reference
+    none => {}
+  }
+
   reason_after(accepted(lines[..at], exponents), line, exponents)
 }
 
@@ -174,7 +195,9 @@ spec fn Review.agrees_with(self, lines: [FileLine], exponents: Exponents) -> Boo
     })
       and every refusal in @refusals {
         if refusal.line.number == line.number {
-          reason_at(lines, at, exponents) == some(refusal.reason) and refusal.line == line
+          reason_at(lines, at, exponents) == some(refusal.reason)
+            and refusal.line == line
+            and refusal.problem == references.problem_after(lines[..at], line)
         }
       }
   }
@@ -237,6 +260,7 @@ pub fn Review.of(lines: [FileLine], exponents: Exponents) -> Review {
   claim if result.is_clean() { are_exact(result.payments, lines, exponents) }
   claim if batch_file.are_in_order(lines) { result.accounts_for(lines, exponents) }
 
+  problems = references.problems_of(lines)
   var review = Review {}
   for at, line in lines {
     invariant review.is_clean() == may_commit(lines[..at], exponents)
@@ -251,8 +275,13 @@ pub fn Review.of(lines: [FileLine], exponents: Exponents) -> Review {
     proof one_more_line(lines[..at], line, exponents)
     proof if review.is_clean() { same_totals(review.payments, lines[..at], exponents) }
     proof same_totals(review.payments, accepted(lines[..at], exponents), exponents)
+    if problems[at] is some(problem) {
+      review.refusals.push(Refusal { line, reason: reason_for(problem), problem })
+      continue
+    }
+
     review.add(convert(line, exponents)) catch reason {
-      review.refusals.push(Refusal { line, reason })
+      review.refusals.push(Refusal { line, reason, problem: none })
     }
   }
 

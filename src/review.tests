@@ -46,3 +46,36 @@ test "a total that overflows is refused, even if a later line would bring it bac
 test "each currency has its own total, which may reach either end" {
   expect review(["USD,{most}", "EUR,{most}", "USD,{least}", "USD,-{most}", "EUR,0"]).is_clean()
 }
+
+fn review_with_references(lines: [Text]) -> Review {
+  exponents: Exponents = Map.of_pairs([("USD", 2)])
+  Review.of(batch_file.lines_of("reference,currency,amount\n{lines.join("\n")}"), exponents)
+}
+
+test "a reference is 1 to 35 ASCII letters, digits, hyphens, underscores, dots or slashes" {
+  allowed = "ABCDEFGHIJKLMNOPQRSTUVWXYZabcdefghijklmnopqrstuvwxyz0123456789-_./"
+  for byte in u8(0)..=255 {
+    expect references.is_well_formed("{Char(byte)}") == allowed.bytes.has(byte)
+  }
+
+  expect review_with_references(["{"7".repeat(35)},USD,1"]).is_clean()
+  bad = each<Text>("", "7".repeat(36), "A ", "A\u{0}", "\u{ff21}", "A\u{feff}", "\"A,1\"")
+  expect review_with_references(["{bad},XXX,x", "{bad},USD,1"]).reasons()
+    == [(2, :malformed_reference), (3, :malformed_reference)]
+}
+
+test "a repeat names the earliest line with its reference, even a refused one, but not a malformed one" {
+  found = review_with_references(["A,USD", "", "A,XXX,1", "A,USD,1", "a,USD,1", "\"A\",USD,x"])
+  expect found.payments.map(payment => payment.line_number) == [6]
+  expect found.refusals.map(refusal => (refusal.reason, refusal.problem)) == [
+    (:malformed_line, none),
+    (:unknown_currency, none),
+    (:repeated_reference, some(:repeated(4))),
+    (:repeated_reference, some(:repeated(4))),
+  ]
+}
+
+test "a line that's refused for its reference adds nothing to the running total" {
+  found = review_with_references(["A,USD,0", "A,USD,{most}", ",USD,{most}", "B,USD,{most}"])
+  expect found.reasons() == [(3, :repeated_reference), (4, :malformed_reference)]
+}

@@ -3,6 +3,7 @@
 import json { Json, QuotedInt }
 import ./amount { Exponent }
 import ./batch_file { FileLine }
+import ./references { Problem }
 import ./review { Exponents, Payment, Reason, Refusal, Review, Total }
 
 part proofs/views
@@ -25,7 +26,7 @@ pub data Converted {
   amount: Text,
 }
 
-pub data Refused { line: Int, text: Text, reason: Reason, message: Text }
+pub data Refused { line: Int, text: Text, reason: Reason, message: Text, first_line: Int? }
 
 pub type Line = converted(Converted) | refused(Refused)
 pub Line is Json { tag = :member("status") }
@@ -34,6 +35,16 @@ pub Line is Json { tag = :member("status") }
 pub spec fn show_each_line(shown: [Line], lines: [FileLine], exponents: Exponents) -> Bool {
   shown.size == lines.size and every at, line in lines {
     shown[at].shows(line, review.reason_at(lines, at, exponents), exponents)
+      and shown[at].points_to(references.problem_after(lines[..at], line))
+  }
+}
+
+// Only a repeat has a `first_line`.
+spec fn Line.points_to(self, problem: Problem?) -> Bool {
+  :refused(refused) = self else return problem is none
+  match problem {
+    some(:repeated(first_line)) => refused.first_line == some(first_line)
+    some(:malformed) | none => refused.first_line is none
   }
 }
 
@@ -87,6 +98,7 @@ pub fn lines_of(reviewed: Review) -> List<Line> {
       text: line.text,
       reason,
       message: reason.message_for(line.layout),
+      first_line: if refusal.problem is some(:repeated(first_line)) { first_line } else { none },
     }))
   }
 

@@ -13,8 +13,8 @@ pub proof fn same_totals(payments: [Payment], lines: [FileLine], exponents: Expo
 }
 
 proof fn one_more_line(lines: [FileLine], line: FileLine, exponents: Exponents) {
-  claim may_commit(lines + [line], exponents)
-    == (may_commit(lines, exponents)
+  claim amounts_fit(lines + [line], exponents)
+    == (amounts_fit(lines, exponents)
       and is_convertible(line, exponents)
       and line.entry is some(entry)
       and amount.fits_64_bits(
@@ -40,7 +40,7 @@ pub proof fn clean_lines_are_accepted(lines: [FileLine], exponents: Exponents) {
 // A file is judged by the exponents of its own currencies alone.
 pub proof fn used_exponents_are_enough(used: Exponents, lines: [FileLine], exponents: Exponents) {
   require are_used(used, lines, exponents)
-  claim may_commit(lines, used) == may_commit(lines, exponents)
+  claim amounts_fit(lines, used) == amounts_fit(lines, exponents)
 
   prove every count in 0..=lines.size {
     every currency: Text {

@@ -17,6 +17,7 @@ spec fn Line.is_of_refusal(self, refusal: Refusal) -> Bool {
     and refused.text == refusal.line.text
     and refused.reason == refusal.reason
     and refused.message == refusal.reason.message_for(refusal.line.layout)
+    and @points_to(refusal.problem)
 }
 
 spec fn Line.is_in(self, reviewed: Review) -> Bool {
