@@ -159,6 +159,19 @@ pub fn tables_of_own_batches(operator: SignedIn<Text>) -> db_group.OwnedTables {
     .with_table(Lines.under(Batches.as_parents(me)).writable())
 }
 
+// A reference is taken for the whole team, whoever imported it.
+pub type TakenReferences {}
+TakenReferences is tables.Shared { name = "taken_reference" }
+
+pub fn taken_references(_viewer: SignedIn<Text>) -> sql.Rows<TakenReferences> {
+  TakenReferences.rows().read_only()
+}
+
+// package.stet lets only ledger.stet call this.
+pub fn taken_references_to_change() -> sql.Writable<TakenReferences, sql.Everyone> {
+  TakenReferences.rows()
+}
+
 // ## The audit view
 // The operators are one team, so whoever is signed in may read every committed batch.
 

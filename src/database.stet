@@ -134,5 +134,32 @@ pub Migrations is db.Schema {
     db.step("add_upload_partner", "alter table upload add column partner text references partner"),
     db.step("add_batch_partner", "alter table batch add column partner text references partner"),
     db.step("add_line_reference", "alter table batch_line add column reference text"),
+
+    // The references of the batches that aren't voided. The key keeps two from having the same one.
+    db.step(
+      "create_taken_reference",
+      """
+        create table taken_reference (
+          partner text not null,
+          reference text not null,
+          batch_id bigint not null references batch,
+          primary key (partner, reference));
+        create index taken_reference_by_batch on taken_reference (batch_id)
+        """,
+    ),
+    db_rules.on_update("taken_reference_is_final", "taken_reference", "false"),
+
+    // Either a batch has no partner and no references, or it has taken each line's, once.
+    db_rules.on_insert(
+      "batch_takes_its_references",
+      "batch",
+      """
+        not exists (
+          select new.partner, reference from batch_line
+          where batch_id = new.id and (new.partner is not null or reference is not null)
+          except all
+          select partner, reference from taken_reference where batch_id = new.id)
+        """,
+    ),
   ]
 }

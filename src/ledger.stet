@@ -7,6 +7,7 @@ import server/db_group
 import server/http { SignedIn }
 import ./access
 import ./batch_file { FileLine }
+import ./references { Taken }
 import ./review { Exponents, Payment, Review, Total }
 
 pub data Source { partner: Text? = none, file_name: Text, file_sha256: Text }
@@ -50,7 +51,7 @@ fn by_position(payments: [Payment]) -> Map<Int, Payment> {
 }
 
 fn Batch.fill(edit self, source: Source, lines: [FileLine], exponents: Exponents) {
-  claim succeeds == (old @header is none and review.may_commit(lines, exponents))
+  claim succeeds == (old @header is none and review.may_commit(lines, exponents, Map()))
   claim if fails { identical(self, old self) }
   claim if succeeds {
     @is_whole() and review.are_exact(@lines.values(), lines, exponents)
@@ -66,7 +67,9 @@ fn Batch.fill(edit self, source: Source, lines: [FileLine], exponents: Exponents
   claim if succeeds { review.totals_add_up(@totals, @lines.values()) }
 
   if @header is not none { fail already_committed() }
-  reviewed = Review.of(lines, exponents)
+
+  // Other batches' references are left to `take_references`.
+  reviewed = Review.of(lines, exponents, Map())
   if not reviewed.is_clean() {
     fail error.new(422, "the batch isn't clean", code: "not_clean")
   }
@@ -102,5 +105,39 @@ pub fn commit(
     batch.fill(source, lines, exponents)
   })
 
+  if source.partner is some(partner) { take_references(edit tx, partner, id, lines) }
   saved.totals
+}
+
+// ## References
+
+data TakenReference is Row { partner: Text, reference: Text, batch_id: Int }
+
+// Returns those of the lines' references that this partner's batches have taken.
+pub fn taken_of(edit tx: Tx, viewer: SignedIn<Text>, partner: Text?, lines: [FileLine]) -> Taken {
+  code = partner else return Map()
+
+  // The `limit` makes Postgres look each one up by its key. Left to plan a join, it may pair every
+  // reference with every row of a partner that its statistics say is small.
+  found = tx.all<TakenReference>("""
+    select taken.* from unnest({references.well_formed_in(lines)}::text[]) wanted (reference)
+    cross join lateral (
+      select * from {access.taken_references(viewer)} candidate
+      where candidate.partner = {code} and candidate.reference = wanted.reference limit 1) taken
+    """)
+
+  Map.of(found, row => (copy row.reference, row.batch_id))
+}
+
+// The table's key settles a race. Every commit takes its references in the same order, so that two
+// which overlap can't deadlock.
+fn take_references(edit tx: Tx, partner: Str, batch_id: Int, lines: [FileLine]) {
+  rows = references.well_formed_in(lines)
+    .sorted()
+    .map(reference => TakenReference { partner, reference, batch_id })
+  added =
+    tx.insert_all(access.taken_references_to_change(), rows, "(partner, reference) do nothing")
+  if added < lines.size {
+    fail error.conflict("another batch has one of these references", code: "already_imported")
+  }
 }

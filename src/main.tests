@@ -810,6 +810,126 @@ test "a commit checks its file's references again" {
   })
 }
 
+// ## Importing each payment once
+
+// Gives each line's minor units, or its reason and the line or the batch that it points to.
+fn outcomes(reply: Reply) -> List<Text> {
+  json.parse(reply.body).at("lines").items().map(line => {
+    var outcome = line.at("minor_units").opt_text() else line.at("reason").text()
+    if line.at("first_line").opt_int() is some(number) { outcome += " on line {number}" }
+    if line.at("batch_id").opt_int() is some(id) { outcome += " in batch {id}" }
+    outcome
+  })
+}
+
+test "a file that's sent again is refused, unless it's for another partner" {
+  with_partners(() => {
+    ann = add_operator("ann")
+    a = import_for(ann, "ACME", file_a)
+    again = upload_for(each(ann, admin()), "ACME", file_a)
+    expect is_refused(again, 422, "not_clean") and uploads_kept() == 0
+    expect outcomes(again) == ["already_imported in batch {a}", "already_imported in batch {a}"]
+    expect import_for(ann, "BETA", file_a) != a
+  })
+}
+
+test "a line with a reference is refused for the first reason that applies" {
+  with_partners(() => {
+    ann = add_operator("ann")
+    a = import_for(ann, "ACME", file_a)
+    cases: List<(Text, Text)> = [
+      ("INV-3,USD,1.000", "too_precise"),
+      ("INV-3,USD,1", "repeated_reference on line 2"),
+      ("INV-1,XXX,9", "already_imported in batch {a}"),
+      ("INV-1,USD,9", "repeated_reference on line 4"),
+      ("inv-1,USD,9", "900"),
+      (",USD,1", "malformed_reference"),
+      ("INV 4,USD,1", "malformed_reference"),
+      ("INV-5,USD,1,234.50", "malformed_line"),
+      ("INV-5,USD,2", "200"),
+      (`"INV-3",USD,1`, "repeated_reference on line 2"),
+      ("INV-2,JPY,9223372036854775807", "already_imported in batch {a}"),
+      ("2027/01.a_b,JPY,1", "1"),
+      ("{"7".repeat(35)},USD,1", "100"),
+      ("{"7".repeat(36)},USD,1", "malformed_reference"),
+      ("INV-1\u{0},USD,1", "malformed_reference"),
+    ]
+
+    shown = upload_for(ann, "ACME", cases.map(((text, _)) => copy text).join("\n"))
+    expect shown.status() == 422 and outcomes(shown) == cases.map(((_, outcome)) => copy outcome)
+    expect shown.text_at("lines.7.message").contains("a reference, a currency and an amount")
+  })
+}
+
+fn taken_references() -> List<Text> {
+  column("select concat_ws(' ', partner, reference, batch_id) from taken_reference order by 1")
+}
+
+test "an upload reserves nothing, and its commit saves nothing once a reference is taken" {
+  with_partners(() => {
+    (root, ann) = (admin(), add_operator("ann"))
+    late = upload_for(ann, "ACME", "A,JPY,1\nNULL,USD,2\nZ,USD,3").int_at("id")
+    first = import_for(root, "ACME", "NULL,USD,5")
+    saved_before = saved_rows()
+    expect is_refused(commit(ann, late), 409, "already_imported")
+    expect saved_rows() == saved_before and rows_stored() == [1, 1, 1] and uploads_kept() == 1
+    expect taken_references() == ["ACME NULL {first}"]
+
+    // These two come first.
+    expect is_refused(commit(root, first), 409, "already_committed")
+    expect record(root, "JPY", 1).status() == 200
+    expect is_refused(commit(ann, late), 409, "exponent_changed")
+  })
+}
+
+test "of two overlapping commits at once, just one is imported" {
+  set_time_limit(5m)
+  with_partners(() => {
+    desks = [add_operator("ann"), admin()]
+    files = ["INV-7,USD,1\nINV-8,USD,2", "INV-8,USD,2\nINV-9,USD,3"]
+    ids = List.filled_by(2, i => upload_for(desks[i], "ACME", files[i]).int_at("id"))
+    replies = simulate(only: [], () => tasks.map_index(2, i => commit(desks[i], ids[i])))
+
+    winner = if replies[0].status() == 201 { 0 } else { 1 }
+    expect replies[winner].status() == 201
+    expect is_refused(replies[1 - winner], 409, "already_imported")
+    expect rows_stored() == [1, 1, 2] and uploads_kept() == 1
+    expect taken_references() == [7, 8].map(n => "ACME INV-{n + winner} {ids[winner]}")
+  })
+}
+
+// Stores batch 9 as another program might, with a line for each reference. An empty text is a null.
+fn batch_with_references(partner: Str, of_lines: [Text], taken: [Text]) -> sql.Statement {
+  """
+    with header as (
+      insert into batch select 9, id, 'a.csv', '', {of_lines.size}, now(), nullif({partner}, '')
+      from st_member where name = 'root'
+    ), lines as (
+      insert into batch_line select 9, at, at, 'JPY', '0', 0, 0, nullif(reference, '')
+      from unnest({of_lines}::text[]) with ordinality line (reference, at)
+    ), totals as (insert into batch_total values (9, 'JPY', 0, 0))
+    insert into taken_reference select 'ACME', unnest({taken}::text[]), 9
+    """
+}
+
+test "the database takes no batch that would import a payment twice" {
+  with_partners(() => {
+    _ = import_for(admin(), "ACME", "OLD,USD,1")
+    rule = "batch_takes_its_references"
+    expect breaks(batch_with_references("ACME", ["OLD"], ["OLD"]), "taken_reference_pkey")
+    expect breaks(batch_with_references("ACME", ["OLD"], []), rule)
+    expect breaks(batch_with_references("ACME", ["OLD"], ["A"]), rule)
+    expect breaks(batch_with_references("ACME", ["A", "A"], ["A"]), rule)
+    expect breaks(batch_with_references("ACME", ["A", ""], ["A"]), rule)
+    expect breaks(batch_with_references("BETA", ["A"], ["A"]), rule)
+    expect breaks(batch_with_references("", ["A"], ["A"]), rule)
+    expect breaks("update taken_reference set reference = 'A'", "taken_reference_is_final")
+
+    run_sql(batch_with_references("ACME", ["A", "B"], ["A", "B"]))
+    expect rows_stored() == [2, 2, 3]
+  })
+}
+
 // ## Importing with a first password
 
 fn is_told_to_change_password(reply: Reply) -> Bool {
@@ -1106,6 +1226,7 @@ fn saved_rows() -> List<Text> {
     union all select partner::text from partner
     union all select upload::text from upload
     union all select batch::text from batch
+    union all select taken_reference::text from taken_reference
     order by 1
     """)
 }

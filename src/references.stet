@@ -1,7 +1,10 @@
 // Judges the references in a file. They're compared exactly, byte for byte.
 import ./batch_file { FileLine }
 
-pub type Problem = malformed | repeated(first_line: Int)
+// Some of a partner's references, each with the id of the batch that has it and isn't voided.
+pub type Taken = Map<Text, Int>
+
+pub type Problem = malformed | repeated(first_line: Int) | imported(batch_id: Int)
 
 // ## The rules
 
@@ -23,18 +26,20 @@ spec fn first_line_with(reference: Text, lines: [FileLine]) -> Int? {
 }
 
 // What's wrong with the reference of a line that follows these, or none if nothing is.
-pub spec fn problem_after(earlier: [FileLine], line: FileLine) -> Problem? {
+pub spec fn problem_after(earlier: [FileLine], line: FileLine, taken: Taken) -> Problem? {
   reference = try (try line.entry).reference
   if not is_reference(reference) { return :malformed }
   if first_line_with(reference, earlier) is some(number) { return :repeated(number) }
+  if taken.get(reference) is some(batch_id) { return :imported(batch_id) }
   none
 }
 
 // Importing these lines would import no payment twice.
-pub spec fn are_new(lines: [FileLine]) -> Bool {
+pub spec fn are_new(lines: [FileLine], taken: Taken) -> Bool {
   every at, line in lines {
     if line.entry?.reference is some(reference) {
       is_reference(reference)
+        and not taken.has(reference)
         and every earlier in 0..at { lines[earlier].entry?.reference != some(reference) }
     }
   }
@@ -49,16 +54,21 @@ pub fn is_well_formed(text: Str) -> Bool {
     and text.bytes.all(c => c.is_letter() or c.is_digit() or c is '-' | '_' | '.' | '/')
 }
 
+// Only these could have been imported. Any other may have a NUL, which the database would refuse.
+pub fn well_formed_in(lines: [FileLine]) -> List<Text> {
+  lines.filter_map(line => line.entry?.reference).filter(reference => is_well_formed(reference))
+}
+
 // Returns the problem with each line's reference, or none for a line that has no such problem.
-pub fn problems_of(lines: [FileLine]) -> List<Problem?> {
+pub fn problems_of(lines: [FileLine], taken: Taken) -> List<Problem?> {
   claim result.size == lines.size
-  claim every at, line in lines { result[at] == problem_after(lines[..at], line) }
+  claim every at, line in lines { result[at] == problem_after(lines[..at], line, taken) }
 
   var problems = List<Problem?>(), first_lines = Map<Text, Int>()
   for line in lines {
     problems.push(
       if line.entry?.reference is some(reference) {
-        check(reference, line.number, edit first_lines)
+        check(reference, line.number, edit first_lines, taken)
       } else {
         none
       }
@@ -68,9 +78,14 @@ pub fn problems_of(lines: [FileLine]) -> List<Problem?> {
   problems
 }
 
-fn check(reference: Text, line_number: Int, edit first_lines: Map<Text, Int>) -> Problem? {
+fn check(
+  reference: Text,
+  line_number: Int,
+  edit first_lines: Map<Text, Int>,
+  taken: Taken,
+) -> Problem? {
   if not is_well_formed(reference) { return :malformed }
   if first_lines.get(reference) is some(first_line) { return :repeated(first_line) }
   first_lines[reference] = line_number
-  none
+  if taken.get(reference) is some(batch_id) { :imported(batch_id) } else { none }
 }

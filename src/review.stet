@@ -3,7 +3,7 @@ import json { Json }
 import sql { Row }
 import ./amount { Exponent }
 import ./batch_file { FileLine, Layout }
-import ./references { Problem }
+import ./references { Problem, Taken }
 
 part proofs/review
 
@@ -27,6 +27,7 @@ pub table Reason      | message: Str {
   malformed_line      | "The line has to be a currency and an amount, with one comma between them."
   malformed_reference | "The reference has to be 1 to 35 ASCII letters, digits, hyphens, underscores, dots or slashes."
   repeated_reference  | "An earlier line of this file has the same reference."
+  already_imported    | "A batch that isn't voided already has this reference from this partner."
   unknown_currency    | "No exponent is recorded for this currency."
   malformed_amount    | "The amount has to be digits, with an optional leading minus and decimal point."
   too_precise         | "The amount has more fractional digits than its currency's exponent."
@@ -47,6 +48,7 @@ pub fn Reason.message_for(self, layout: Layout) -> Str {
 table reason_for(problem: Problem) -> Reason {
   :malformed   => :malformed_reference
   :repeated(_) => :repeated_reference
+  :imported(_) => :already_imported
 }
 
 // If the reason is about the line's reference, `problem` says more.
@@ -127,8 +129,8 @@ pub spec fn amounts_fit(lines: [FileLine], exponents: Exponents) -> Bool {
   }
 }
 
-pub spec fn may_commit(lines: [FileLine], exponents: Exponents) -> Bool {
-  references.are_new(lines) and amounts_fit(lines, exponents)
+pub spec fn may_commit(lines: [FileLine], exponents: Exponents, taken: Taken) -> Bool {
+  references.are_new(lines, taken) and amounts_fit(lines, exponents)
 }
 
 pub spec fn is_named(code: Text, lines: [FileLine]) -> Bool {
@@ -162,23 +164,24 @@ spec fn reason_after(earlier: [FileLine], line: FileLine, exponents: Exponents) 
   if amount.fits_64_bits(total) { none } else { :total_out_of_range }
 }
 
-spec fn accepted(lines: [FileLine], exponents: Exponents) -> [FileLine] {
+spec fn accepted(lines: [FileLine], exponents: Exponents, taken: Taken) -> [FileLine] {
   last = lines.last() else return []
   before = lines[..lines.size - 1]
-  earlier = accepted(before, exponents)
-  if references.problem_after(before, last) is not none { return earlier }
+  earlier = accepted(before, exponents, taken)
+  if references.problem_after(before, last, taken) is not none { return earlier }
   if reason_after(earlier, last, exponents) is none { earlier + [last] } else { earlier }
 }
 
-pub spec fn reason_at(lines: [FileLine], at: Int, exponents: Exponents) -> Reason? {
+pub spec fn reason_at(lines: [FileLine], at: Int, exponents: Exponents, taken: Taken) -> Reason? {
   line = try lines.get(at)
-  match references.problem_after(lines[..at], line) {
+  match references.problem_after(lines[..at], line, taken) {
     some(:malformed) => return :malformed_reference
     some(:repeated(_)) => return :repeated_reference
+    some(:imported(_)) => return :already_imported
     none => {}
   }
 
-  reason_after(accepted(lines[..at], exponents), line, exponents)
+  reason_after(accepted(lines[..at], exponents, taken), line, exponents)
 }
 
 pub spec fn Review.numbers(self) -> [Int] {
@@ -186,26 +189,32 @@ pub spec fn Review.numbers(self) -> [Int] {
 }
 
 // Whatever has a line's number is that line's own value or reason.
-spec fn Review.agrees_with(self, lines: [FileLine], exponents: Exponents) -> Bool {
+spec fn Review.agrees_with(self, lines: [FileLine], exponents: Exponents, taken: Taken) -> Bool {
   every at, line in lines {
     (every payment in @payments {
       if payment.line_number == line.number {
-        reason_at(lines, at, exponents) is none and is_exact(payment, line, exponents)
+        reason_at(lines, at, exponents, taken) is none and is_exact(payment, line, exponents)
       }
     })
       and every refusal in @refusals {
         if refusal.line.number == line.number {
-          reason_at(lines, at, exponents) == some(refusal.reason)
+          reason_at(lines, at, exponents, taken) == some(refusal.reason)
             and refusal.line == line
-            and refusal.problem == references.problem_after(lines[..at], line)
+            and refusal.problem == references.problem_after(lines[..at], line, taken)
         }
       }
   }
 }
 
 // Each line is either a payment or a refusal, and just once.
-pub spec fn Review.accounts_for(self, lines: [FileLine], exponents: Exponents) -> Bool {
-  is_permutation(@numbers(), lines.map(line => line.number)) and @agrees_with(lines, exponents)
+pub spec fn Review.accounts_for(
+  self,
+  lines: [FileLine],
+  exponents: Exponents,
+  taken: Taken,
+) -> Bool {
+  is_permutation(@numbers(), lines.map(line => line.number))
+    and @agrees_with(lines, exponents, taken)
 }
 
 // ## Reviewing
@@ -254,27 +263,27 @@ fn Review.add(edit self, take payment: Payment) {
 
 pub fn Review.is_clean(self) -> Bool { @refusals.is_empty() }
 
-pub fn Review.of(lines: [FileLine], exponents: Exponents) -> Review {
+pub fn Review.of(lines: [FileLine], exponents: Exponents, taken: Taken) -> Review {
   claim result.payments.size + result.refusals.size == lines.size
-  claim result.is_clean() == may_commit(lines, exponents)
+  claim result.is_clean() == may_commit(lines, exponents, taken)
   claim if result.is_clean() { are_exact(result.payments, lines, exponents) }
-  claim if batch_file.are_in_order(lines) { result.accounts_for(lines, exponents) }
+  claim if batch_file.are_in_order(lines) { result.accounts_for(lines, exponents, taken) }
 
-  problems = references.problems_of(lines)
+  problems = references.problems_of(lines, taken)
   var review = Review {}
   for at, line in lines {
-    invariant review.is_clean() == may_commit(lines[..at], exponents)
+    invariant review.is_clean() == may_commit(lines[..at], exponents, taken)
     invariant if review.is_clean() { are_exact(review.payments, lines[..at], exponents) }
-    invariant are_exact(review.payments, accepted(lines[..at], exponents), exponents)
+    invariant are_exact(review.payments, accepted(lines[..at], exponents, taken), exponents)
     invariant is_permutation(review.numbers(), lines[..at].map(each => each.number))
-    invariant if batch_file.are_in_order(lines) { review.agrees_with(lines, exponents) }
+    invariant if batch_file.are_in_order(lines) { review.agrees_with(lines, exponents, taken) }
     invariant every payment in review.payments {
       exponents.get(payment.currency) == some(payment.exponent)
     }
 
     proof one_more_line(lines[..at], line, exponents)
     proof if review.is_clean() { same_totals(review.payments, lines[..at], exponents) }
-    proof same_totals(review.payments, accepted(lines[..at], exponents), exponents)
+    proof same_totals(review.payments, accepted(lines[..at], exponents, taken), exponents)
     if problems[at] is some(problem) {
       review.refusals.push(Refusal { line, reason: reason_for(problem), problem })
       continue

@@ -3,7 +3,7 @@ const least: Str = "-92233720368547758.08"
 
 fn review(lines: [Text]) -> Review {
   exponents: Exponents = Map.of_pairs([("USD", 2), ("EUR", 2), ("JPY", 0)])
-  Review.of(batch_file.lines_of("currency,amount\n{lines.join("\n")}"), exponents)
+  Review.of(batch_file.lines_of("currency,amount\n{lines.join("\n")}"), exponents, Map())
 }
 
 fn Review.reasons(self) -> List<(Int, Reason)> {
@@ -49,7 +49,8 @@ test "each currency has its own total, which may reach either end" {
 
 fn review_with_references(lines: [Text]) -> Review {
   exponents: Exponents = Map.of_pairs([("USD", 2)])
-  Review.of(batch_file.lines_of("reference,currency,amount\n{lines.join("\n")}"), exponents)
+  taken: Taken = Map.of_pairs([("OLD", 7)])
+  Review.of(batch_file.lines_of("reference,currency,amount\n{lines.join("\n")}"), exponents, taken)
 }
 
 test "a reference is 1 to 35 ASCII letters, digits, hyphens, underscores, dots or slashes" {
@@ -76,6 +77,7 @@ test "a repeat names the earliest line with its reference, even a refused one, b
 }
 
 test "a line that's refused for its reference adds nothing to the running total" {
-  found = review_with_references(["A,USD,0", "A,USD,{most}", ",USD,{most}", "B,USD,{most}"])
-  expect found.reasons() == [(3, :repeated_reference), (4, :malformed_reference)]
+  found = review_with_references(["A,USD,0", "A,USD,1", ",USD,1", "OLD,USD,1", "B,USD,{most}"])
+  expect found.reasons()
+    == [(3, :repeated_reference), (4, :malformed_reference), (5, :already_imported)]
 }

@@ -15,6 +15,7 @@ import ./batch_file { FileLine }
 import ./currencies
 import ./ledger { Source }
 import ./partners
+import ./references { Taken }
 import ./review { Exponents, Payment, Review }
 import ./views { CurrencyTotal, Line }
 
@@ -89,7 +90,10 @@ fn upload(uploader: Uploader, edit tx: Tx, form: multipart.Form) -> Response {
   claim before keep(_, _, _, _, content, shown) {
     any batch_file.lines_of(file) returned lines {
       file == content and any currencies.exponents(_) returned exponents {
-        review.may_commit(lines, exponents) and review.are_used(shown.exponents, lines, exponents)
+        any ledger.taken_of returned taken {
+          review.may_commit(lines, exponents, taken)
+            and review.are_used(shown.exponents, lines, exponents)
+        }
       }
     }
   }
@@ -98,17 +102,19 @@ fn upload(uploader: Uploader, edit tx: Tx, form: multipart.Form) -> Response {
   claim if succeeds {
     any batch_file.lines_of(_) returned lines {
       any currencies.exponents(_) returned exponents {
-        if review.may_commit(lines, exponents) {
-          result.status == 201 and any json.encode<Clean>(reply) returned body {
-            result.bytes() == some(body.bytes)
-              and views.show_each_line(reply.lines, lines, exponents)
-              and views.show_totals_of(reply.totals, lines, exponents)
-              and any keep returned kept_id { reply.id == kept_id }
-          }
-        } else {
-          result.status == 422 and any json.encode<NotClean>(reply) returned body {
-            result.bytes() == some(body.bytes)
-              and views.show_each_line(reply.lines, lines, exponents)
+        any ledger.taken_of returned taken {
+          if review.may_commit(lines, exponents, taken) {
+            result.status == 201 and any json.encode<Clean>(reply) returned body {
+              result.bytes() == some(body.bytes)
+                and views.show_each_line(reply.lines, lines, exponents, taken)
+                and views.show_totals_of(reply.totals, lines, exponents)
+                and any keep returned kept_id { reply.id == kept_id }
+            }
+          } else {
+            result.status == 422 and any json.encode<NotClean>(reply) returned body {
+              result.bytes() == some(body.bytes)
+                and views.show_each_line(reply.lines, lines, exponents, taken)
+            }
           }
         }
       }
@@ -123,9 +129,10 @@ fn upload(uploader: Uploader, edit tx: Tx, form: multipart.Form) -> Response {
 
   (file_lines, exponents) = (batch_file.lines_of(content), currencies.exponents(edit tx))
   partner = partner_of(edit tx, form, file_lines)
-  reviewed = Review.of(file_lines, exponents)
+  taken = ledger.taken_of(edit tx, uploader.caller, partner, file_lines)
+  reviewed = Review.of(file_lines, exponents, taken)
   lines = views.lines_of(reviewed)
-  proof views.each_line_is_shown(lines, reviewed, file_lines, exponents)
+  proof views.each_line_is_shown(lines, reviewed, file_lines, exponents, taken)
   if not reviewed.is_clean() {
     summary =
       "{reviewed.refusals.size} of {lines.size.with_noun("line", "lines")} can't be imported"
@@ -212,17 +219,19 @@ fn commit(operator: SignedIn<Text>, edit tx: Tx, id: Int) -> Created<Committed> 
 pub proof fn what_is_saved_was_shown(
   lines: [FileLine],
   exponents: Exponents,
+  taken: Taken,
   shown: [Line],
   kept: Exponents,
   saved: [Payment],
 ) {
-  require review.may_commit(lines, exponents), views.show_each_line(shown, lines, exponents)
+  require review.may_commit(lines, exponents, taken),
+    views.show_each_line(shown, lines, exponents, taken)
   require review.are_used(kept, lines, exponents)
-  claim review.may_commit(lines, kept)
+  claim review.may_commit(lines, kept, Map())
   claim if review.are_exact(saved, lines, kept) {
     shown.size == saved.size and every at, payment in saved { shown[at].is_of_payment(payment) }
   }
 
   review.used_exponents_are_enough(kept, lines, exponents)
-  review.clean_lines_are_accepted(lines, exponents)
+  review.clean_lines_are_accepted(lines, exponents, taken)
 }

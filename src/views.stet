@@ -3,7 +3,7 @@
 import json { Json, QuotedInt }
 import ./amount { Exponent }
 import ./batch_file { FileLine }
-import ./references { Problem }
+import ./references { Problem, Taken }
 import ./review { Exponents, Payment, Reason, Refusal, Review, Total }
 
 part proofs/views
@@ -26,25 +26,39 @@ pub data Converted {
   amount: Text,
 }
 
-pub data Refused { line: Int, text: Text, reason: Reason, message: Text, first_line: Int? }
+pub data Refused {
+  line: Int,
+  text: Text,
+  reason: Reason,
+  message: Text,
+  first_line: Int?,
+  batch_id: Int?,
+}
 
 pub type Line = converted(Converted) | refused(Refused)
 pub Line is Json { tag = :member("status") }
 
 // The reply has each of the file's lines once and in order, with its own value or reason.
-pub spec fn show_each_line(shown: [Line], lines: [FileLine], exponents: Exponents) -> Bool {
+pub spec fn show_each_line(
+  shown: [Line],
+  lines: [FileLine],
+  exponents: Exponents,
+  taken: Taken,
+) -> Bool {
   shown.size == lines.size and every at, line in lines {
-    shown[at].shows(line, review.reason_at(lines, at, exponents), exponents)
-      and shown[at].points_to(references.problem_after(lines[..at], line))
+    shown[at].shows(line, review.reason_at(lines, at, exponents, taken), exponents)
+      and shown[at].points_to(references.problem_after(lines[..at], line, taken))
   }
 }
 
-// Only a repeat has a `first_line`.
+// Only a repeat has a `first_line`, and only a line that's already imported has a `batch_id`.
 spec fn Line.points_to(self, problem: Problem?) -> Bool {
   :refused(refused) = self else return problem is none
   match problem {
-    some(:repeated(first_line)) => refused.first_line == some(first_line)
-    some(:malformed) | none => refused.first_line is none
+    some(:repeated(first_line)) =>
+      refused.first_line == some(first_line) and refused.batch_id is none
+    some(:imported(batch_id)) => refused.batch_id == some(batch_id) and refused.first_line is none
+    some(:malformed) | none => refused.first_line is none and refused.batch_id is none
   }
 }
 
@@ -99,6 +113,7 @@ pub fn lines_of(reviewed: Review) -> List<Line> {
       reason,
       message: reason.message_for(line.layout),
       first_line: if refusal.problem is some(:repeated(first_line)) { first_line } else { none },
+      batch_id: if refusal.problem is some(:imported(batch_id)) { batch_id } else { none },
     }))
   }
 

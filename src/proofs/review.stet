@@ -25,15 +25,15 @@ proof fn one_more_line(lines: [FileLine], line: FileLine, exponents: Exponents) 
   prove every count in 0..=lines.size { longer[..count] == lines[..count] }
 }
 
-pub proof fn clean_lines_are_accepted(lines: [FileLine], exponents: Exponents) {
-  require may_commit(lines, exponents)
-  claim accepted(lines, exponents) == lines
-  claim every at in 0..lines.size { reason_at(lines, at, exponents) is none }
+pub proof fn clean_lines_are_accepted(lines: [FileLine], exponents: Exponents, taken: Taken) {
+  require may_commit(lines, exponents, taken)
+  claim accepted(lines, exponents, taken) == lines
+  claim every at in 0..lines.size { reason_at(lines, at, exponents, taken) is none }
 
   if lines.last() is some(last) {
     earlier = lines[..lines.size - 1]
     one_more_line(earlier, last, exponents)
-    clean_lines_are_accepted(earlier, exponents)
+    clean_lines_are_accepted(earlier, exponents, taken)
   }
 }
 

@@ -39,11 +39,12 @@ pub proof fn each_line_is_shown(
   reviewed: Review,
   lines: [FileLine],
   exponents: Exponents,
+  taken: Taken,
 ) {
   require batch_file.are_in_order(lines),
-    reviewed.accounts_for(lines, exponents),
+    reviewed.accounts_for(lines, exponents, taken),
     are_of_review(shown, reviewed)
-  claim show_each_line(shown, lines, exponents)
+  claim show_each_line(shown, lines, exponents, taken)
 
   numbers = lines.map(line => line.number)
   permutation_sorted(numbers_of(shown), numbers, (a, b) => a < b)
