@@ -143,6 +143,10 @@ Lines is tables.OfParent {
   parent_column = "batch_id"
 }
 
+// A void has no one owner, since it's an administrator's record about anyone's batch.
+pub type Voids {}
+Voids is tables.Shared { name = "batch_void" }
+
 pub fn own_batches(operator: SignedIn<Text>) -> sql.Rows<Batches> {
   Batches.readable(operator.owner())
 }
@@ -150,6 +154,8 @@ pub fn own_batches(operator: SignedIn<Text>) -> sql.Rows<Batches> {
 pub fn totals_for_admin(admin: Staff<Text>) -> sql.Rows<Totals> {
   Totals.whole(Batches.whole()).for_staff(admin).read_only()
 }
+
+pub fn voids_to_add(_admin: Staff<Text>) -> sql.Writable<Voids, sql.Everyone> { Voids.rows() }
 
 // This is the only way to write a batch, and it's always in the caller's own name.
 pub fn tables_of_own_batches(operator: SignedIn<Text>) -> db_group.OwnedTables {
@@ -186,6 +192,8 @@ pub fn imported_totals(_viewer: SignedIn<Text>) -> sql.Rows<ImportedTotal> {
 pub fn imported_lines(_viewer: SignedIn<Text>) -> sql.Rows<ImportedLine> {
   Lines.whole(Batches.whole()).any_owner_read<ImportedLine>("true")
 }
+
+pub fn voids(_viewer: SignedIn<Text>) -> sql.Rows<Voids> { Voids.rows().read_only() }
 
 pub fn operator_names(_viewer: SignedIn<Text>) -> sql.Rows<members_sql.MemberName> {
   members_sql.member_names()

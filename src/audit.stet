@@ -32,17 +32,41 @@ pub Import is Row, Json
 pub ImportedTotal is Row
 pub ImportedLine is Row
 
-data NamedImport is Row { imported: Import, operator: Text }
+// `by` is the administrator's name.
+pub data Voided { by: Text, at: Moment, reason: Text }
+pub Voided is Json
+
+// The last three are none unless the batch has been voided.
+data NamedImport is Row {
+  imported: Import,
+  operator: Text,
+  voider: Text?,
+  voided_at: Moment?,
+  reason: Text?,
+}
+
+fn NamedImport.voided(self) -> Voided? {
+  Voided { by: try @voider, at: try @voided_at, reason: try @reason }
+}
 
 fn named_imports(viewer: SignedIn<Text>) -> sql.Rows<NamedImport> {
   """
-    select batch.*, member.name as operator
+    select batch.*, member.name as operator, voider.name as voider, void.voided_at, void.reason
     from {access.imports(viewer)} batch
     join {access.operator_names(viewer)} member on member.id = batch.operator_id
+    left join {access.voids(viewer)} void on void.batch_id = batch.id
+    left join {access.operator_names(viewer)} voider on voider.id = void.voided_by
     """
 }
 
-data Summary is Json { imported: format.Flat<Import>, operator: Text, totals: List<CurrencyTotal> }
+pub data Summary {
+  imported: format.Flat<Import>,
+  operator: Text,
+  totals: List<CurrencyTotal>,
+  voided: Voided?,
+}
+
+pub Summary is Json
 
 fn summarize(viewer: SignedIn<Text>, edit tx: Tx, batches: [NamedImport]) -> List<Summary> {
   ids = batches.map(batch => batch.imported.id)
@@ -52,7 +76,12 @@ fn summarize(viewer: SignedIn<Text>, edit tx: Tx, batches: [NamedImport]) -> Lis
   batches.map(batch => {
     own = rows.filter(row => row.batch_id == batch.imported.id)
     totals = views.totals_of(Map.of(own, row => (copy row.currency, row.total)))
-    Summary { imported: format.Flat(batch.imported), operator: batch.operator, totals }
+    Summary {
+      imported: format.Flat(batch.imported),
+      operator: batch.operator,
+      totals,
+      voided: batch.voided(),
+    }
   })
 }
 
@@ -64,17 +93,19 @@ fn list_batches(viewer: SignedIn<Text>, edit tx: Tx, paging: owned.Wanted<100>) 
   Summaries { items: summarize(viewer, edit tx, page.items), next: page.next }
 }
 
+pub fn summary_of(viewer: SignedIn<Text>, edit tx: Tx, id: Int) -> Summary {
+  batch =
+    error.found(tx.one<NamedImport>("select * from {named_imports(viewer)} batch where id = {id}"))
+  summarize(viewer, edit tx, [batch])[0]
+}
+
 data Detail is Json { summary: format.Flat<Summary>, lines: List<Line> }
 
 fn show_batch(viewer: SignedIn<Text>, edit tx: Tx, id: Int) -> Detail {
-  batch =
-    error.found(tx.one<NamedImport>("select * from {named_imports(viewer)} batch where id = {id}"))
+  summary = summary_of(viewer, edit tx, id)
   rows = tx.all<ImportedLine>("""
     select * from {access.imported_lines(viewer)} where batch_id = {id} order by position
     """)
 
-  Detail {
-    summary: format.Flat(summarize(viewer, edit tx, [batch])[0]),
-    lines: rows.map(row => Line.of(row.payment)),
-  }
+  Detail { summary: format.Flat(summary), lines: rows.map(row => Line.of(row.payment)) }
 }

@@ -161,5 +161,24 @@ pub Migrations is db.Schema {
           select partner, reference from taken_reference where batch_id = new.id)
         """,
     ),
+
+    // A void is a row of its own, so that the batch's rows stay as they were.
+    db.step(
+      "create_batch_void",
+      """
+        create table batch_void (
+          batch_id bigint primary key references batch,
+          voided_by text not null references st_member,
+          voided_at timestamptz not null default now(),
+          reason text not null)
+        """,
+    ),
+    db_rules.on_update("void_is_final", "batch_void", "false"),
+    db_rules.on_delete("void_is_kept", "batch_void", "false"),
+    db_rules.on_delete(
+      "only_a_void_frees_a_reference",
+      "taken_reference",
+      "exists (select 1 from batch_void where batch_id = old.batch_id)",
+    ),
   ]
 }

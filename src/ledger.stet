@@ -1,10 +1,10 @@
-// Saves a batch, its totals and its converted lines together, as one value. package.stet lets no
-// other module write those tables.
+// Saves a batch, its totals and its converted lines together, as one value, and keeps track of
+// which references are taken. package.stet lets no other module write those tables.
 import error
 import sql { Row }
 import server/db { Tx }
 import server/db_group
-import server/http { SignedIn }
+import server/http { SignedIn, Staff }
 import ./access
 import ./batch_file { FileLine }
 import ./references { Taken }
@@ -140,4 +140,22 @@ fn take_references(edit tx: Tx, partner: Str, batch_id: Int, lines: [FileLine]) 
   if added < lines.size {
     fail error.conflict("another batch has one of these references", code: "already_imported")
   }
+}
+
+// ## Voiding
+
+// Records the void beside the batch, and frees the batch's references.
+pub fn void(edit tx: Tx, admin: Staff<Text>, id: Int, reason: Str) {
+  batches = access.imports(http.caller_of_staff(admin))
+  _ = error.found(tx.one<Int>("select id from {batches} where id = {id}"))
+  added = tx.execute_and_count("""
+    insert into {access.voids_to_add(admin)} (batch_id, voided_by, reason)
+    values ({id}, {admin.id}, {reason}) on conflict (batch_id) do nothing
+    """)
+
+  if added == 0 {
+    fail error.conflict("that batch has already been voided", code: "already_voided")
+  }
+
+  tx.execute("delete from {access.taken_references_to_change()} where batch_id = {id}")
 }

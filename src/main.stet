@@ -20,6 +20,7 @@ import ./database
 import ./partners
 import ./sessions
 import ./uploads
+import ./voiding
 
 // Only signing in is open to strangers. This covers routes that are added later too.
 claim before http.Router.adds(_, route, _) {
@@ -33,9 +34,11 @@ claim before http.Router.adds(_, route, _) {
   }
 }
 
-// So are those that write under /partners.
+// So are those that write under /partners or /batches.
 claim before http.Router.adds(_, route, _) {
-  if route.writes and route.text.contains(" /partners") { route.entry is :staff }
+  if route.writes and (route.text.contains(" /partners") or route.text.contains(" /batches")) {
+    route.entry is :staff
+  }
 }
 
 fn add_routes(edit router: http.Router<Text>) {
@@ -47,6 +50,7 @@ fn add_routes(edit router: http.Router<Text>) {
     partners.add_routes(edit group)
     uploads.add_routes(edit group)
     audit.add_routes(edit group)
+    voiding.add_routes(edit group)
   })
 
   router.background(cleanup.run)

@@ -930,6 +930,136 @@ test "the database takes no batch that would import a payment twice" {
   })
 }
 
+// ## Voiding
+
+fn void(client: TestClient, id: Int, reason: Str = "sent in error") -> Reply {
+  client.post("/batches/{id}/void", json.object().text("reason", reason).finish())
+}
+
+test "an administrator voids a batch once, and it stays as it was but for that" {
+  with_partners(() => {
+    (root, ann) = (admin(), add_operator("ann"))
+    (other, id) = (import_for(ann, "BETA", file_a), import_for(ann, "ACME", file_a))
+    (as_imported, other_as_imported) = (ann.get("/batches/{id}"), ann.get("/batches/{other}"))
+    expect void(ann, id).status() == 403 and void(anonymous(), id).status() == 401
+    expect void(root, id + 1).status() == 404
+    expect void(root, upload_id(root, "USD,1")).status() == 404
+
+    wait(10m)
+    before = Clock.now()
+    voided = void(root, id)
+    expect voided.status() == 200 and voided.body == ann.get("/batches").json_at("items.0")
+    at = voided.text_at("voided.at")
+    expect time.parse(at) is some(moment) and before - 1ms <= moment <= Clock.now()
+    record_of_void =
+      json.object().text("by", "root").text("at", at).text("reason", "sent in error").finish()
+
+    wait(1m)
+    expect is_refused(void(root, id, "another reason"), 409, "already_voided")
+    expect is_refused(commit(ann, id), 409, "already_committed")
+    expect is_refused(record(root, "USD", 3), 409, "exponent_in_use")
+    expect ann.get("/batches/{id}").body
+      == as_imported.body.replace(`,"lines":`, `,"voided":` + record_of_void + `,"lines":`)
+    expect ann.get("/batches/{other}").body == other_as_imported.body
+  })
+}
+
+test "a void needs a reason of 1 to 200 characters, not all spaces" {
+  with_server(() => {
+    root = admin()
+    id = import_batch(root, "USD,1")
+    for reason in List<Text>() + ["", "  ", "\t\n", "\u{a0}\u{200b}", "x".repeat(201), "a\u{0}"] {
+      expect void(root, id, reason).status() == 400
+    }
+
+    for body in ["", `{}`, `{"reason":null}`, `{"reason":7}`] {
+      expect root.post("/batches/{id}/void", body).status() == 400
+    }
+
+    reason = each<Text>("x", " x ", "\u{1f4b8}".repeat(200))
+    expect void(root, id, reason).text_at("voided.reason") == reason
+  })
+}
+
+test "voiding frees a batch's own references, and no others" {
+  with_partners(() => {
+    (root, ann) = (admin(), add_operator("ann"))
+    waiting = upload_for(ann, "ACME", "INV-2,USD,2\nINV-7,USD,3").int_at("id")
+    (a, b) = (import_for(ann, "ACME", file_a), import_for(ann, "BETA", file_a))
+    c = import_for(ann, "ACME", "INV-7,USD,1")
+    expect void(root, a).status() == 200
+    expect is_refused(commit(ann, waiting), 409, "already_imported")
+    expect void(root, c).status() == 200 and commit(ann, waiting).status() == 201
+
+    // Trying again doesn't free what another batch has taken since.
+    expect is_refused(void(root, a), 409, "already_voided")
+    restart_after(1s)
+    expect outcomes(upload_for(ann, "ACME", file_a))
+      == ["123450", "already_imported in batch {waiting}"]
+    expect outcomes(upload_for(ann, "BETA", file_a))
+      == List.filled(2, "already_imported in batch {b}")
+  })
+}
+
+// This goes by the lines themselves, and not by the table of taken references.
+fn live_payments() -> List<Text> {
+  column("""
+    select concat_ws(' ', partner, reference, id) from batch join batch_line on batch_id = id
+    where partner is not null and id not in (select batch_id from batch_void) order by 1
+    """)
+}
+
+test "when voids race commits that want the same reference, it's never imported twice" {
+  set_time_limit(5m)
+  with_partners(() => {
+    (root, ann) = (admin(), add_operator("ann"))
+    ids = List.filled_by(2, _ => upload_for(ann, "ACME", "A,USD,2").int_at("id"))
+    wrong = import_for(ann, "ACME", "A,USD,1")
+    replies = simulate(only: [], () => tasks.map_index(4, i => {
+      if i < 2 { commit(ann, ids[i]) } else { void(root, wrong, "reason {i}") }
+    }))
+
+    voider = if replies[2].status() == 200 { 2 } else { 3 }
+    expect is_refused(replies[5 - voider], 409, "already_voided")
+    expect ann.get("/batches/{wrong}").json_at("voided") == replies[voider].json_at("voided")
+    expect replies[voider].text_at("voided.reason") == "reason {voider}"
+
+    imported = [0, 1].filter(i => not is_refused(replies[i], 409, "already_imported"))
+    expect imported.size <= 1 and imported.all(i => replies[i].status() == 201)
+    expect live_payments() == imported.map(i => "ACME A {ids[i]}")
+    expect taken_references() == live_payments()
+  })
+}
+
+test "whatever fails during a void, the references are free just if the batch is voided" {
+  set_time_limit(5m)
+  with_partners(() => {
+    root = admin()
+    id = import_for(root, "ACME", file_a)
+    first = simulate(() => void(root, id))
+
+    // A request whose client was cut off still runs to its end.
+    wait(31s)
+    is_voided = live_payments().is_empty()
+    expect taken_references() == live_payments() and (is_voided or first.end is not :status(200))
+    expect void(root, id).status() == if is_voided { 409 } else { 200 }
+    expect upload_for(root, "ACME", file_a).status() == 201
+  })
+}
+
+test "the database frees a reference only for a void, and refuses to change a void" {
+  with_partners(() => {
+    root = admin()
+    expect void(root, import_for(root, "ACME", file_a)).status() == 200
+    _ = import_for(root, "ACME", file_a)
+    expect breaks("delete from taken_reference", "only_a_void_frees_a_reference")
+    expect breaks("update batch_void set reason = 'another'", "void_is_final")
+    expect breaks("delete from batch_void", "void_is_kept")
+    expect run_sql("truncate batch_void") fails error.Error { code: "55000", .. }
+    expect run_sql("truncate taken_reference") fails error.Error { code: "55000", .. }
+  })
+}
+
 // ## Importing with a first password
 
 fn is_told_to_change_password(reply: Reply) -> Bool {
@@ -1143,6 +1273,7 @@ fn do_some_work(root: TestClient, operator: TestClient) {
   _ = upload_id(operator, "USD,3")
   expect record(root, "BHD", 3).status() == 200
   expect record_partner(root, "ACME").status() == 200
+  expect void(root, import_for(operator, "ACME", file_a)).status() == 200
 }
 
 fn set_up_operator(name: Str) -> Customer {
@@ -1161,9 +1292,18 @@ fn set_up_with_ended_sessions(name: Str) -> Customer {
   Customer {
     people: [operator],
     staff: [root],
-    staff_only: ["/operators/*", "PUT /currencies/:code", "PUT /partners/:code"],
+    staff_only: [
+      "/operators/*",
+      "PUT /currencies/:code",
+      "PUT /partners/:code",
+      "POST /batches/:id/void",
+    ],
     refused: shut_out.map(client => (copy client, "/* except /login")),
-    never_changes: [([operator], "select * from currency"), ([operator], "select * from partner")],
+    never_changes: [
+      ([operator], "select * from currency"),
+      ([operator], "select * from partner"),
+      ([operator], "select * from batch_void"),
+    ],
   }
 }
 
@@ -1201,6 +1341,7 @@ test "each route refuses a session that has timed out, whether unused or too old
 }
 
 // Sends a request that works for a live administrator. Each has a body, so that it can be slow.
+// There has to be a batch 1 to void.
 fn send_write(client: TestClient, route: Str, upload_to_commit: Int, operator_id: Str) -> Reply {
   match route {
     "POST /logout" => client.post("/logout", `{}`)
@@ -1212,6 +1353,7 @@ fn send_write(client: TestClient, route: Str, upload_to_commit: Int, operator_id
     "PUT /partners/:code" => client.put("/partners/GAMMA", `{}`)
     "POST /uploads" => upload(client, "USD,1")
     "POST /uploads/:id/commit" => client.post("/uploads/{upload_to_commit}/commit", `{}`)
+    "POST /batches/:id/void" => void(client, 1)
     else => panic("add a request for {route} here")
   }
 }
@@ -1226,6 +1368,7 @@ fn saved_rows() -> List<Text> {
     union all select partner::text from partner
     union all select upload::text from upload
     union all select batch::text from batch
+    union all select batch_void::text from batch_void
     union all select taken_reference::text from taken_reference
     order by 1
     """)
@@ -1253,6 +1396,7 @@ test "no route saves anything for a session that ends while its request is arriv
   with_server(() => {
     restart_with_admin("mia")
     operator_id = admin().post("/operators", credentials("ann")).text_at("id")
+    expect import_batch(admin(), "USD,1") == 1
     for (method, path) in served_routes() {
       route = "{method} {path}"
       if method == "GET" or route == "POST /login" { continue }
@@ -1282,6 +1426,7 @@ test "no route saves anything for a session that ends while its request is arriv
 test "no route saves anything for a session that's ended just after it was looked up" {
   with_server(() => {
     operator_id = admin().post("/operators", credentials("ann")).text_at("id")
+    expect import_batch(admin(), "USD,1") == 1
     id = upload_id(admin(), "USD,2")
     for (method, path) in served_routes() {
       route = "{method} {path}"
@@ -1320,6 +1465,7 @@ fn prying_call(client: TestClient, method: Str, pattern: Str) -> Call {
     "POST /operators" => client.new_request(method, path, credentials("root"))
     "POST /password" => client.new_request(method, path, same_password("nobody"))
     "PUT /currencies/:code" => client.new_request(method, path, `{"exponent":3}`)
+    "POST /batches/:id/void" => client.new_request(method, path, `{"reason":"again"}`)
     else => client.new_request(method, path, `{}`)
   }
 }
@@ -1363,7 +1509,7 @@ test "no route shows anything to a session that ends while its request is arrivi
   (ending, framing) = (each(Ending.all), each(Framing.all))
   with_server(() => {
     restart_with_admin("mia")
-    expect import_batch(admin(), "USD,1") == 1
+    expect import_batch(admin(), "USD,1") == 1 and void(admin(), 1).status() == 200
     for (method, path) in routes_with_a_session() {
       (left_behind, here) = (admin(), admin())
       request = framing.bytes_of(prying_call(left_behind, method, path))
