@@ -8,12 +8,15 @@ import server/http { SignedIn }
 import server/owned
 import server/verbs { Verbs }
 import ./access
+import ./partners
+import ./references
 import ./review { Payment, Total }
-import ./views { CurrencyTotal, Line }
+import ./views { Converted, CurrencyTotal, Line }
 
 pub fn add_routes(edit router: http.Router<Text>) {
   router.query("GET /batches", list_batches)
   router.query("GET /batches/:id", show_batch)
+  router.query("GET /partners/:code/payments", trace_payment)
 }
 
 pub data Import {
@@ -87,9 +90,24 @@ fn summarize(viewer: SignedIn<Text>, edit tx: Tx, batches: [NamedImport]) -> Lis
 
 data Summaries is Json { items: List<Summary>, next: Text? }
 
+// An empty `partner` names nobody, so it doesn't list every partner's batches.
+data Filter { partner: Text? }
+Filter is http.Query { null_is_none = false }
+
 // The newest batch comes first.
-fn list_batches(viewer: SignedIn<Text>, edit tx: Tx, paging: owned.Wanted<100>) -> Summaries {
-  page = tx.page<NamedImport>(named_imports(viewer), "committed_at desc, id desc", paging.page())
+fn list_batches(
+  viewer: SignedIn<Text>,
+  edit tx: Tx,
+  filter: Filter,
+  paging: owned.Wanted<100>,
+) -> Summaries {
+  var batches = named_imports(viewer)
+  if filter.partner is some(code) {
+    partners.check_recorded(edit tx, code)
+    batches = batches.where("partner = {code}")
+  }
+
+  page = tx.page<NamedImport>(batches, "committed_at desc, id desc", paging.page())
   Summaries { items: summarize(viewer, edit tx, page.items), next: page.next }
 }
 
@@ -108,4 +126,48 @@ fn show_batch(viewer: SignedIn<Text>, edit tx: Tx, id: Int) -> Detail {
     """)
 
   Detail { summary: format.Flat(summary), lines: rows.map(row => Line.of(row.payment)) }
+}
+
+// ## Tracing
+
+type Sought = Text where not it.is_empty()
+data Trace is http.Query { reference: Sought }
+
+data TracedRow is Row { batch: NamedImport, payment: Payment }
+
+// This begins as a converted `Line` does. It can't hold one, since a refused one has a `batch_id`
+// too.
+data Traced is Json {
+  status: Text,
+  line: format.Flat<Converted>,
+  batch_id: Int,
+  operator: Text,
+  committed_at: Moment,
+  voided: Voided?,
+}
+
+data TracedList is Json { items: List<Traced> }
+
+// Lists every imported line that has the reference, voided or not. The newest batch comes first.
+fn trace_payment(viewer: SignedIn<Text>, edit tx: Tx, code: Str, trace: Trace) -> TracedList {
+  partners.check_recorded(edit tx, code)
+  if not references.is_well_formed(trace.reference) { return TracedList { items: [] } }
+
+  rows = tx.all<TracedRow>("""
+    select * from {named_imports(viewer)} batch
+    join {access.imported_lines(viewer)} line on line.batch_id = batch.id
+    where batch.partner = {code} and line.reference = {trace.reference}
+    order by batch.committed_at desc, batch.id desc
+    """)
+
+  TracedList {
+    items: rows.map(row => Traced {
+      status: "converted",
+      line: format.Flat(Converted.of(row.payment)),
+      batch_id: row.batch.imported.id,
+      operator: row.batch.operator,
+      committed_at: row.batch.imported.committed_at,
+      voided: row.batch.voided(),
+    }),
+  }
 }

@@ -180,5 +180,16 @@ pub Migrations is db.Schema {
       "taken_reference",
       "exists (select 1 from batch_void where batch_id = old.batch_id)",
     ),
+    db.step(
+      "index_line_by_reference",
+      """
+        create index concurrently if not exists batch_line_by_reference on batch_line (reference)
+        where reference is not null
+        """,
+    ),
+    db.step(
+      "index_batch_by_partner",
+      "create index concurrently if not exists batch_by_partner on batch (partner, committed_at, id)",
+    ),
   ]
 }

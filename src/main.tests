@@ -895,6 +895,8 @@ test "of two overlapping commits at once, just one is imported" {
     expect is_refused(replies[1 - winner], 409, "already_imported")
     expect rows_stored() == [1, 1, 2] and uploads_kept() == 1
     expect taken_references() == [7, 8].map(n => "ACME INV-{n + winner} {ids[winner]}")
+    expect ids_in(payments(desks[0], "ACME", "INV-8"), "batch_id") == [ids[winner]]
+    expect payments(desks[0], "ACME", ["INV-9", "INV-7"][winner]).int_at("items.size") == 0
   })
 }
 
@@ -1057,6 +1059,78 @@ test "the database frees a reference only for a void, and refuses to change a vo
     expect breaks("delete from batch_void", "void_is_kept")
     expect run_sql("truncate batch_void") fails error.Error { code: "55000", .. }
     expect run_sql("truncate taken_reference") fails error.Error { code: "55000", .. }
+  })
+}
+
+// ## Tracing
+
+fn payments(client: TestClient, partner: Str, reference: Str) -> Reply {
+  client.get("/partners/{partner}/payments?reference={reference.percent_encode()}")
+}
+
+fn ids_in(reply: Reply, field: Str) -> List<Int> {
+  List.filled_by(reply.int_at("items.size"), at => reply.int_at("items.{at}.{field}"))
+}
+
+test "tracing a reference gives each line that has it from that partner, newest batch first" {
+  with_partners(() => {
+    (root, ann) = (admin(), add_operator("ann"))
+    e = upload_for(ann, "ACME", "INV-1,USD,1234.56\n2027/01.a_b,JPY,1").int_at("id")
+    expect ids_in(payments(ann, "ACME", "INV-1"), "batch_id").is_empty()
+    (a, b) = (import_for(ann, "ACME", file_a), import_for(root, "BETA", file_a))
+    voided = void(root, a)
+    restart_after(1s)
+    expect commit(ann, e).status() == 201
+
+    traced = payments(ann, "ACME", "INV-1")
+    expect ids_in(traced, "batch_id") == [e, a] and ids_in(traced, "line") == [2, 2]
+    expect traced.json_at("items.0")
+      == `{"status":"converted","line":2,"reference":"INV-1","currency":"USD","written":"1234.56","minor_units":"123456","amount":"1234.56",`
+        + `"batch_id":1,"operator":"ann","committed_at":`
+        + ann.get("/batches/{e}").json_at("committed_at")
+        + "}"
+    expect traced.text_at("items.1.minor_units") == "123450"
+      and traced.text_at("items.1.operator") == "ann"
+    for field in ["committed_at", "voided"] {
+      expect traced.json_at("items.1.{field}") == voided.json_at(field)
+    }
+
+    expect ids_in(payments(ann, "BETA", "INV-1"), "batch_id") == [b]
+    expect payments(ann, "BETA", "INV-1").text_at("items.0.operator") == "root"
+    expect ids_in(payments(root, "ACME", "2027/01.a_b"), "line") == [3]
+    for reference in ["inv-1", "INV-", "INV_1", "INV-1 ", "%", "INV-1\u{0}"] {
+      expect payments(ann, "ACME", reference).body == `{"items":[]}`
+    }
+  })
+}
+
+test "tracing needs a session, a recorded partner and a reference" {
+  with_partners(() => {
+    root = admin()
+    expect root.get("/partners/ACME/payments").status() == 400
+    expect payments(root, "ACME", "").status() == 400
+    expect payments(anonymous(), "ACME", "INV-1").status() == 401
+    for code in ["GAMMA", "acme"] { expect payments(root, code, "INV-1").status() == 404 }
+    for code in ["GAMMA", "acme", ""] { expect root.get("/batches?partner={code}").status() == 404 }
+  })
+}
+
+test "the audit view pages through one partner's batches" {
+  with_partners(() => {
+    ann = add_operator("ann")
+    expect ids_in(ann.get("/batches?partner=ACME"), "id").is_empty()
+    (a, b) = (import_for(ann, "ACME", file_a), import_for(ann, "BETA", file_a))
+    c = import_for(ann, "ACME", "INV-7,USD,1")
+    two_columns = import_batch(ann, "USD,1")
+    (d, e) = (import_for(ann, "ACME", "INV-8,USD,1"), import_for(ann, "ACME", "INV-9,USD,1"))
+    expect void(admin(), c).status() == 200
+
+    first = ann.get("/batches?partner=ACME&limit=2")
+    second = ann.get("/batches?partner=ACME&limit=2&after={first.text_at("next")}")
+    expect ids_in(first, "id") == [e, d] and ids_in(second, "id") == [c, a]
+    expect not second.body.contains(`"next"`)
+    expect ids_in(ann.get("/batches?partner=BETA"), "id") == [b]
+    expect ids_in(ann.get("/batches"), "id") == [e, d, two_columns, c, b, a]
   })
 }
 
@@ -1274,6 +1348,7 @@ fn do_some_work(root: TestClient, operator: TestClient) {
   expect record(root, "BHD", 3).status() == 200
   expect record_partner(root, "ACME").status() == 200
   expect void(root, import_for(operator, "ACME", file_a)).status() == 200
+  expect payments(operator, "ACME", "INV-1").status() == 200
 }
 
 fn set_up_operator(name: Str) -> Customer {
@@ -1465,6 +1540,8 @@ fn prying_call(client: TestClient, method: Str, pattern: Str) -> Call {
     "POST /operators" => client.new_request(method, path, credentials("root"))
     "POST /password" => client.new_request(method, path, same_password("nobody"))
     "PUT /currencies/:code" => client.new_request(method, path, `{"exponent":3}`)
+    "GET /partners/:code/payments" | "HEAD /partners/:code/payments" =>
+      client.new_request(method, "/partners/ACME/payments?reference=INV-1", `{}`)
     "POST /batches/:id/void" => client.new_request(method, path, `{"reason":"again"}`)
     else => client.new_request(method, path, `{}`)
   }
@@ -1507,9 +1584,9 @@ fn routes_with_a_session() -> List<(Text, Text)> {
 test "no route shows anything to a session that ends while its request is arriving" {
   set_time_limit(5m)
   (ending, framing) = (each(Ending.all), each(Framing.all))
-  with_server(() => {
+  with_partners(() => {
     restart_with_admin("mia")
-    expect import_batch(admin(), "USD,1") == 1 and void(admin(), 1).status() == 200
+    expect import_for(admin(), "ACME", file_a) == 1 and void(admin(), 1).status() == 200
     for (method, path) in routes_with_a_session() {
       (left_behind, here) = (admin(), admin())
       request = framing.bytes_of(prying_call(left_behind, method, path))

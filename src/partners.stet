@@ -36,3 +36,7 @@ pub fn is_recorded(edit tx: Tx, code: Str) -> Bool {
   Code.of(code) is not none
     and tx.one<Text>("select code from {access.partners()} where code = {code}") is not none
 }
+
+pub fn check_recorded(edit tx: Tx, code: Str) {
+  if not is_recorded(edit tx, code) { fail error.not_found() }
+}

@@ -83,14 +83,18 @@ spec fn Line.shows(self, line: FileLine, reason: Reason?, exponents: Exponents) 
 pub fn Line.of(payment: Payment) -> Line {
   claim result.is_of_payment(payment)
 
-  :converted(Converted {
+  :converted(Converted.of(payment))
+}
+
+pub fn Converted.of(payment: Payment) -> Converted {
+  Converted {
     line: payment.line_number,
     reference: payment.reference,
     currency: payment.currency,
     written: payment.written,
     minor_units: QuotedInt(payment.minor_units),
     amount: amount.to_text(payment.minor_units, payment.exponent),
-  })
+  }
 }
 
 fn Line.number(self) -> Int {
