@@ -1,6 +1,7 @@
 #!/usr/bin/env python3
 """Sends the built server the largest batches that it allows, and checks them against Python's
-exact fractions."""
+exact fractions. With a number as its argument, it first puts that many batches of 10,000 references
+on record, and checks that none of those is slow."""
 import json
 import os
 import random
@@ -15,6 +16,7 @@ from fractions import Fraction
 MAX_LINES = 10_000
 MAX_BODY = 1 << 20
 AT_ONCE = 8
+FEW_SECONDS = 5
 EXPONENTS = {"JPY": 0, "USD": 2, "BHD": 3, "ETH": 18}
 PASSWORD = "a password for this script"
 
@@ -36,10 +38,12 @@ def call(method, path, token=None, body=None, content_type="application/json"):
     return reply.status, answer
 
 
-def upload(token, lines):
+def upload(token, lines, partner=None):
+    field = f'--edge\r\ncontent-disposition: form-data; name="partner"\r\n\r\n{partner}\r\n'
     form = (
-        '--edge\r\ncontent-disposition: form-data; name="file"; filename="large.csv"\r\n\r\n'
-        + "\n".join(["currency,amount", *lines])
+        (field if partner else "")
+        + '--edge\r\ncontent-disposition: form-data; name="file"; filename="large.csv"\r\n\r\n'
+        + "\n".join(["reference,currency,amount" if partner else "currency,amount", *lines])
         + "\r\n--edge--\r\n"
     ).encode()
     assert len(form) <= MAX_BODY
@@ -75,10 +79,18 @@ def check_clean_batch(token):
     assert {total["currency"]: int(total["minor_units"]) for total in stored["totals"]} == totals
 
 
+def commit(token, id):
+    return call("POST", f"/uploads/{id}/commit", token)
+
+
+def commit_at_once(token, ids):
+    with ThreadPoolExecutor(len(ids)) as pool:
+        return list(pool.map(lambda id: commit(token, id), ids))
+
+
 def check_commits_at_once(token):
     ids = [upload(token, ["USD,1.5"] * MAX_LINES)[1]["id"] for _ in range(AT_ONCE)]
-    with ThreadPoolExecutor(AT_ONCE) as pool:
-        replies = list(pool.map(lambda id: call("POST", f"/uploads/{id}/commit", token), ids))
+    replies = commit_at_once(token, ids)
     assert [status for status, _ in replies] == [201] * AT_ONCE, replies
 
 
@@ -94,6 +106,56 @@ def check_refused_batches(token):
     assert upload(token, ["JPY,1"] * (MAX_LINES + 1))[0] == 413
 
 
+def with_references(rng, count=MAX_LINES):
+    """The references are as long as they may be, and leading zeros fill the body."""
+    return [f"{rng.getrandbits(140):035x},USD,{'1.5':0>63}" for _ in range(count)]
+
+
+def put_on_record(token, batches):
+    """Small batches come first, so that Postgres plans its statements while the tables are small."""
+    rng = random.Random(2)
+    for count in [1] * 50 + [MAX_LINES] * batches:
+        began = time.monotonic()
+        partner = rng.choice(["ACME"] * 9 + ["BETA"])
+        id = upload(token, with_references(rng, count), partner)[1]["id"]
+        assert commit(token, id)[0] == 201 and time.monotonic() - began < FEW_SECONDS
+
+
+def check_references(token):
+    lines = with_references(random.Random(3))
+    references = [line.partition(",")[0] for line in lines]
+    status, shown = upload(token, lines, "ACME")
+    assert status == 201 and [line["reference"] for line in shown["lines"]] == references
+    first, late = shown["id"], upload(token, lines[::-1], "ACME")[1]["id"]
+    assert commit(token, first)[0] == 201
+    assert call("GET", f"/batches/{first}", token)[1]["lines"] == shown["lines"]
+    assert commit(token, late)[1]["code"] == "already_imported"
+
+    status, shown = upload(token, lines, "ACME")
+    assert status == 422 and [line["batch_id"] for line in shown["lines"]] == [first] * MAX_LINES
+    status, shown = upload(token, lines[:1] * MAX_LINES, "BETA")
+    assert status == 422 and {line["first_line"] for line in shown["lines"][1:]} == {2}
+    status, shown = upload(token, ["A" * (MAX_BODY - 300) + ",USD,1"], "ACME")
+    assert status == 422 and shown["lines"][0]["reason"] == "malformed_reference"
+
+    assert call("POST", f"/batches/{first}/void", token, {"reason": "x" * 200})[0] == 200
+    assert commit(token, late)[0] == 201
+    traced = call("GET", f"/partners/ACME/payments?reference={references[0]}", token)[1]["items"]
+    assert [(item["batch_id"], item["line"]) for item in traced] == [(late, MAX_LINES + 1), (first, 2)]
+    assert call("GET", "/batches?partner=ACME", token)[1]["items"][0]["id"] == late
+
+
+def check_overlapping_commits_at_once(token):
+    """Each file of the first half has the lines of one in the second, in the opposite order."""
+    rng = random.Random(4)
+    files = [with_references(rng) for _ in range(AT_ONCE // 2)]
+    files += [lines[::-1] for lines in files]
+    replies = commit_at_once(token, [upload(token, lines, "BETA")[1]["id"] for lines in files])
+    for pair in zip(replies, replies[AT_ONCE // 2 :]):
+        outcomes = {(status, reply.get("code")) for status, reply in pair}
+        assert outcomes == {(201, None), (409, "already_imported")}, pair
+
+
 settings = {**os.environ, "ADMIN_NAME": "root", "ADMIN_PASSWORD": PASSWORD}
 server = subprocess.Popen([os.environ["PROGRAM"]], env=settings, stdout=subprocess.PIPE, text=True)
 try:
@@ -106,6 +168,13 @@ try:
     check_commits_at_once(token)
     check_refused_batches(token)
     assert len(call("GET", "/batches", token)[1]["items"]) == 1 + AT_ONCE
+
+    for code in ["ACME", "BETA"]:
+        assert call("PUT", f"/partners/{code}", token)[0] == 200
+    if len(sys.argv) > 1:
+        put_on_record(token, int(sys.argv[1]))
+    check_references(token)
+    check_overlapping_commits_at_once(token)
 finally:
     server.terminate()
     server.wait()
