@@ -1062,6 +1062,36 @@ test "the database frees a reference only for a void, and refuses to change a vo
   })
 }
 
+test "a batch and a waiting upload from before there were partners survive, and can be voided" {
+  earlier_steps = database.Migrations.steps[..22]
+  inserts: List<Sql> = [
+    "insert into currency values ('USD', 2)",
+    "insert into st_member (id, name, login_name, stamp) values ('m1', 'ann', 'ann', '')",
+    """
+      with header as (insert into batch values (1, 'm1', 'a.csv', 'ab', 1, '2027-01-04T09:00:00Z')),
+        totals as (insert into batch_total values (1, 'USD', 2, 150))
+      insert into batch_line values (1, 0, 2, 'USD', '1.5', 2, 150)
+      """,
+    `insert into upload values (2, 'm1', 'b.csv', E'currency,amount\nUSD,7', '{"exponents":{"USD":2}}')`,
+  ]
+
+  test_db.run(main, earlier_steps, settings: admin_settings, inserts: inserts, () => {
+    root = admin()
+    expect root.get("/batches/1").body
+      == `{"id":1,"operator_id":"m1","file_name":"a.csv","file_sha256":"ab","line_count":1,"committed_at":"2027-01-04T09:00:00.000Z","operator":"ann",`
+        + `"totals":[{"currency":"USD","exponent":2,"minor_units":"150","amount":"1.50"}],`
+        + `"lines":[{"status":"converted","line":2,"currency":"USD","written":"1.5","minor_units":"150","amount":"1.50"}]}`
+
+    // She borrows root's password, since a hash from outside this run wouldn't match.
+    run_sql("update st_member set stamp = (select stamp from st_member where name = 'root')")
+    signed_in = anonymous().post("/login", with_password("ann", "the password of root"))
+    expect commit(as_user("ann").with_login(signed_in), 2).status() == 201
+    expect stored_units() == ["150", "700"]
+    expect void(root, 1).status() == 200 and void(root, 2).status() == 200
+    expect is_refused(record(root, "USD", 3), 409, "exponent_in_use")
+  })
+}
+
 // ## Tracing
 
 fn payments(client: TestClient, partner: Str, reference: Str) -> Reply {
@@ -1623,9 +1653,11 @@ test "no sequence of requests breaks one of the database's rules, or gets a 500"
   request_search.run(with_server, seed, set_up_operator, requests: 60)
 }
 
-// ## A plain model of uploads, commits and exponents
+// ## A plain model of uploads, commits, voids and exponents
 
 type Who = ann | bo
+type Firm = acme | beta
+type Invoice = x | y | z
 type Places = Int where 0 <= it <= 2
 type Pick = Int where 0 <= it <= 2
 
@@ -1642,23 +1674,54 @@ table Amount | text: Str              | digits: Int               | places: Int 
   most       | "92233720368547758.07" | 9_223_372_036_854_775_807 | 2
 }
 
-data ModelLine { coin: Coin, amount: Amount }
+// The invoice's name is the line's reference, if its file is for a firm.
+data ModelLine { invoice: Invoice, coin: Coin, amount: Amount }
 
-// A commit picks one of the latest uploads.
+// A commit or a void picks one of the latest uploads.
 type Action =
-  | upload(Who, ModelLine, ModelLine?)
+  | upload(Who, Firm?, ModelLine, ModelLine?)
   | commit(Who, Pick)
+  | void(Pick)
   | record(Coin, Places)
   | restart
 
 type Actions = List<Action> where it.size <= 16
 
-data ModelUpload { id: Int, owner: Who, coins: List<Coin>, exponents: [Int; 2], units: List<Int> }
+data ModelUpload {
+  id: Int,
+  owner: Who,
+  firm: Firm?,
+  invoices: List<Invoice>,
+  coins: List<Coin>,
+  exponents: [Int; 2],
+  units: List<Int>,
+}
 
 data Model {
   exponents: [Int; 2] = [2, 0],
   uploads: List<ModelUpload> = [],
   committed: List<ModelUpload> = [],
+  voided: List<Int> = [],
+}
+
+// The newest comes first.
+fn Model.batches_with(self, firm: Firm, invoice: Invoice) -> List<Int> {
+  @committed
+    .filter(batch => batch.firm == firm and batch.invoices.has(invoice))
+    .map(batch => batch.id)
+    .reversed()
+}
+
+fn Model.holder_of(self, firm: Firm, invoice: Invoice) -> Int? {
+  @batches_with(firm, invoice).filter(id => not @voided.has(id)).first()
+}
+
+fn Model.objection_to(self, firm: Firm, invoices: [Invoice], at: Int) -> Text? {
+  if invoices[..at].find(invoices[at]) is some(first) {
+    return "repeated_reference on line {first + 2}"
+  }
+
+  "already_imported in batch {try @holder_of(firm, invoices[at])}"
 }
 
 // Returns none if the batch has to be refused.
@@ -1681,8 +1744,28 @@ fn units_in(reply: Reply) -> List<Int> {
   })
 }
 
-fn Model.upload(edit self, client: TestClient, owner: Who, lines: [ModelLine]) {
-  reply = upload(client, lines.map(line => "{line.coin.code},{line.amount.text}").join("\n"))
+fn Model.upload(edit self, client: TestClient, owner: Who, firm: Firm?, lines: [ModelLine]) {
+  invoices = lines.map(line => line.invoice)
+  texts = lines.map(line => {
+    "{if firm is none { "" } else { "{line.invoice.name}," }}{line.coin.code},{line.amount.text}"
+  })
+
+  reply = match firm {
+    some(partner) => upload_for(client, partner.name.upper_ascii(), texts.join("\n"))
+    none => upload(client, texts.join("\n"))
+  }
+
+  objections = List.filled_by(lines.size, at => @objection_to(try firm, invoices, at))
+  for at, outcome in outcomes(reply) {
+    is_objection = outcome.starts_with("repeated") or outcome.starts_with("already")
+    expect objections[at] == if is_objection { some(outcome) } else { none }
+  }
+
+  if objections.any(objection => objection is not none) {
+    expect reply.status() == 422
+    return
+  }
+
   units = @convert(lines) else {
     expect reply.status() == 422
     return
@@ -1690,7 +1773,15 @@ fn Model.upload(edit self, client: TestClient, owner: Who, lines: [ModelLine]) {
 
   expect reply.status() == 201 and units_in(reply) == units
   coins = lines.map(line => line.coin)
-  @uploads.push(ModelUpload { id: reply.int_at("id"), owner, coins, exponents: @exponents, units })
+  @uploads.push(ModelUpload {
+    id: reply.int_at("id"),
+    owner,
+    firm,
+    invoices,
+    coins,
+    exponents: @exponents,
+    units,
+  })
 }
 
 fn Model.commit(edit self, client: TestClient, who: Who, pick: Pick) {
@@ -1703,9 +1794,25 @@ fn Model.commit(edit self, client: TestClient, who: Who, pick: Pick) {
     expect reply.text_at("code") == "already_committed"
   } else if picked.coins.any(coin => picked.exponents[Int(coin)] != @exponents[Int(coin)]) {
     expect reply.text_at("code") == "exponent_changed"
+  } else if picked.firm is some(firm)
+      and picked.invoices.any(invoice => @holder_of(firm, invoice) is not none) {
+    expect reply.text_at("code") == "already_imported"
   } else {
     expect reply.status() == 201
     @committed.push(picked)
+  }
+}
+
+fn Model.void(edit self, root: TestClient, pick: Pick) {
+  picked = @uploads[@uploads.size - 1 - pick % @uploads.size]
+  reply = void(root, picked.id)
+  if not @committed.has(picked) {
+    expect reply.status() == 404
+  } else if @voided.has(picked.id) {
+    expect reply.text_at("code") == "already_voided"
+  } else {
+    expect reply.status() == 200
+    @voided.push(picked.id)
   }
 }
 
@@ -1721,22 +1828,27 @@ fn Model.record(edit self, root: TestClient, coin: Coin, exponent: Places) {
 
 test "the server agrees with a plain model" (actions: Actions) {
   set_time_limit(5m)
-  with_server(() => {
+  with_partners(() => {
     (root, clients) = (admin(), [add_operator("ann"), add_operator("bo")])
     var model = Model {}
 
-    // There's something to commit from the start, which nets to zero.
-    model.upload(clients[0], :ann, [
-      ModelLine { coin: :dollar, amount: :one },
-      ModelLine { coin: :dollar, amount: :minus_one },
-    ])
+    // There are uploads to commit from the start, which net to zero. Two have the same references.
+    firms: [Firm?; 3] = [:acme, :acme, none]
+    for firm in firms {
+      model.upload(clients[0], :ann, firm, [
+        ModelLine { invoice: :x, coin: :dollar, amount: :one },
+        ModelLine { invoice: :y, coin: :dollar, amount: :minus_one },
+      ])
+    }
+
     for action in actions {
       match action {
-        :upload(who, first, second) => {
+        :upload(who, firm, first, second) => {
           lines: List<ModelLine> = if second is some(line) { [first, line] } else { [first] }
-          model.upload(clients[Int(who)], who, lines)
+          model.upload(clients[Int(who)], who, firm, lines)
         }
         :commit(who, pick) => model.commit(clients[Int(who)], who, pick)
+        :void(pick) => model.void(root, pick)
         :record(coin, exponent) => model.record(root, coin, exponent)
         :restart => restart_after(1s)
       }
@@ -1747,6 +1859,16 @@ test "the server agrees with a plain model" (actions: Actions) {
     for batch in model.committed {
       stored = root.get("/batches/{batch.id}")
       expect stored.text_at("operator") == batch.owner.name and units_in(stored) == batch.units
+      expect stored.body.contains(`"voided"`) == model.voided.has(batch.id)
     }
+
+    for firm in Firm.all {
+      for invoice in Invoice.all {
+        traced = payments(root, firm.name.upper_ascii(), invoice.name)
+        expect ids_in(traced, "batch_id") == model.batches_with(firm, invoice)
+      }
+    }
+
+    expect taken_references() == live_payments()
   })
 }
