@@ -147,20 +147,6 @@ pub Migrations is db.Schema {
         create index taken_reference_by_batch on taken_reference (batch_id)
         """,
     ),
-    db_rules.on_update("taken_reference_is_final", "taken_reference", "false"),
-
-    // Either a batch has no partner and no references, or it has taken each line's, once.
-    db_rules.on_insert(
-      "batch_takes_its_references",
-      "batch",
-      """
-        not exists (
-          select new.partner, reference from batch_line
-          where batch_id = new.id and (new.partner is not null or reference is not null)
-          except all
-          select partner, reference from taken_reference where batch_id = new.id)
-        """,
-    ),
 
     // A void is a row of its own, so that the batch's rows stay as they were.
     db.step(
@@ -175,11 +161,31 @@ pub Migrations is db.Schema {
     ),
     db_rules.on_update("void_is_final", "batch_void", "false"),
     db_rules.on_delete("void_is_kept", "batch_void", "false"),
-    db_rules.on_delete(
-      "only_a_void_frees_a_reference",
-      "taken_reference",
-      "exists (select 1 from batch_void where batch_id = old.batch_id)",
+
+    // This is `batch_adds_up`, and one more thing. Until it's voided, a batch either has no partner
+    // and no references, or holds each line's reference, once. They're one rule for the same reason
+    // as before: a second that read batch_line would slow every large commit by a third.
+    db_rules.always(
+      "batch_adds_up_and_holds_its_references",
+      "batch",
+      """
+        (select sum(lines.count) = batch.line_count
+            and bool_and(lines.minor_units is not distinct from total.minor_units)
+          from (
+            select currency, exponent, count(*) as count, sum(minor_units) as minor_units
+            from batch_line where batch_id = batch.id group by currency, exponent) lines
+          full join (
+            select currency, exponent, minor_units from batch_total where batch_id = batch.id) total
+          on total.currency = lines.currency and total.exponent = lines.exponent)
+        and (exists (select 1 from batch_void where batch_id = batch.id)
+          or not exists (
+            select batch.partner, reference from batch_line
+            where batch_id = batch.id and (batch.partner is not null or reference is not null)
+            except all
+            select partner, reference from taken_reference where batch_id = batch.id))
+        """,
     ),
+    db_rules.drop("batch_adds_up"),
     db.step(
       "index_line_by_reference",
       """

@@ -917,7 +917,7 @@ fn batch_with_references(partner: Str, of_lines: [Text], taken: [Text]) -> sql.S
 test "the database takes no batch that would import a payment twice" {
   with_partners(() => {
     _ = import_for(admin(), "ACME", "OLD,USD,1")
-    rule = "batch_takes_its_references"
+    rule = "holds_its_references"
     expect breaks(batch_with_references("ACME", ["OLD"], ["OLD"]), "taken_reference_pkey")
     expect breaks(batch_with_references("ACME", ["OLD"], []), rule)
     expect breaks(batch_with_references("ACME", ["OLD"], ["A"]), rule)
@@ -925,7 +925,7 @@ test "the database takes no batch that would import a payment twice" {
     expect breaks(batch_with_references("ACME", ["A", ""], ["A"]), rule)
     expect breaks(batch_with_references("BETA", ["A"], ["A"]), rule)
     expect breaks(batch_with_references("", ["A"], ["A"]), rule)
-    expect breaks("update taken_reference set reference = 'A'", "taken_reference_is_final")
+    expect breaks("update taken_reference set reference = 'A'", rule)
 
     run_sql(batch_with_references("ACME", ["A", "B"], ["A", "B"]))
     expect rows_stored() == [2, 2, 3]
@@ -1054,7 +1054,7 @@ test "the database frees a reference only for a void, and refuses to change a vo
     root = admin()
     expect void(root, import_for(root, "ACME", file_a)).status() == 200
     _ = import_for(root, "ACME", file_a)
-    expect breaks("delete from taken_reference", "only_a_void_frees_a_reference")
+    expect breaks("delete from taken_reference", "holds_its_references")
     expect breaks("update batch_void set reason = 'another'", "void_is_final")
     expect breaks("delete from batch_void", "void_is_kept")
     expect run_sql("truncate batch_void") fails error.Error { code: "55000", .. }
