@@ -163,26 +163,28 @@ pub Migrations is db.Schema {
     db_rules.on_delete("void_is_kept", "batch_void", "false"),
 
     // This is `batch_adds_up`, and one more thing. Until it's voided, a batch either has no partner
-    // and no references, or holds each line's reference, once. They're one rule for the same reason
-    // as before: a second that read batch_line would slow every large commit by a third.
+    // and no references, or holds each line's reference, once. Each place where a rule names
+    // batch_line adds a quarter of a second to the largest commit, so there's just one.
     db_rules.always(
       "batch_adds_up_and_holds_its_references",
       "batch",
       """
-        (select sum(lines.count) = batch.line_count
+        (with line as (
+            select reference, currency, exponent, minor_units from batch_line where batch_id = batch.id)
+          select sum(lines.count) = batch.line_count
             and bool_and(lines.minor_units is not distinct from total.minor_units)
+            and (exists (select 1 from batch_void where batch_id = batch.id)
+              or not exists (
+                select batch.partner, line.reference from line
+                where batch.partner is not null or line.reference is not null
+                except all
+                select partner, reference from taken_reference where batch_id = batch.id))
           from (
-            select currency, exponent, count(*) as count, sum(minor_units) as minor_units
-            from batch_line where batch_id = batch.id group by currency, exponent) lines
+            select line.currency, line.exponent, count(*) as count, sum(line.minor_units) as minor_units
+            from line group by line.currency, line.exponent) lines
           full join (
             select currency, exponent, minor_units from batch_total where batch_id = batch.id) total
           on total.currency = lines.currency and total.exponent = lines.exponent)
-        and (exists (select 1 from batch_void where batch_id = batch.id)
-          or not exists (
-            select batch.partner, reference from batch_line
-            where batch_id = batch.id and (batch.partner is not null or reference is not null)
-            except all
-            select partner, reference from taken_reference where batch_id = batch.id))
         """,
     ),
     db_rules.drop("batch_adds_up"),
