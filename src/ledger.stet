@@ -62,9 +62,10 @@ fn Batch.fill(edit self, source: Source, lines: [FileLine], exponents: Exponents
       and every at, payment in @lines.values() { @lines.get(at) == some(payment) }
   }
 
-  // These two are about what's stored alone, however it was worked out.
+  // These three are about what's stored alone, however it was worked out.
   claim if succeeds { review.running_totals_fit(@lines.values()) }
   claim if succeeds { review.totals_add_up(@totals, @lines.values()) }
+  claim if succeeds { review.references_differ(@lines.values()) }
 
   if @header is not none { fail already_committed() }
 
@@ -92,11 +93,16 @@ pub fn commit(
   lines: [FileLine],
   exponents: Exponents,
 ) -> Map<Text, Total> {
+  claim if succeeds and source.partner is some(partner) {
+    take_references(_, partner, id, lines) returned _
+  }
+
   key = access.tables_of_own_batches(operator).key(["{id}"])
   (_, saved) = db_group.update(edit tx, key, Batch {}, Batch.tables, Batch.is_whole, batch => {
     // This is what db_group is left to save.
     claim if succeeds {
       (old batch).header is none
+        and batch.header?.source == some(source)
         and review.are_exact(batch.lines.values(), lines, exponents)
         and review.running_totals_fit(batch.lines.values())
         and review.totals_add_up(batch.totals, batch.lines.values())

@@ -56,6 +56,11 @@ pub fn is_well_formed(text: Str) -> Bool {
 
 // Only these could have been imported. Any other may have a NUL, which the database would refuse.
 pub fn well_formed_in(lines: [FileLine]) -> List<Text> {
+  claim every reference: Text {
+    result.has(reference)
+      == (is_reference(reference) and lines.any(line => line.entry?.reference == some(reference)))
+  }
+
   lines.filter_map(line => line.entry?.reference).filter(reference => is_well_formed(reference))
 }
 
@@ -65,7 +70,18 @@ pub fn problems_of(lines: [FileLine], taken: Taken) -> List<Problem?> {
   claim every at, line in lines { result[at] == problem_after(lines[..at], line, taken) }
 
   var problems = List<Problem?>(), first_lines = Map<Text, Int>()
-  for line in lines {
+  for at, line in lines {
+    invariant problems.size == at
+    invariant every done in 0..at {
+      problems[done] == problem_after(lines[..done], lines[done], taken)
+    }
+
+    invariant every reference: Text {
+      if is_reference(reference) {
+        first_lines.get(reference) == first_line_with(reference, lines[..at])
+      }
+    }
+
     problems.push(
       if line.entry?.reference is some(reference) {
         check(reference, line.number, edit first_lines, taken)

@@ -88,6 +88,14 @@ pub spec fn totals_add_up(totals: Map<Text, Total>, payments: [Payment]) -> Bool
     }
 }
 
+pub spec fn references_differ(payments: [Payment]) -> Bool {
+  every later, payment in payments {
+    every earlier in 0..later {
+      payment.reference is none or payments[earlier].reference != payment.reference
+    }
+  }
+}
+
 spec fn is_convertible(line: FileLine, exponents: Exponents) -> Bool {
   line.entry is some(entry)
     and exponents.get(entry.currency) is some(exponent)

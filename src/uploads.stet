@@ -49,6 +49,17 @@ fn Shown.of(reviewed: Review) -> Shown {
 
 // A file with references needs exactly one partner, and any other file needs none.
 fn partner_of(edit tx: Tx, form: multipart.Form, lines: [FileLine]) -> Text? {
+  claim if succeeds { (result is not none) == batch_file.has_references(lines) }
+  claim if succeeds {
+    every (name, value) in form.fields.all {
+      if name == "partner" { result == some(value) }
+    }
+  }
+
+  claim if succeeds and result is some(code) {
+    form.fields.get_all("partner").size == 1 and partners.is_recorded(_, code) returned true
+  }
+
   sent = form.fields.get_all("partner")
   if not batch_file.has_references(lines) {
     error.check(sent.is_empty(), "a file without references has no partner", code: "bad_partner")
@@ -98,7 +109,19 @@ fn upload(uploader: Uploader, edit tx: Tx, form: multipart.Form) -> Response {
     }
   }
 
-  // The reply shows each line. A clean file's also has its totals, and the id that it's kept by.
+  // The file's own references are looked up, under the form's partner.
+  claim before ledger.taken_of(_, _, partner, lines) {
+    any batch_file.lines_of(_) returned in_file {
+      lines == in_file and any partner_of(_, sent, judged) returned named {
+        identical(sent, form) and judged == lines and partner == named
+      }
+    }
+  }
+
+  claim before keep(_, _, partner, _, _, _) { ledger.taken_of(_, _, partner, _) returned _ }
+
+  // The reply shows each line. A clean file's also has its totals, and the id and the partner that
+  // it's kept by.
   claim if succeeds {
     any batch_file.lines_of(_) returned lines {
       any currencies.exponents(_) returned exponents {
@@ -108,7 +131,9 @@ fn upload(uploader: Uploader, edit tx: Tx, form: multipart.Form) -> Response {
               result.bytes() == some(body.bytes)
                 and views.show_each_line(reply.lines, lines, exponents, taken)
                 and views.show_totals_of(reply.totals, lines, exponents)
-                and any keep returned kept_id { reply.id == kept_id }
+                and any keep(_, _, partner, _, _, _) returned kept_id {
+                  reply.id == kept_id and reply.partner == partner
+                }
             }
           } else {
             result.status == 422 and any json.encode<NotClean>(reply) returned body {
