@@ -71,7 +71,6 @@ pub fn problems_of(lines: [FileLine], taken: Taken) -> List<Problem?> {
 
   var problems = List<Problem?>(), first_lines = Map<Text, Int>()
   for at, line in lines {
-    invariant problems.size == at
     invariant every done in 0..at {
       problems[done] == problem_after(lines[..done], lines[done], taken)
     }
