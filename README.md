@@ -2,7 +2,8 @@
 
 An HTTP service on Postgres that converts the decimal amounts in payment batches to whole minor
 units. An operator uploads a file, sees each line's value or the reason it has none, and commits it
-only if every line is clean. An audit view shows who imported what and when.
+only if every line is clean. An audit view shows who imported what and when. If a partner gives each
+payment a reference, it can be traced, and is imported only once.
 
 ## Running it
 Build it with `stet release`, and start the program in out/ with these settings:
@@ -23,15 +24,18 @@ log_in() { curl -s $api/login -d "name=$1" --data-urlencode "password=$2" | toke
 
 admin="Authorization: Bearer $(log_in "$ADMIN_NAME" "$ADMIN_PASSWORD")"
 curl -H "$admin" -X PUT $api/currencies/USD --json '{"exponent": 2}'
+curl -H "$admin" -X PUT $api/partners/ACME
 curl -H "$admin" $api/operators --json '{"name": "ann", "password": "a first password"}'
 
 ann="Authorization: Bearer $(log_in ann 'a first password')"
 change='{"old_password": "a first password", "new_password": "one that only ann knows"}'
 ann="Authorization: Bearer $(curl -s -H "$ann" $api/password --json "$change" | token)"
-printf 'currency,amount\nUSD,1234.5\nUSD,-0.07\n' > acme.csv
-curl -H "$ann" $api/uploads -F file=@acme.csv    # the reply's id is 1
+printf 'reference,currency,amount\nINV-1,USD,1234.5\nINV-2,USD,-0.07\n' > acme.csv
+curl -H "$ann" $api/uploads -F partner=ACME -F file=@acme.csv    # the reply's id is 1
 curl -H "$ann" -X POST $api/uploads/1/commit
 curl -H "$ann" $api/batches
+curl -H "$ann" "$api/partners/ACME/payments?reference=INV-1"
+curl -H "$admin" $api/batches/1/void --json '{"reason": "sent in error"}'
 curl -H "$ann" -X DELETE $api/sessions/others
 ```
 
@@ -57,18 +61,35 @@ other. Restarting with a disabled one's name doesn't bring them back. Then look 
 for accounts that the thief added, and disable those as well.
 
 ## Batch files
-A batch is a UTF-8 CSV file whose first line is `currency,amount`. It may have 10,000 lines after
-that, in a form of up to 1 MiB. An amount matches `-?[0-9]+(\.[0-9]+)?`, so it has no `+`, spaces or
-thousands separators. The reply has one of these for each line:
+A batch is a UTF-8 CSV file whose first line is `reference,currency,amount` or `currency,amount`. It
+may have 10,000 lines after that, in a form of up to 1 MiB. An amount matches `-?[0-9]+(\.[0-9]+)?`,
+so it has no `+`, spaces or thousands separators. The reply has one of these for each line:
 
 ```json
-{"status":"converted","line":2,"currency":"USD","written":"1234.5","minor_units":"123450","amount":"1234.50"}
-{"status":"refused","line":3,"text":"USD,1.000","reason":"too_precise","message":"The amount has more fractional digits than its currency's exponent."}
+{"status":"converted","line":2,"reference":"INV-1","currency":"USD","written":"1234.5","minor_units":"123450","amount":"1234.50"}
+{"status":"refused","line":3,"text":"INV-2,USD,1.000","reason":"too_precise","message":"The amount has more fractional digits than its currency's exponent."}
 ```
 
-The reasons are `malformed_line`, `unknown_currency`, `malformed_amount`, `too_precise`,
+A line is refused for the first that applies of `malformed_line`, `malformed_reference`,
+`repeated_reference`, `already_imported`, `unknown_currency`, `malformed_amount`, `too_precise`,
 `amount_out_of_range` and `total_out_of_range`. Minor units are in quotes, so that JavaScript can't
 round them.
+
+## References
+A file with references is sent with one `partner` field, which has a recorded code. Otherwise it gets
+400 `bad_partner`, as does a two-column file that's sent with a partner. **Two-column files aren't
+checked for repeats,** so one that's sent again is imported again.
+
+A reference is 1 to 35 ASCII letters, digits, `-`, `_`, `.` or `/`. It's compared exactly, and only
+within one partner. A `repeated_reference` has the `first_line` of the file that has it, even if that
+line was refused. An `already_imported` has the `batch_id` of the batch that has it and isn't voided.
+
+An upload reserves nothing. If one of its references is taken by the time it's committed, it gets 409
+`already_imported` and saves nothing. It can be committed once they're free again.
+
+An administrator frees a batch's references by voiding it, which can't be undone. The batch stays in
+the audit view as it was, and gains `voided`, with `by`, `at` and `reason`. Its exponents stay fixed.
+A version from before voiding would show it as if it weren't voided, so stop those when you upgrade.
 
 ## Routes
 | Route | Who | What it does |
@@ -81,32 +102,42 @@ round them.
 | `POST /operators/:id/disable` | Administrator | Shuts out an operator or another administrator, for good |
 | `GET /currencies` | Signed in | Lists the exponents |
 | `PUT /currencies/:code` | Administrator | Records an `exponent`, from 0 to 18 |
-| `POST /uploads` | Signed in, and not with a first password | Takes a multipart form with a `file`. Returns its lines, with 201 and an `id` if it's clean, or else with 422 |
+| `GET /partners` | Signed in | Lists the partners' codes |
+| `PUT /partners/:code` | Administrator | Records a partner, for good |
+| `POST /uploads` | Signed in, and not with a first password | Takes a multipart form with a `file`, and a `partner` if that has references. Returns its lines, with 201 and an `id` if it's clean, or else with 422 |
 | `POST /uploads/:id/commit` | Its uploader | Imports it as the batch of that id. A repeat gets 409 `already_committed` |
-| `GET /batches` | Signed in | The audit view, newest first. Pass a page's `next` as `?after=` for the next page |
+| `GET /batches` | Signed in | The audit view, newest first. Pass a page's `next` as `?after=` for the next page, and `?partner=` for one partner's batches |
 | `GET /batches/:id` | Signed in | One batch, with its lines |
+| `POST /batches/:id/void` | Administrator | Voids a batch, for a `reason` of 1 to 200 characters. A repeat gets 409 `already_voided` |
+| `GET /partners/:code/payments` | Signed in | Lists each imported line that has the `?reference=`, newest batch first, with its `batch_id`, `operator`, `committed_at` and any `voided` |
 
 ## What's proved, and what isn't
 Proved, for every input:
 - An amount converts to its exact value, unless it's outside the grammar, has more fractional digits
   than the exponent (even zeros) or doesn't fit in 64 bits. In just those cases it's refused.
 - Converting back gives the same number, with exactly as many fractional digits as the exponent.
-- A file's text is read as a batch exactly when it has the header and 1 to 10,000 lines that aren't
-  empty. Each of those is read once and in order, with its own number, text and cells. What a cell
-  is comes from the csv library's definition of RFC 4180.
-- Given a file's lines and the exponents, a batch is clean exactly when every line converts and every
-  currency's running total stays within signed 64 bits at every line.
+- A file's text is read as a batch exactly when it has either header and 1 to 10,000 lines that
+  aren't empty. Each of those is read once and in order, with its own number, text and cells. What a
+  cell is comes from the csv library's definition of RFC 4180.
+- Given a file's lines, the exponents and the references that were found to be taken, a batch is clean
+  exactly when every line converts, every currency's running total stays within signed 64 bits at
+  every line, and no reference is malformed, repeated or taken. Finding the taken ones is only tested.
 - If an upload gets as far as showing its lines, it's answered with 201 when it's clean, and otherwise
-  with 422. The value that's sent as JSON has each line once and in order, with its own amount or
-  reason. A clean one's also has one total for each of its currencies, even if that nets to zero.
-- Only a clean file is passed on to be kept, together with the exponents that it was shown with.
+  with 422. The value that's sent as JSON has each line once and in order, with its own amount and
+  reference, or its reason and any `first_line` or `batch_id`. A clean one's also has one total for
+  each of its currencies, even if that nets to zero.
+- Only a clean file is passed on to be kept, together with the exponents and the partner that it was
+  shown with. It has a partner exactly when it has references, and that's the one in its form.
 - A commit converts the kept file by the kept exponents, and only if they're the ones that it has
-  just looked up. So if the database gives back what was kept, each line is the one that was shown.
+  just looked up. So if the database gives back what was kept, each line is the one that was shown,
+  with the same reference and partner.
 - The value that a commit hands to the database library is a clean batch: one exact amount for each
   line, in order, and for each of its currencies one total, which adds up and has its lines'
-  exponent. A batch that's refused adds nothing to that value.
+  exponent. No two of its lines have the same reference. A batch that isn't clean adds nothing to
+  that value.
 - Every route but `POST /login` asks for a session. Those under /operators, and those that write
-  under /currencies, ask for an administrator's. That covers routes that are added later.
+  under /currencies, /partners or /batches, ask for an administrator's. That covers routes that are
+  added later.
 - An administrator is given permission to disable an account exactly when its id isn't their own.
 
 The proofs stop at the libraries and at SQL. They don't say which rows a statement reads or writes,
@@ -116,11 +147,16 @@ Checked at run time, by the database, whichever program writes: a batch has as m
 and its totals are just the sums of those lines. Its rows are never updated, deleted or added to, and
 an exponent can't change under a committed line. The last administrator can't be disabled or
 demoted, and no batch is added for an operator who is recorded as having their first password.
+No two lines of batches that aren't voided have the same partner and reference, and a void's record
+is never updated or deleted.
 
 Only tested:
-- That a valid request is accepted, reading the form, looking up the exponents, the reply to a commit,
-  and the audit view. Generated sequences of uploads, commits, changes of exponent and restarts are
-  compared with a plain model.
+- That a valid request is accepted, reading the form, looking up the exponents and partners, the reply
+  to a commit, the audit view and tracing. Generated sequences of uploads, commits, voids, changes of
+  exponent and restarts are compared with a plain model.
+- That a commit whose reference is taken gets 409 and keeps its upload, and that a void frees just its
+  own batch's references, also when they race or the void is cut short.
+- That batches and waiting uploads from before there were partners survive the upgrade.
 - Saving: that an upload comes back as it was kept, and that a commit stores it whole and once,
   through races, crashes and lost replies.
 - Signing in, ending sessions, and who may commit an upload. Every route but `POST /login` is tried
@@ -131,4 +167,5 @@ Only tested:
 - That a new operator is recorded as having their first password, and refused an upload, until a
   different one is saved, through a race and through crashes.
 - test/largest.py sends the built server the largest files, and checks a batch against Python's
-  fractions.
+  fractions. slow/million.sh, which the gate doesn't run, does that with a million references on
+  record, and checks that the largest file uploads and commits within 5 seconds.
