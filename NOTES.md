@@ -60,7 +60,8 @@ None.
   and another sign-in ends the one that has been unused longest.
 - A read that had wholly arrived before its session ended may still be answered. Any request that
   was still arriving gets 401, even one to sign out.
-- Large commits take turns. If dozens come at once, some may get 503, and can be sent again.
+- Large commits take turns, and other writes may wait for one, for up to 10 seconds. If dozens come
+  at once, some may get 503, and can be sent again.
 - An administrator can do all that an operator can. To add another, restart with a new `ADMIN_NAME`.
 - An administrator may disable any other account. Disabling yourself gets 403 `outranked`. If two
   disable each other at once, at most one succeeds.

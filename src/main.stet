@@ -72,6 +72,10 @@ fn main() {
   // Transactions behave as if they ran one at a time, across all copies of the server. So what a
   // handler has checked is still true when it commits.
   var opened = db.open_from_settings(db.all_serializable())
+
+  // A commit that keeps conflicting gets to run alone, unless a try has taken longer than this.
+  // With references, the largest can take more than the default of 2 s.
+  opened.max_write_pause = 10s
   opened.migrate<database.Migrations>()
 
   session.bearer_only()

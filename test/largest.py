@@ -1,7 +1,7 @@
 #!/usr/bin/env python3
 """Sends the built server the largest batches that it allows, and checks them against Python's
 exact fractions. With a number as its argument, it first puts that many batches of 10,000 references
-on record, and checks that none of those is slow."""
+on record, and checks that none of those is slow, and that several desks can keep importing them."""
 import json
 import os
 import random
@@ -156,6 +156,18 @@ def check_overlapping_commits_at_once(token):
         assert outcomes == {(201, None), (409, "already_imported")}, pair
 
 
+def check_steady_commits(token):
+    """No commit keeps losing to the others until it gets 503."""
+
+    def import_several(desk):
+        rng = random.Random(100 + desk)
+        for _ in range(4):
+            assert commit(token, upload(token, with_references(rng), "ACME")[1]["id"])[0] == 201
+
+    with ThreadPoolExecutor(AT_ONCE) as pool:
+        list(pool.map(import_several, range(AT_ONCE)))
+
+
 settings = {**os.environ, "ADMIN_NAME": "root", "ADMIN_PASSWORD": PASSWORD}
 server = subprocess.Popen([os.environ["PROGRAM"]], env=settings, stdout=subprocess.PIPE, text=True)
 try:
@@ -173,6 +185,7 @@ try:
         assert call("PUT", f"/partners/{code}", token)[0] == 200
     if len(sys.argv) > 1:
         put_on_record(token, int(sys.argv[1]))
+        check_steady_commits(token)
     check_references(token)
     check_overlapping_commits_at_once(token)
 finally:
