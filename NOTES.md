@@ -1,7 +1,9 @@
 # Notes
 
 ## Open questions
-None.
+- What should a commit do if an upload's skipped lines have changed since it was shown? The ticket
+  says that it imports the new payments and leaves out the imported ones, but judging those afresh
+  would break rule 5. So it gets 409, as described below, and the file has to be uploaded again.
 
 ## Rules that must always hold
 1. An amount is imported at exactly the value that the partner wrote, and reads back as that number.
@@ -23,6 +25,8 @@ None.
     and voids race.
 11. Each line is imported under the partner and reference that I was shown.
 12. Voiding changes nothing of what was imported, by whom or when, and its own record never changes.
+13. Skipping loses no payment. An import leaves a line out only when a batch that isn't voided has
+    that partner's reference, in the same currency and at the same value, however commits and voids race.
 
 ## Other rules
 - An amount is an optional `-`, digits, and optionally a `.` with more digits. Leading zeros and
@@ -44,7 +48,13 @@ None.
   `bad_partner`. A file with a bad header, or too few or too many lines, is refused for that first.
 - A refused line shows its text, and no `reference`.
 - An upload reserves no references. A commit is refused for `already_committed`, then for
-  `exponent_changed`, and then for `already_imported`.
+  `exponent_changed`, then for `skip_changed`, and then for `already_imported`.
+- A commit leaves out just the lines that were shown as skipped. If another of its lines has been
+  imported since, even at the same value, it gets 409 `already_imported`. If a skipped line is no
+  longer imported at that value, it gets 409 `skip_changed`. Either way its upload is kept. A skipped
+  line may have moved to another batch than the one that was shown.
+- Voiding a batch doesn't add its lines to the later batches that skipped them. They're imported when
+  the partner's file is next sent.
 - A void's reason has 1 to 200 Unicode characters, and is kept as it was sent. It can't be all white
   space of any kind, or have a NUL. A bad reason gets 400 even for an unknown or a voided batch.
 - Tracing with no `reference`, or an empty one, gets 400 even for an unknown partner. One that no
