@@ -7,7 +7,7 @@ import server/db_group
 import server/http { SignedIn, Staff }
 import ./access
 import ./batch_file { FileLine }
-import ./references { Taken }
+import ./references { Holder, Taken }
 import ./review { Exponents, Payment, Review, Total }
 
 pub data Source { partner: Text? = none, file_name: Text, file_sha256: Text }
@@ -132,7 +132,7 @@ pub fn taken_of(edit tx: Tx, viewer: SignedIn<Text>, partner: Text?, lines: [Fil
       where candidate.partner = {code} and candidate.reference = wanted.reference limit 1) taken
     """)
 
-  Map.of(found, row => (copy row.reference, row.batch_id))
+  Map.of(found, row => (copy row.reference, Holder { batch_id: row.batch_id }))
 }
 
 // The table's key settles a race. Every commit takes its references in the same order, so that two

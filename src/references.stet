@@ -1,8 +1,14 @@
 // Judges the references in a file. They're compared exactly, byte for byte.
 import ./batch_file { FileLine }
 
-// Some of a partner's references, each with the id of the batch that has it and isn't voided.
-pub type Taken = Map<Text, Int>
+pub data Value { currency: Text, minor_units: Int }
+
+// The batch that has a reference and isn't voided. `value` is that of its line, and is only looked
+// up where a line that repeats it may be skipped.
+pub data Holder { batch_id: Int, value: Value? = none }
+
+// Some of a partner's references.
+pub type Taken = Map<Text, Holder>
 
 pub type Problem = malformed | repeated(first_line: Int) | imported(batch_id: Int)
 
@@ -30,7 +36,7 @@ pub spec fn problem_after(earlier: [FileLine], line: FileLine, taken: Taken) -> 
   reference = try (try line.entry).reference
   if not is_reference(reference) { return :malformed }
   if first_line_with(reference, earlier) is some(number) { return :repeated(number) }
-  if taken.get(reference) is some(batch_id) { return :imported(batch_id) }
+  if taken.get(reference) is some(holder) { return :imported(holder.batch_id) }
   none
 }
 
@@ -102,5 +108,5 @@ fn check(
   if not is_well_formed(reference) { return :malformed }
   if first_lines.get(reference) is some(first_line) { return :repeated(first_line) }
   first_lines[reference] = line_number
-  if taken.get(reference) is some(batch_id) { :imported(batch_id) } else { none }
+  if taken.get(reference) is some(holder) { :imported(holder.batch_id) } else { none }
 }

@@ -1,4 +1,5 @@
-// Converts each line of a batch or says why it can't, and keeps each currency's running total.
+// Converts each line of a batch, skips it or says why it can't be imported, and keeps each
+// currency's running total.
 import json { Json }
 import sql { Row }
 import ./amount { Exponent }
@@ -54,9 +55,13 @@ table reason_for(problem: Problem) -> Reason {
 // If the reason is about the line's reference, `problem` says more.
 pub data Refusal { line: FileLine, reason: Reason, problem: Problem? }
 
-// A refused line adds nothing to its currency's total.
+// A line that's left out, because this batch already has its payment.
+pub data Skip { line_number: Int, reference: Text, batch_id: Int }
+
+// A line that's skipped or refused adds nothing to its currency's total.
 pub type Review {
   pub readonly payments: List<Payment> = [],
+  pub readonly skips: List<Skip> = [],
   pub readonly refusals: List<Refusal> = [],
   pub readonly totals: Map<Text, Total> = Map(),
 }
@@ -252,6 +257,19 @@ fn convert(line: FileLine, exponents: Exponents) -> Payment {
   }
 }
 
+// Returns none unless the line converts to the value that its reference was imported at.
+pub fn Skip.of(line: FileLine, exponents: Exponents, taken: Taken) -> Skip? {
+  reference = try (try line.entry).reference
+  holder = try taken.get(reference)
+  imported = try holder.value
+  payment = convert(line, exponents) catch _ { return none }
+  if payment.currency != imported.currency or payment.minor_units != imported.minor_units {
+    return none
+  }
+
+  Skip { line_number: line.number, reference, batch_id: holder.batch_id }
+}
+
 fn Review.add(edit self, take payment: Payment) {
   proved require every earlier in @payments {
     if earlier.currency == payment.currency { earlier.exponent == payment.exponent }
@@ -292,6 +310,11 @@ pub fn Review.of(lines: [FileLine], exponents: Exponents, taken: Taken) -> Revie
     proof one_more_line(lines[..at], line, exponents)
     proof if review.is_clean() { same_totals(review.payments, lines[..at], exponents) }
     proof same_totals(review.payments, accepted(lines[..at], exponents, taken), exponents)
+    if problems[at] is some(:imported(_)) and Skip.of(line, exponents, taken) is some(skip) {
+      review.skips.push(skip)
+      continue
+    }
+
     if problems[at] is some(problem) {
       review.refusals.push(Refusal { line, reason: reason_for(problem), problem })
       continue

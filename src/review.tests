@@ -48,8 +48,13 @@ test "each currency has its own total, which may reach either end" {
 }
 
 fn review_with_references(lines: [Text]) -> Review {
-  exponents: Exponents = Map.of_pairs([("USD", 2)])
-  taken: Taken = Map.of_pairs([("OLD", 7)])
+  exponents: Exponents = Map.of_pairs([("USD", 2), ("EUR", 2)])
+  paid = references.Holder {
+    batch_id: 8,
+    value: references.Value { currency: "USD", minor_units: 150 },
+  }
+
+  taken: Taken = Map.of_pairs([("OLD", references.Holder { batch_id: 7 }), ("PAID", paid)])
   Review.of(batch_file.lines_of("reference,currency,amount\n{lines.join("\n")}"), exponents, taken)
 }
 
@@ -80,4 +85,30 @@ test "a line that's refused for its reference adds nothing to the running total"
   found = review_with_references(["A,USD,0", "A,USD,1", ",USD,1", "OLD,USD,1", "B,USD,{most}"])
   expect found.reasons()
     == [(3, :repeated_reference), (4, :malformed_reference), (5, :already_imported)]
+}
+
+test "a line is skipped if it converts to the imported value, however that's written" {
+  found = review_with_references(["PAID,USD,{each("1.5", "1.50", "001.5")}", "A,EUR,1"])
+  expect found.is_clean() and found.totals.keys() == ["EUR"]
+  expect found.skips == [Skip { line_number: 2, reference: "PAID", batch_id: 8 }]
+  expect found.payments.map(payment => payment.line_number) == [3]
+}
+
+test "a payment that has changed, or whose imported value isn't known, is refused and not skipped" {
+  changed = each("USD,1.51", "USD,-1.5", "USD,150", "EUR,1.5", "XXX,1.5", "USD,1.500", "USD,+1.5")
+  found = review_with_references(["PAID,{changed}", "OLD,USD,1.5", "PAID,USD,1.5"])
+  expect found.skips.is_empty()
+  expect found.reasons()
+    == [(2, :already_imported), (3, :already_imported), (4, :repeated_reference)]
+}
+
+test "a skipped line adds nothing to the running total, and can't be repeated" {
+  expect review_with_references(["PAID,USD,1.5", "A,USD,{most}"]).is_clean()
+  expect review_with_references(["A,USD,{most}", "PAID,USD,1.5"]).is_clean()
+  expect review_with_references(["A,USD,{least}", "PAID,USD,1.5", "B,USD,-0.01"]).reasons()
+    == [(4, :total_out_of_range)]
+
+  found = review_with_references(["PAID,USD,1.5", "PAID,USD,1.5"])
+  expect found.skips.size == 1
+  expect found.refusals.map(refusal => refusal.problem) == [some(:repeated(2))]
 }
