@@ -7,7 +7,7 @@ import server/db_group
 import server/http { SignedIn, Staff }
 import ./access
 import ./batch_file { FileLine }
-import ./references { Holder, Taken }
+import ./references { Holder, Taken, Value }
 import ./review { Exponents, Payment, Review, Total }
 
 pub data Source { partner: Text? = none, file_name: Text, file_sha256: Text }
@@ -119,20 +119,37 @@ pub fn commit(
 
 data TakenReference is Row { partner: Text, reference: Text, batch_id: Int }
 
+data HolderRow is Row { reference: Text, batch_id: Int, currency: Text?, minor_units: Int? }
+
+fn HolderRow.value(self) -> Value? {
+  Value { currency: try @currency, minor_units: try @minor_units }
+}
+
 // Returns those of the lines' references that this partner's batches have taken.
-pub fn taken_of(edit tx: Tx, viewer: SignedIn<Text>, partner: Text?, lines: [FileLine]) -> Taken {
+pub fn taken_of(
+  edit tx: Tx,
+  viewer: SignedIn<Text>,
+  partner: Text?,
+  lines: [FileLine],
+  with_values: Bool,
+) -> Taken {
   code = partner else return Map()
 
-  // The `limit` makes Postgres look each one up by its key. Left to plan a join, it may pair every
+  // Each `limit` makes Postgres look rows up by their keys. Left to plan a join, it may pair every
   // reference with every row of a partner that its statistics say is small.
-  found = tx.all<TakenReference>("""
-    select taken.* from unnest({references.well_formed_in(lines)}::text[]) wanted (reference)
+  found = tx.all<HolderRow>("""
+    select taken.reference, taken.batch_id, line.currency, line.minor_units
+    from unnest({references.well_formed_in(lines)}::text[]) wanted (reference)
     cross join lateral (
       select * from {access.taken_references(viewer)} candidate
       where candidate.partner = {code} and candidate.reference = wanted.reference limit 1) taken
+    left join lateral (
+      select * from {access.imported_lines(viewer)} candidate
+      where {with_values} and candidate.reference = taken.reference
+        and candidate.batch_id = taken.batch_id limit 1) line on true
     """)
 
-  Map.of(found, row => (copy row.reference, Holder { batch_id: row.batch_id }))
+  Map.of(found, row => (copy row.reference, Holder { batch_id: row.batch_id, value: row.value() }))
 }
 
 // The table's key settles a race. Every commit takes its references in the same order, so that two

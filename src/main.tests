@@ -721,9 +721,10 @@ fn with_partners(scene: fn()) {
   })
 }
 
-fn send_file(client: TestClient, partners: [Str], file: Str) -> Reply {
+fn send_file(client: TestClient, partners: [Str], file: Str, skips: [Str] = []) -> Reply {
   var parts: List<multipart.Part> = [:file("file", "acme.csv", "text/csv", file.bytes)]
   for code in partners { parts.push(:field("partner", code)) }
+  for value in skips { parts.push(:field("skip_imported", value)) }
   send_form(client, parts)
 }
 
@@ -812,10 +813,13 @@ test "a commit checks its file's references again" {
 
 // ## Importing each payment once
 
-// Gives each line's minor units, or its reason and the line or the batch that it points to.
+// Gives each line's minor units, its reason or "skipped", and the line or the batch that it points
+// to.
 fn outcomes(reply: Reply) -> List<Text> {
   json.parse(reply.body).at("lines").items().map(line => {
-    var outcome = line.at("minor_units").opt_text() else line.at("reason").text()
+    var outcome = line.at("minor_units").opt_text()
+      else line.at("reason").opt_text()
+      else line.at("status").text()
     if line.at("first_line").opt_int() is some(number) { outcome += " on line {number}" }
     if line.at("batch_id").opt_int() is some(id) { outcome += " in batch {id}" }
     outcome
@@ -1161,6 +1165,114 @@ test "the audit view pages through one partner's batches" {
     expect not second.body.contains(`"next"`)
     expect ids_in(ann.get("/batches?partner=BETA"), "id") == [b]
     expect ids_in(ann.get("/batches"), "id") == [e, d, two_columns, c, b, a]
+  })
+}
+
+// ## Skipping imported payments
+
+const file_b: Str = "INV-1,USD,1234.50\nINV-3,USD,10\nINV-2,USD,-0.07\nINV-4,JPY,5"
+
+fn upload_skipping(client: TestClient, lines: Str, partner: Str = "ACME") -> Reply {
+  send_file(client, [partner], "reference,currency,amount\n{lines}\n", ["true"])
+}
+
+// Gives the scene ann, and the id of the batch in which she has imported file A for ACME.
+fn with_batch_a(scene: fn(TestClient, Int)) {
+  with_partners(() => {
+    expect record(admin(), "EUR", 2).status() == 200
+    ann = add_operator("ann")
+    scene(ann, import_for(ann, "ACME", file_a))
+  })
+}
+
+const totals_of_b: Str = `[{"currency":"JPY","exponent":0,"minor_units":"5","amount":"5"},{"currency":"USD","exponent":2,"minor_units":"1000","amount":"10.00"}]`
+
+test "an upload skips the lines that are already imported, if it asks to" {
+  with_batch_a((ann, a) => {
+    refused = upload_for(ann, "ACME", file_b)
+    expect is_refused(refused, 422, "not_clean")
+    expect outcomes(refused)
+      == ["already_imported in batch {a}", "1000", "already_imported in batch {a}", "5"]
+
+    shown = upload_skipping(ann, file_b)
+    expect shown.status() == 201 and shown.json_at("totals") == totals_of_b
+    expect outcomes(shown) == ["skipped in batch {a}", "1000", "skipped in batch {a}", "5"]
+    expect shown.json_at("lines.0")
+      == `{"status":"skipped","line":2,"reference":"INV-1","batch_id":1}`
+    expect shown.json_at("lines.2")
+      == `{"status":"skipped","line":4,"reference":"INV-2","batch_id":1}`
+    expect outcomes(upload_skipping(ann, file_b, "BETA")) == ["123450", "1000", "-7", "5"]
+  })
+}
+
+test "a file with nothing new isn't kept" {
+  with_batch_a((ann, a) => {
+    b = import_for(admin(), "ACME", "INV-3,USD,10\nINV-4,JPY,5")
+    shown = upload_skipping(ann, file_b)
+    expect is_refused(shown, 422, "nothing_new") and not shown.body.contains(`"id"`)
+    expect outcomes(shown) == [a, b, a, b].map(id => "skipped in batch {id}")
+    expect uploads_kept() == 0
+  })
+}
+
+test "a payment that has changed isn't skipped, and nor is a repeat of a skipped line" {
+  with_batch_a((ann, a) => {
+    b = import_for(ann, "ACME", "INV-3,USD,10\nINV-4,JPY,5")
+    cases: List<(Text, Text)> = [
+      ("INV-1,USD,1234.56", "already_imported in batch {a}"),
+      ("INV-2,EUR,-0.07", "already_imported in batch {a}"),
+      ("INV-3,USD,10.000", "already_imported in batch {b}"),
+      ("INV-4,JPY,005", "skipped in batch {b}"),
+      ("INV-4,JPY,5", "repeated_reference on line 5"),
+      ("INV-5,JPY,9223372036854775807", "9223372036854775807"),
+    ]
+
+    shown = upload_skipping(ann, cases.map(((text, _)) => copy text).join("\n"))
+    expect is_refused(shown, 422, "not_clean") and uploads_kept() == 0
+    expect outcomes(shown) == cases.map(((_, outcome)) => copy outcome)
+    expect shown.text_at("error") == "4 of 6 lines can't be imported"
+    expect is_refused(upload_skipping(ann, "INV-4,JPY,5\nINV-4,JPY,5"), 422, "not_clean")
+  })
+}
+
+test "a line isn't skipped for the value that a voided batch or another partner has" {
+  with_batch_a((ann, a) => {
+    _ = import_for(ann, "BETA", "INV-1,USD,1")
+    expect void(admin(), a).status() == 200
+    corrected = import_for(ann, "ACME", "INV-0,USD,3\nINV-1,USD,2")
+    for amount in ["1234.5", "1", "3"] {
+      expect outcomes(upload_skipping(ann, "INV-1,USD,{amount}"))
+        == ["already_imported in batch {corrected}"]
+    }
+
+    expect outcomes(upload_skipping(ann, "INV-1,USD,2\nINV-2,USD,-0.07"))
+      == ["skipped in batch {corrected}", "-7"]
+  })
+}
+
+test "skip_imported has to be sent once, as true, with a file that has references" {
+  with_batch_a((ann, _) => {
+    file = "reference,currency,amount\n{file_b}"
+    for value in ["yes", "false", "", "TRUE", "true "] {
+      expect is_refused(send_file(ann, ["ACME"], file, [value]), 400, "bad_skip")
+    }
+
+    for second in ["true", ""] {
+      expect is_refused(send_file(ann, ["ACME"], file, ["true", second]), 400, "bad_skip")
+    }
+
+    expect is_refused(send_file(ann, [], "currency,amount\nUSD,1", ["true"]), 400, "bad_skip")
+
+    // These come first.
+    expect is_refused(send_file(ann, [], file, ["yes"]), 400, "bad_partner")
+    expect is_refused(send_file(ann, ["GAMMA"], file, ["yes"]), 400, "bad_partner")
+    expect is_refused(
+      send_file(ann, ["ACME"], "currency,amount\nUSD,1", ["true"]),
+      400,
+      "bad_partner",
+    )
+    expect is_refused(send_file(ann, ["ACME"], file_b, ["yes"]), 400, "bad_file")
+    expect uploads_kept() == 0
   })
 }
 

@@ -75,6 +75,24 @@ fn partner_of(edit tx: Tx, form: multipart.Form, lines: [FileLine]) -> Text? {
   sent[0]
 }
 
+// Only a file with references can have its imported lines skipped.
+fn asks_to_skip(form: multipart.Form, lines: [FileLine]) -> Bool {
+  sent = form.fields.get_all("skip_imported")
+  if sent.is_empty() { return false }
+
+  error.check(
+    sent.size == 1 and sent[0] == "true",
+    "send skip_imported once, as true",
+    code: "bad_skip",
+  )
+  error.check(
+    batch_file.has_references(lines),
+    "a file without references has nothing to skip",
+    code: "bad_skip",
+  )
+  true
+}
+
 fn keep(
   edit tx: Tx,
   uploader: Uploader,
@@ -90,7 +108,7 @@ fn keep(
 }
 
 data Clean is Json { id: Int, partner: Text?, totals: List<CurrencyTotal>, lines: List<Line> }
-data NotClean is Json { error: Text, code: Text, lines: List<Line> }
+data NotKept is Json { error: Text, code: Text, lines: List<Line> }
 
 fn upload(uploader: Uploader, edit tx: Tx, form: multipart.Form) -> Response {
   claim before batch_file.lines_of(content) {
@@ -110,7 +128,7 @@ fn upload(uploader: Uploader, edit tx: Tx, form: multipart.Form) -> Response {
   }
 
   // The file's own references are looked up, under the form's partner.
-  claim before ledger.taken_of(_, _, partner, lines) {
+  claim before ledger.taken_of(_, _, partner, lines, _) {
     any batch_file.lines_of(_) returned in_file {
       lines == in_file and any partner_of(_, sent, judged) returned named {
         identical(sent, form) and judged == lines and partner == named
@@ -118,7 +136,7 @@ fn upload(uploader: Uploader, edit tx: Tx, form: multipart.Form) -> Response {
     }
   }
 
-  claim before keep(_, _, partner, _, _, _) { ledger.taken_of(_, _, partner, _) returned _ }
+  claim before keep(_, _, partner, _, _, _) { ledger.taken_of(_, _, partner, _, _) returned _ }
 
   // The reply shows each line. A clean file's also has its totals, and the id and the partner that
   // it's kept by.
@@ -136,7 +154,7 @@ fn upload(uploader: Uploader, edit tx: Tx, form: multipart.Form) -> Response {
                 }
             }
           } else {
-            result.status == 422 and any json.encode<NotClean>(reply) returned body {
+            result.status == 422 and any json.encode<NotKept>(reply) returned body {
               result.bytes() == some(body.bytes)
                 and views.show_each_line(reply.lines, lines, exponents, taken)
             }
@@ -154,14 +172,20 @@ fn upload(uploader: Uploader, edit tx: Tx, form: multipart.Form) -> Response {
 
   (file_lines, exponents) = (batch_file.lines_of(content), currencies.exponents(edit tx))
   partner = partner_of(edit tx, form, file_lines)
-  taken = ledger.taken_of(edit tx, uploader.caller, partner, file_lines)
+  may_skip = asks_to_skip(form, file_lines)
+  taken = ledger.taken_of(edit tx, uploader.caller, partner, file_lines, with_values: may_skip)
   reviewed = Review.of(file_lines, exponents, taken)
   lines = views.lines_of(reviewed)
   proof views.each_line_is_shown(lines, reviewed, file_lines, exponents, taken)
   if not reviewed.is_clean() {
     summary =
       "{reviewed.refusals.size} of {lines.size.with_noun("line", "lines")} can't be imported"
-    return http.json(422, json.encode(NotClean { error: summary, code: "not_clean", lines }))
+    return http.json(422, json.encode(NotKept { error: summary, code: "not_clean", lines }))
+  }
+
+  if reviewed.payments.is_empty() {
+    summary = "every line has already been imported"
+    return http.json(422, json.encode(NotKept { error: summary, code: "nothing_new", lines }))
   }
 
   id = keep(edit tx, uploader, partner, file.header.client_file_name, content, Shown.of(reviewed))

@@ -4,7 +4,7 @@ import json { Json, QuotedInt }
 import ./amount { Exponent }
 import ./batch_file { FileLine }
 import ./references { Problem, Taken }
-import ./review { Exponents, Payment, Reason, Refusal, Review, Total }
+import ./review { Exponents, Payment, Reason, Refusal, Review, Skip, Total }
 
 part proofs/views
 
@@ -26,6 +26,8 @@ pub data Converted {
   amount: Text,
 }
 
+pub data Skipped { line: Int, reference: Text, batch_id: Int }
+
 pub data Refused {
   line: Int,
   text: Text,
@@ -35,7 +37,7 @@ pub data Refused {
   batch_id: Int?,
 }
 
-pub type Line = converted(Converted) | refused(Refused)
+pub type Line = converted(Converted) | skipped(Skipped) | refused(Refused)
 pub Line is Json { tag = :member("status") }
 
 // The reply has each of the file's lines once and in order, with its own value or reason.
@@ -73,6 +75,9 @@ spec fn Line.shows(self, line: FileLine, reason: Reason?, exponents: Exponents) 
       and converted.written == entry.amount
       and Int(converted.minor_units) == amount.exact_units(entry.amount, exponent)
       and spells(converted.amount, Int(converted.minor_units), exponent)
+    :skipped(skipped) => reason is none
+      and skipped.line == line.number
+      and line.entry?.reference == some(skipped.reference)
     :refused(refused) => reason == some(refused.reason)
       and refused.line == line.number
       and refused.text == line.text
@@ -100,6 +105,7 @@ pub fn Converted.of(payment: Payment) -> Converted {
 fn Line.number(self) -> Int {
   match self {
     :converted(converted) => converted.line
+    :skipped(skipped) => skipped.line
     :refused(refused) => refused.line
   }
 }
@@ -109,6 +115,14 @@ pub fn lines_of(reviewed: Review) -> List<Line> {
   claim are_of_review(result, reviewed)
 
   var lines = reviewed.payments.map(payment => Line.of(payment))
+  for skip in reviewed.skips {
+    lines.push(:skipped(Skipped {
+      line: skip.line_number,
+      reference: skip.reference,
+      batch_id: skip.batch_id,
+    }))
+  }
+
   for refusal in reviewed.refusals {
     (line, reason) = (refusal.line, refusal.reason)
     lines.push(:refused(Refused {
