@@ -26,6 +26,7 @@ pub data Import {
   file_name: Text,
   file_sha256: Text,
   line_count: Int,
+  skipped_count: Int? = none,
   committed_at: Moment,
 }
 

@@ -199,5 +199,8 @@ pub Migrations is db.Schema {
       "index_batch_by_partner",
       "create index concurrently if not exists batch_by_partner on batch (partner, committed_at, id)",
     ),
+
+    // This is null for a batch that left out none of its file's lines.
+    db.step("add_batch_skipped_count", "alter table batch add column skipped_count integer"),
   ]
 }

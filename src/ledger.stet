@@ -8,9 +8,15 @@ import server/http { SignedIn, Staff }
 import ./access
 import ./batch_file { FileLine }
 import ./references { Holder, Taken, Value }
-import ./review { Exponents, Payment, Review, Total }
+import ./review { Exponents, Payment, Review, Skip, Total }
 
-pub data Source { partner: Text? = none, file_name: Text, file_sha256: Text }
+// `skipped_count` is how many of the file's lines were left out, or none if none were.
+pub data Source {
+  partner: Text? = none,
+  file_name: Text,
+  file_sha256: Text,
+  skipped_count: Int? = none,
+}
 
 data Header is Row { source: Source, line_count: Int }
 pub Source is Row
@@ -150,6 +156,25 @@ pub fn taken_of(
     """)
 
   Map.of(found, row => (copy row.reference, Holder { batch_id: row.batch_id, value: row.value() }))
+}
+
+// A batch may have been voided since these lines were shown as skipped, and they'd then be lost.
+pub fn check_still_imported(
+  edit tx: Tx,
+  operator: SignedIn<Text>,
+  partner: Text?,
+  skipped: [FileLine],
+  exponents: Exponents,
+) {
+  if skipped.is_empty() { return }
+
+  taken = taken_of(edit tx, operator, partner, skipped, with_values: true)
+  if skipped.any(line => Skip.of(line, exponents, taken) is none) {
+    fail error.conflict(
+      "a skipped line is no longer imported, so upload the file again",
+      code: "skip_changed",
+    )
+  }
 }
 
 // The table's key settles a race. Every commit takes its references in the same order, so that two

@@ -1276,6 +1276,93 @@ test "skip_imported has to be sent once, as true, with a file that has reference
   })
 }
 
+fn counts(reply: Reply) -> (Int, Int?) {
+  (reply.int_at("line_count"), json.parse(reply.body).at("skipped_count").opt_int())
+}
+
+test "a commit imports just the new lines, and records the whole file" {
+  with_batch_a((ann, a) => {
+    shown = upload_skipping(ann, file_b)
+    b = shown.int_at("id")
+    restart_after(1s)
+    committed = commit(ann, b)
+    stored = ann.get("/batches/{b}")
+    expect committed.status() == 201
+    for reply in [committed, stored] {
+      expect counts(reply) == (2, some(2)) and reply.json_at("totals") == totals_of_b
+    }
+
+    expect stored.json_at("lines") == "[{shown.json_at("lines.1")},{shown.json_at("lines.3")}]"
+    expect stored.text_at("file_sha256")
+      == codec.hex(sha256.sha256("reference,currency,amount\n{file_b}\n"))
+    expect ann.get("/batches").int_at("items.0.skipped_count") == 2
+    expect not ann.get("/batches/{a}").body.contains("skipped_count")
+    expect ids_in(payments(ann, "ACME", "INV-1"), "batch_id") == [a]
+    traced = payments(ann, "ACME", "INV-4")
+    expect ids_in(traced, "batch_id") == [b] and ids_in(traced, "line") == [5]
+    expect is_refused(commit(ann, b), 409, "already_committed")
+    expect is_refused(upload_skipping(ann, file_b), 422, "nothing_new")
+
+    for_beta = commit(ann, upload_skipping(ann, file_b, "BETA").int_at("id"))
+    expect for_beta.int_at("line_count") == 4 and not for_beta.body.contains("skipped_count")
+
+    // A void frees only the lines that its batch imported.
+    expect counts(void(admin(), b)) == (2, some(2))
+    again = upload_skipping(ann, file_b)
+    expect again.json_at("lines") == shown.json_at("lines")
+    expect counts(commit(ann, again.int_at("id"))) == (2, some(2))
+    expect taken_references() == live_payments()
+  })
+}
+
+test "a currency whose lines are all skipped has no total" {
+  with_batch_a((ann, _) => {
+    shown = upload_skipping(ann, "INV-1,USD,1234.5\n\nINV-6,EUR,3")
+    id = shown.int_at("id")
+    for reply in [shown, commit(ann, id), ann.get("/batches/{id}")] {
+      expect reply.json_at("totals")
+        == `[{"currency":"EUR","exponent":2,"minor_units":"300","amount":"3.00"}]`
+    }
+
+    expect ids_in(payments(ann, "ACME", "INV-6"), "line") == [4]
+  })
+}
+
+test "a commit leaves a line out only while a batch that isn't voided has the same payment" {
+  with_batch_a((ann, a) => {
+    (root, id) = (admin(), upload_skipping(ann, file_b).int_at("id"))
+    expect void(root, a).status() == 200
+    _ = import_for(ann, "BETA", file_a)
+    saved_before = saved_rows()
+    expect is_refused(commit(ann, id), 409, "skip_changed") and saved_rows() == saved_before
+
+    for changed in ["INV-9,USD,-0.07", "INV-2,USD,0.07", "INV-2,EUR,-0.07"] {
+      other = import_for(ann, "ACME", "INV-1,USD,1234.5\n{changed}")
+      expect is_refused(commit(ann, id), 409, "skip_changed")
+      expect void(root, other).status() == 200
+    }
+
+    // It doesn't matter which batch has them.
+    _ = import_for(root, "ACME", file_a)
+    expect counts(commit(ann, id)) == (2, some(2))
+  })
+}
+
+test "a commit doesn't skip a line that was shown as new, even if it's been imported since" {
+  with_batch_a((ann, a) => {
+    (root, id) = (admin(), upload_skipping(ann, file_b).int_at("id"))
+    _ = import_for(root, "ACME", "INV-3,USD,10")
+    saved_before = saved_rows()
+    expect is_refused(commit(ann, id), 409, "already_imported") and saved_rows() == saved_before
+
+    // These two come first.
+    expect void(root, a).status() == 200
+    expect is_refused(commit(ann, id), 409, "skip_changed")
+    expect record(root, "JPY", 1).status() == 200
+    expect is_refused(commit(ann, id), 409, "exponent_changed")
+  })
+}
+
 // ## Importing with a first password
 
 fn is_told_to_change_password(reply: Reply) -> Bool {

@@ -33,8 +33,8 @@ pub fn add_routes(edit router: http.Router<Text>) {
 
 // ## Uploading
 
-// The exponents that an upload was shown with, of the currencies that it uses.
-data Shown { exponents: Exponents }
+// The exponents that an upload's new lines were shown with, and the numbers of its skipped lines.
+data Shown { exponents: Exponents, skipped: Set<Int> = Set() }
 Shown is Json { is_saved = true }
 
 fn Shown.of(reviewed: Review) -> Shown {
@@ -44,6 +44,7 @@ fn Shown.of(reviewed: Review) -> Shown {
 
   Shown {
     exponents: Map.of_pairs(reviewed.totals.map((code, total) => (copy code, total.exponent))),
+    skipped: Set.of(reviewed.skips.map(skip => skip.line_number)),
   }
 }
 
@@ -209,7 +210,13 @@ fn take_kept(edit tx: Tx, operator: SignedIn<Text>, id: Int) -> Kept {
     """))
 }
 
-data Committed is Json { id: Int, partner: Text?, line_count: Int, totals: List<CurrencyTotal> }
+data Committed is Json {
+  id: Int,
+  partner: Text?,
+  line_count: Int,
+  skipped_count: Int?,
+  totals: List<CurrencyTotal>,
+}
 
 // The batch takes its upload's id, so an upload can't become two batches.
 fn commit(operator: SignedIn<Text>, edit tx: Tx, id: Int) -> Created<Committed> {
@@ -247,11 +254,15 @@ fn commit(operator: SignedIn<Text>, edit tx: Tx, id: Int) -> Created<Committed> 
     )
   }
 
-  lines = batch_file.lines_of(kept.content)
+  (file_lines, skipped_numbers) = (batch_file.lines_of(kept.content), kept.shown.value.skipped)
+  skipped = file_lines.filter(line => skipped_numbers.has(line.number))
+  lines = file_lines.filter(line => not skipped_numbers.has(line.number))
+  ledger.check_still_imported(edit tx, operator, kept.partner, skipped, recorded)
   source = Source {
     partner: kept.partner,
     file_name: kept.file_name,
     file_sha256: codec.hex(sha256.sha256(kept.content)),
+    skipped_count: if skipped.is_empty() { none } else { skipped.size },
   }
 
   totals = ledger.commit(edit tx, operator, id, source, lines, shown)
@@ -259,6 +270,7 @@ fn commit(operator: SignedIn<Text>, edit tx: Tx, id: Int) -> Created<Committed> 
     id,
     partner: kept.partner,
     line_count: lines.size,
+    skipped_count: source.skipped_count,
     totals: views.totals_of(totals),
   })
 }
