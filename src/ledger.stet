@@ -168,6 +168,16 @@ pub fn check_still_imported(
 ) {
   if skipped.is_empty() { return }
 
+  // Without these locks, a void could be answered before this commit had been saved. They're taken
+  // in the order that a batch's references are stored in, so as not to deadlock with one.
+  tx.execute("""
+    select 1 from unnest({references.well_formed_in(skipped).sorted()}::text[]) wanted (reference)
+    cross join lateral (
+      select 1 from {access.taken_references_to_change()} candidate
+      where candidate.partner = {partner} and candidate.reference = wanted.reference
+      limit 1 for share) taken
+    """)
+
   taken = taken_of(edit tx, operator, partner, skipped, with_values: true)
   if skipped.any(line => Skip.of(line, exponents, taken) is none) {
     fail error.conflict(

@@ -1363,6 +1363,80 @@ test "a commit doesn't skip a line that was shown as new, even if it's been impo
   })
 }
 
+// Holds up any commit once it has begun. A transaction can't sleep, so this one keeps busy.
+fn lock_uploads(time: Duration) {
+  until = Clock.monotonic() + time
+  with db.Pool = db.new_pool(), db.Db = test_db.of_scene() {
+    db.transaction(tx => {
+      while Clock.monotonic() < until {
+        _ = tx.execute_one<Int>("select id from upload for update")
+      }
+    })
+  }
+}
+
+// Postgres finds conflicts by the page, so in small tables any commit conflicts with any void.
+fn add_many_batches() {
+  run_sql("""
+    with ids as (select nextval('upload_id_seq') as id from generate_series(1, 1000)),
+      headers as (
+        insert into batch select ids.id, st_member.id, 'a.csv', '', 1, now(), 'ACME'
+        from ids, st_member where name = 'root'),
+      lines as (insert into batch_line select id, 0, 2, 'JPY', '0', 0, 0, 'INV-2.' || id from ids),
+      totals as (insert into batch_total select id, 'JPY', 0, 0 from ids)
+    insert into taken_reference select 'ACME', 'INV-2.' || id, id from ids
+    """)
+  run_sql("analyze")
+}
+
+test "a commit that's under way skips nothing for a batch whose void has been answered" {
+  with_batch_a((ann, a) => {
+    add_many_batches()
+    (root, id) = (admin(), upload_skipping(ann, file_b).int_at("id"))
+    (_, late, _) = tasks.all(
+      () => lock_uploads(300ms),
+      () => {
+        wait(100ms)
+        commit(ann, id)
+      },
+      () => {
+        wait(200ms)
+        expect void(root, a).status() == 200
+        expect uploads_kept() == 1
+      },
+    )
+
+    expect is_refused(late, 409, "skip_changed")
+  })
+}
+
+test "when commits that skip race each other and a void, each is as shown or saves nothing" {
+  set_time_limit(5m)
+  with_batch_a((ann, a) => {
+    desks = [ann, admin()]
+    ids = desks.map(desk => upload_skipping(desk, file_b).int_at("id"))
+    replies = simulate(only: [], () => tasks.map_index(3, i => {
+      if i < 2 { commit(desks[i], ids[i]) } else { void(desks[1], a) }
+    }))
+
+    imported = [0, 1].filter(i => replies[i].status() == 201)
+    expect replies[2].status() == 200 and imported.size <= 1
+    for reply in replies[..2] {
+      if reply.status() == 201 {
+        expect counts(reply) == (2, some(2))
+      } else if not is_refused(reply, 409, "skip_changed") {
+        expect is_refused(reply, 409, "already_imported") and imported.size == 1
+      }
+    }
+
+    expect live_payments() == imported.flat_map(i => ["ACME INV-3 {ids[i]}", "ACME INV-4 {ids[i]}"])
+
+    // Sending the file again brings back what was voided.
+    expect commit(ann, upload_skipping(ann, file_b).int_at("id")).status() == 201
+    expect live_payments().size == 4 and taken_references() == live_payments()
+  })
+}
+
 // ## Importing with a first password
 
 fn is_told_to_change_password(reply: Reply) -> Bool {
