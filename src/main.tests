@@ -1926,7 +1926,7 @@ test "no sequence of requests breaks one of the database's rules, or gets a 500"
   request_search.run(with_server, seed, set_up_operator, requests: 60)
 }
 
-// ## A plain model of uploads, commits, voids and exponents
+// ## A plain model of uploads, skips, commits, voids and exponents
 
 type Who = ann | bo
 type Firm = acme | beta
@@ -1950,9 +1950,11 @@ table Amount | text: Str              | digits: Int               | places: Int 
 // The invoice's name is the line's reference, if its file is for a firm.
 data ModelLine { invoice: Invoice, coin: Coin, amount: Amount }
 
-// A commit or a void picks one of the latest uploads.
+// A commit, a void or a resend picks one of the latest uploads. A resend has that one's first new
+// line and another, and asks to skip, as an upload does if its Bool is true.
 type Action =
-  | upload(Who, Firm?, ModelLine, ModelLine?)
+  | upload(Who, Firm?, ModelLine, ModelLine?, Bool)
+  | resend(Pick, ModelLine)
   | commit(Who, Pick)
   | void(Pick)
   | record(Coin, Places)
@@ -1968,6 +1970,8 @@ data ModelUpload {
   coins: List<Coin>,
   exponents: [Int; 2],
   units: List<Int>,
+  first_new: ModelLine,
+  skipped: List<ModelLine>,
 }
 
 data Model {
@@ -2011,49 +2015,99 @@ fn Model.convert(self, lines: [ModelLine]) -> List<Int>? {
   converted
 }
 
+// A batch that isn't voided has this invoice from this firm, in the same coin and at the same
+// value.
+fn Model.has_imported(self, firm: Firm, line: ModelLine) -> Bool {
+  @committed.any(batch => {
+    at = batch.invoices.find(line.invoice) else return false
+    batch.firm == firm
+      and not @voided.has(batch.id)
+      and batch.coins[at] == line.coin
+      and @convert([line]) is some(units)
+      and units[0] == batch.units[at]
+  })
+}
+
 fn units_in(reply: Reply) -> List<Int> {
   List.filled_by(reply.int_at("lines.size"), at => at).map(at => {
     reply.text_at("lines.{at}.minor_units").to_int() else panic("minor units are a number")
   })
 }
 
-fn Model.upload(edit self, client: TestClient, owner: Who, firm: Firm?, lines: [ModelLine]) {
+fn Model.upload(
+  edit self,
+  client: TestClient,
+  owner: Who,
+  firm: Firm?,
+  lines: [ModelLine],
+  may_skip: Bool = false,
+) {
   invoices = lines.map(line => line.invoice)
   texts = lines.map(line => {
     "{if firm is none { "" } else { "{line.invoice.name}," }}{line.coin.code},{line.amount.text}"
   })
 
+  skips: List<Str> = if may_skip { ["true"] } else { [] }
   reply = match firm {
-    some(partner) => upload_for(client, partner.name.upper_ascii(), texts.join("\n"))
-    none => upload(client, texts.join("\n"))
+    some(partner) => send_file(
+      client,
+      [partner.name.upper_ascii()],
+      "reference,currency,amount\n{texts.join("\n")}\n",
+      skips,
+    )
+    none => send_file(client, [], "currency,amount\n{texts.join("\n")}\n", skips)
   }
 
-  objections = List.filled_by(lines.size, at => @objection_to(try firm, invoices, at))
+  if may_skip and firm is none {
+    expect is_refused(reply, 400, "bad_skip")
+    return
+  }
+
+  var new = List<ModelLine>(), skipped = List<ModelLine>(), is_objected_to = false
   for at, outcome in outcomes(reply) {
-    is_objection = outcome.starts_with("repeated") or outcome.starts_with("already")
-    expect objections[at] == if is_objection { some(outcome) } else { none }
+    line = lines[at]
+    if firm is some(partner) and @objection_to(partner, invoices, at) is some(objection) {
+      if may_skip and objection.starts_with("already") and @has_imported(partner, line) {
+        expect outcome == objection.replace("already_imported", "skipped")
+        skipped.push(line)
+      } else {
+        expect outcome == objection
+        is_objected_to = true
+      }
+    } else {
+      expect not ["repeated", "already", "skipped"].any(word => outcome.starts_with(word))
+      new.push(line)
+    }
   }
 
-  if objections.any(objection => objection is not none) {
-    expect reply.status() == 422
+  if is_objected_to {
+    expect is_refused(reply, 422, "not_clean")
     return
   }
 
-  units = @convert(lines) else {
-    expect reply.status() == 422
+  units = @convert(new) else {
+    expect is_refused(reply, 422, "not_clean")
     return
   }
 
-  expect reply.status() == 201 and units_in(reply) == units
-  coins = lines.map(line => line.coin)
+  if new.is_empty() {
+    expect is_refused(reply, 422, "nothing_new")
+    return
+  }
+
+  expect reply.status() == 201 and reply.int_at("lines.size") == lines.size
+  expect outcomes(reply).filter(outcome => not outcome.starts_with("skipped"))
+    == units.map(value => "{value}")
   @uploads.push(ModelUpload {
     id: reply.int_at("id"),
     owner,
     firm,
-    invoices,
-    coins,
+    invoices: new.map(line => line.invoice),
+    coins: new.map(line => line.coin),
     exponents: @exponents,
     units,
+    first_new: new[0],
+    skipped,
   })
 }
 
@@ -2067,6 +2121,9 @@ fn Model.commit(edit self, client: TestClient, who: Who, pick: Pick) {
     expect reply.text_at("code") == "already_committed"
   } else if picked.coins.any(coin => picked.exponents[Int(coin)] != @exponents[Int(coin)]) {
     expect reply.text_at("code") == "exponent_changed"
+  } else if picked.firm is some(firm)
+      and picked.skipped.any(line => not @has_imported(firm, line)) {
+    expect reply.text_at("code") == "skip_changed"
   } else if picked.firm is some(firm)
       and picked.invoices.any(invoice => @holder_of(firm, invoice) is not none) {
     expect reply.text_at("code") == "already_imported"
@@ -2099,7 +2156,7 @@ fn Model.record(edit self, root: TestClient, coin: Coin, exponent: Places) {
   }
 }
 
-test "the server agrees with a plain model" (actions: Actions) {
+test "the server agrees with a plain model" (actions: Actions, begins_with_a_skip: Bool) {
   set_time_limit(5m)
   with_partners(() => {
     (root, clients) = (admin(), [add_operator("ann"), add_operator("bo")])
@@ -2114,11 +2171,29 @@ test "the server agrees with a plain model" (actions: Actions) {
       ])
     }
 
+    // The other firm has an upload that skips a line, and the batch that it relies on.
+    paid = ModelLine { invoice: :x, coin: :dollar, amount: :half }
+    if begins_with_a_skip {
+      model.upload(clients[0], :ann, :beta, [paid])
+      model.commit(clients[0], :ann, 0)
+      model.upload(
+        clients[0],
+        :ann,
+        :beta,
+        [paid, ModelLine { ..paid, invoice: :y }],
+        may_skip: true,
+      )
+    }
+
     for action in actions {
       match action {
-        :upload(who, firm, first, second) => {
+        :upload(who, firm, first, second, may_skip) => {
           lines: List<ModelLine> = if second is some(line) { [first, line] } else { [first] }
-          model.upload(clients[Int(who)], who, firm, lines)
+          model.upload(clients[Int(who)], who, firm, lines, may_skip)
+        }
+        :resend(pick, line) => {
+          picked = copy model.uploads[model.uploads.size - 1 - pick]
+          model.upload(clients[0], :ann, picked.firm, [picked.first_new, line], may_skip: true)
         }
         :commit(who, pick) => model.commit(clients[Int(who)], who, pick)
         :void(pick) => model.void(root, pick)
@@ -2133,6 +2208,11 @@ test "the server agrees with a plain model" (actions: Actions) {
       stored = root.get("/batches/{batch.id}")
       expect stored.text_at("operator") == batch.owner.name and units_in(stored) == batch.units
       expect stored.body.contains(`"voided"`) == model.voided.has(batch.id)
+      expect counts(stored)
+        == (
+          batch.units.size,
+          if batch.skipped.is_empty() { none } else { some(batch.skipped.size) },
+        )
     }
 
     for firm in Firm.all {
