@@ -2,6 +2,7 @@
 """Sends the built server the largest batches that it allows, and checks them against Python's
 exact fractions. With a number as its argument, it first puts that many batches of 10,000 references
 on record, and checks that none of those is slow, and that several desks can keep importing them."""
+import hashlib
 import json
 import os
 import random
@@ -38,10 +39,14 @@ def call(method, path, token=None, body=None, content_type="application/json"):
     return reply.status, answer
 
 
-def upload(token, lines, partner=None):
-    field = f'--edge\r\ncontent-disposition: form-data; name="partner"\r\n\r\n{partner}\r\n'
+def field(name, value):
+    return f'--edge\r\ncontent-disposition: form-data; name="{name}"\r\n\r\n{value}\r\n'
+
+
+def upload(token, lines, partner=None, skip=False):
     form = (
-        (field if partner else "")
+        (field("partner", partner) if partner else "")
+        + (field("skip_imported", "true") if skip else "")
         + '--edge\r\ncontent-disposition: form-data; name="file"; filename="large.csv"\r\n\r\n'
         + "\n".join(["reference,currency,amount" if partner else "currency,amount", *lines])
         + "\r\n--edge--\r\n"
@@ -145,6 +150,34 @@ def check_references(token):
     assert call("GET", "/batches?partner=ACME", token)[1]["items"][0]["id"] == late
 
 
+def check_skipping(token):
+    """Each file repeats the last, until the largest has just one new line, and then none."""
+    lines = with_references(random.Random(5))
+    holders = []
+    for count in [1, MAX_LINES // 2, MAX_LINES - 1, MAX_LINES]:
+        began = time.monotonic()
+        status, shown = upload(token, lines[:count], "ACME", skip=True)
+        old, new = shown["lines"][: len(holders)], shown["lines"][len(holders) :]
+        assert status == 201 and [line["batch_id"] for line in old] == holders
+        assert commit(token, shown["id"])[0] == 201 and time.monotonic() - began < 2 * FEW_SECONDS
+
+        stored = call("GET", f"/batches/{shown['id']}", token)[1]
+        assert stored["lines"] == new and stored.get("skipped_count", 0) == len(holders)
+        file = "\n".join(["reference,currency,amount", *lines[:count]])
+        assert stored["file_sha256"] == hashlib.sha256(file.encode()).hexdigest()
+        holders += [shown["id"]] * len(new)
+
+    status, shown = upload(token, lines, "ACME", skip=True)
+    assert (status, shown["code"]) == (422, "nothing_new")
+    assert [line["batch_id"] for line in shown["lines"]] == holders
+    status, shown = upload(token, [line[:-1] + "6" for line in lines], "ACME", skip=True)
+    assert status == 422 and {line["reason"] for line in shown["lines"]} == {"already_imported"}
+
+    late = upload(token, lines[:-1] + ["NEW,USD,1"], "ACME", skip=True)[1]["id"]
+    assert call("POST", f"/batches/{holders[-2]}/void", token, {"reason": "wrong"})[0] == 200
+    assert commit(token, late)[1]["code"] == "skip_changed"
+
+
 def check_overlapping_commits_at_once(token):
     """Each file of the first half has the lines of one in the second, in the opposite order."""
     rng = random.Random(4)
@@ -187,6 +220,7 @@ try:
         put_on_record(token, int(sys.argv[1]))
         check_steady_commits(token)
     check_references(token)
+    check_skipping(token)
     check_overlapping_commits_at_once(token)
 finally:
     server.terminate()
