@@ -202,5 +202,16 @@ pub Migrations is db.Schema {
 
     // This is null for a batch that left out none of its file's lines.
     db.step("add_batch_skipped_count", "alter table batch add column skipped_count integer"),
+
+    // Skipping finds a line by both. Where many partners use the same references, Postgres would
+    // otherwise search a whole batch for each.
+    db.step(
+      "index_line_by_reference_and_batch",
+      """
+        create index concurrently if not exists batch_line_by_reference_and_batch
+        on batch_line (reference, batch_id) where reference is not null
+        """,
+    ),
+    db.step("drop_line_by_reference", "drop index concurrently if exists batch_line_by_reference"),
   ]
 }

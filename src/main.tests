@@ -1363,6 +1363,32 @@ test "a commit doesn't skip a line that was shown as new, even if it's been impo
   })
 }
 
+test "a batch and a waiting upload from before skipping survive, and that batch's lines are skipped" {
+  earlier_steps = database.Migrations.steps[..34]
+  inserts: List<Sql> = [
+    "insert into currency values ('USD', 2), ('JPY', 0)",
+    "insert into partner values ('ACME')",
+    "insert into st_member (id, name, login_name, stamp) values ('m1', 'ann', 'ann', '')",
+    """
+      with header as (insert into batch values (7, 'm1', 'a.csv', 'ab', 1, now(), 'ACME')),
+        totals as (insert into batch_total values (7, 'USD', 2, 123450)),
+        taken as (insert into taken_reference values ('ACME', 'INV-1', 7))
+      insert into batch_line values (7, 0, 2, 'USD', '1234.5', 2, 123450, 'INV-1')
+      """,
+    `insert into upload values (8, 'm1', 'b.csv', E'reference,currency,amount\nINV-2,USD,-0.07', '{"exponents":{"USD":2}}', now(), 'ACME')`,
+  ]
+
+  test_db.run(main, earlier_steps, settings: admin_settings, inserts: inserts, () => {
+    // She borrows root's password, since a hash from outside this run wouldn't match.
+    run_sql("update st_member set stamp = (select stamp from st_member where name = 'root')")
+    ann = as_user("ann")
+      .with_login(anonymous().post("/login", with_password("ann", "the password of root")))
+    expect counts(ann.get("/batches/7")) == (1, none) and counts(commit(ann, 8)) == (1, none)
+    expect outcomes(upload_skipping(ann, file_b))
+      == ["skipped in batch 7", "1000", "skipped in batch 8", "5"]
+  })
+}
+
 // Holds up any commit once it has begun. A transaction can't sleep, so this one keeps busy.
 fn lock_uploads(time: Duration) {
   until = Clock.monotonic() + time
