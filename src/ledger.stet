@@ -139,6 +139,10 @@ pub fn taken_of(
   lines: [FileLine],
   with_values: Bool,
 ) -> Taken {
+  claim if succeeds and not with_values {
+    every _, holder in result { holder.value is none }
+  }
+
   code = partner else return Map()
 
   // Each `limit` makes Postgres look rows up by their keys. Left to plan a join, it may pair every
@@ -155,7 +159,13 @@ pub fn taken_of(
         and candidate.batch_id = taken.batch_id limit 1) line on true
     """)
 
-  Map.of(found, row => (copy row.reference, Holder { batch_id: row.batch_id, value: row.value() }))
+  Map.of(
+    found,
+    row => (
+      copy row.reference,
+      Holder { batch_id: row.batch_id, value: if with_values { row.value() } else { none } },
+    ),
+  )
 }
 
 // A batch may have been voided since these lines were shown as skipped, and they'd then be lost.
@@ -166,6 +176,12 @@ pub fn check_still_imported(
   skipped: [FileLine],
   exponents: Exponents,
 ) {
+  claim if succeeds and not skipped.is_empty() {
+    any taken_of(_, _, code, _, _) returned taken {
+      code == partner and every line in skipped { review.is_imported(line, exponents, taken) }
+    }
+  }
+
   if skipped.is_empty() { return }
 
   // Without these locks, a void could be answered before this commit had been saved. They're taken

@@ -40,12 +40,16 @@ pub spec fn problem_after(earlier: [FileLine], line: FileLine, taken: Taken) -> 
   none
 }
 
-// Importing these lines would import no payment twice.
-pub spec fn are_new(lines: [FileLine], taken: Taken) -> Bool {
+// The id of the batch that was found to have this line's reference.
+pub spec fn batch_of(line: FileLine, taken: Taken) -> Int? {
+  taken.get(try (try line.entry).reference)?.batch_id
+}
+
+// Each reference is well formed, and on just one line.
+pub spec fn are_distinct(lines: [FileLine]) -> Bool {
   every at, line in lines {
     if line.entry?.reference is some(reference) {
       is_reference(reference)
-        and not taken.has(reference)
         and every earlier in 0..at { lines[earlier].entry?.reference != some(reference) }
     }
   }

@@ -142,8 +142,28 @@ pub spec fn amounts_fit(lines: [FileLine], exponents: Exponents) -> Bool {
   }
 }
 
+// The line's reference was found to be imported in the same currency, and at the same value.
+pub spec fn is_imported(line: FileLine, exponents: Exponents, taken: Taken) -> Bool {
+  is_convertible(line, exponents)
+    and line.entry is some(entry)
+    and entry.reference is some(reference)
+    and taken.get(reference) is some(holder)
+    and holder.value is some(value)
+    and value.currency == entry.currency
+    and value.minor_units == worth(line, exponents, entry.currency)
+}
+
+pub spec fn new_lines(lines: [FileLine], exponents: Exponents, taken: Taken) -> [FileLine] {
+  lines.filter(line => not is_imported(line, exponents, taken))
+}
+
+// Each line whose reference is taken can be skipped, and the others can be imported.
 pub spec fn may_commit(lines: [FileLine], exponents: Exponents, taken: Taken) -> Bool {
-  references.are_new(lines, taken) and amounts_fit(lines, exponents)
+  references.are_distinct(lines)
+    and (every line in lines {
+      if references.batch_of(line, taken) is not none { is_imported(line, exponents, taken) }
+    })
+    and amounts_fit(new_lines(lines, exponents, taken), exponents)
 }
 
 pub spec fn is_named(code: Text, lines: [FileLine]) -> Bool {
@@ -190,7 +210,11 @@ pub spec fn reason_at(lines: [FileLine], at: Int, exponents: Exponents, taken: T
   match references.problem_after(lines[..at], line, taken) {
     some(:malformed) => return :malformed_reference
     some(:repeated(_)) => return :repeated_reference
-    some(:imported(_)) => return :already_imported
+    some(:imported(_)) => return if is_imported(line, exponents, taken) {
+      none
+    } else {
+      :already_imported
+    }
     none => {}
   }
 
@@ -198,17 +222,33 @@ pub spec fn reason_at(lines: [FileLine], at: Int, exponents: Exponents, taken: T
 }
 
 pub spec fn Review.numbers(self) -> [Int] {
-  @payments.map(payment => payment.line_number) + @refusals.map(refusal => refusal.line.number)
+  @payments.map(payment => payment.line_number)
+    + @skips.map(skip => skip.line_number)
+    + @refusals.map(refusal => refusal.line.number)
 }
 
-// Whatever has a line's number is that line's own value or reason.
+spec fn Skip.is_of(self, line: FileLine, exponents: Exponents, taken: Taken) -> Bool {
+  is_imported(line, exponents, taken)
+    and @line_number == line.number
+    and line.entry?.reference == some(@reference)
+    and references.batch_of(line, taken) == some(@batch_id)
+}
+
+// Whatever has a line's number is that line's own value, batch or reason.
 spec fn Review.agrees_with(self, lines: [FileLine], exponents: Exponents, taken: Taken) -> Bool {
   every at, line in lines {
     (every payment in @payments {
       if payment.line_number == line.number {
-        reason_at(lines, at, exponents, taken) is none and is_exact(payment, line, exponents)
+        reason_at(lines, at, exponents, taken) is none
+          and is_exact(payment, line, exponents)
+          and references.batch_of(line, taken) is none
       }
     })
+      and (every skip in @skips {
+        if skip.line_number == line.number {
+          reason_at(lines, at, exponents, taken) is none and skip.is_of(line, exponents, taken)
+        }
+      })
       and every refusal in @refusals {
         if refusal.line.number == line.number {
           reason_at(lines, at, exponents, taken) == some(refusal.reason)
@@ -219,7 +259,7 @@ spec fn Review.agrees_with(self, lines: [FileLine], exponents: Exponents, taken:
   }
 }
 
-// Each line is either a payment or a refusal, and just once.
+// Each line is a payment, a skip or a refusal, and just once.
 pub spec fn Review.accounts_for(
   self,
   lines: [FileLine],
@@ -259,6 +299,9 @@ fn convert(line: FileLine, exponents: Exponents) -> Payment {
 
 // Returns none unless the line converts to the value that its reference was imported at.
 pub fn Skip.of(line: FileLine, exponents: Exponents, taken: Taken) -> Skip? {
+  claim (result is not none) == is_imported(line, exponents, taken)
+  claim if result is some(skip) { skip.is_of(line, exponents, taken) }
+
   reference = try (try line.entry).reference
   holder = try taken.get(reference)
   imported = try holder.value
@@ -278,7 +321,7 @@ fn Review.add(edit self, take payment: Payment) {
   claim succeeds
     == amount.fits_64_bits(total_of(old @payments, old payment.currency) + old payment.minor_units)
   claim @payments == if succeeds { old @payments + [old payment] } else { old @payments }
-  claim @refusals == old @refusals
+  claim @skips == old @skips and @refusals == old @refusals
   claim succeeds or fails Reason.total_out_of_range
 
   so_far = @totals.get(payment.currency)?.minor_units else 0
@@ -290,16 +333,22 @@ fn Review.add(edit self, take payment: Payment) {
 pub fn Review.is_clean(self) -> Bool { @refusals.is_empty() }
 
 pub fn Review.of(lines: [FileLine], exponents: Exponents, taken: Taken) -> Review {
-  claim result.payments.size + result.refusals.size == lines.size
+  claim result.payments.size + result.skips.size + result.refusals.size == lines.size
   claim result.is_clean() == may_commit(lines, exponents, taken)
-  claim if result.is_clean() { are_exact(result.payments, lines, exponents) }
+  claim if result.is_clean() {
+    are_exact(result.payments, new_lines(lines, exponents, taken), exponents)
+  }
+
   claim if batch_file.are_in_order(lines) { result.accounts_for(lines, exponents, taken) }
 
   problems = references.problems_of(lines, taken)
   var review = Review {}
   for at, line in lines {
     invariant review.is_clean() == may_commit(lines[..at], exponents, taken)
-    invariant if review.is_clean() { are_exact(review.payments, lines[..at], exponents) }
+    invariant if review.is_clean() {
+      are_exact(review.payments, new_lines(lines[..at], exponents, taken), exponents)
+    }
+
     invariant are_exact(review.payments, accepted(lines[..at], exponents, taken), exponents)
     invariant is_permutation(review.numbers(), lines[..at].map(each => each.number))
     invariant if batch_file.are_in_order(lines) { review.agrees_with(lines, exponents, taken) }
@@ -307,8 +356,9 @@ pub fn Review.of(lines: [FileLine], exponents: Exponents, taken: Taken) -> Revie
       exponents.get(payment.currency) == some(payment.exponent)
     }
 
-    proof one_more_line(lines[..at], line, exponents)
-    proof if review.is_clean() { same_totals(review.payments, lines[..at], exponents) }
+    spec new = new_lines(lines[..at], exponents, taken)
+    proof one_more_to_commit(lines[..at], line, exponents, taken)
+    proof if review.is_clean() { same_totals(review.payments, new, exponents) }
     proof same_totals(review.payments, accepted(lines[..at], exponents, taken), exponents)
     if problems[at] is some(:imported(_)) and Skip.of(line, exponents, taken) is some(skip) {
       review.skips.push(skip)

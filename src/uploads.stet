@@ -37,9 +37,26 @@ pub fn add_routes(edit router: http.Router<Text>) {
 data Shown { exponents: Exponents, skipped: Set<Int> = Set() }
 Shown is Json { is_saved = true }
 
+// It has just the exponents that the file's new lines were converted by, and just its skipped
+// lines.
+spec fn Shown.is_of(self, lines: [FileLine], exponents: Exponents, taken: Taken) -> Bool {
+  review.are_used(@exponents, review.new_lines(lines, exponents, taken), exponents)
+    and every line in lines {
+      @skipped.has(line.number) == review.is_imported(line, exponents, taken)
+    }
+}
+
+spec fn Shown.to_import(self, lines: [FileLine]) -> [FileLine] {
+  lines.filter(line => not @skipped.has(line.number))
+}
+
 fn Shown.of(reviewed: Review) -> Shown {
   claim every code: Text {
     result.exponents.get(code) == reviewed.totals.get(code)?.exponent
+  }
+
+  claim every number: Int {
+    result.skipped.has(number) == reviewed.skips.any(skip => skip.line_number == number)
   }
 
   Shown {
@@ -78,6 +95,12 @@ fn partner_of(edit tx: Tx, form: multipart.Form, lines: [FileLine]) -> Text? {
 
 // Only a file with references can have its imported lines skipped.
 fn asks_to_skip(form: multipart.Form, lines: [FileLine]) -> Bool {
+  spec values = form.fields.get_all("skip_imported")
+  claim succeeds
+    == (values.size == 0
+      or (values.size == 1 and values[0] == "true" and batch_file.has_references(lines)))
+  claim if succeeds { result == (values.size == 1) }
+
   sent = form.fields.get_all("skip_imported")
   if sent.is_empty() { return false }
 
@@ -116,13 +139,14 @@ fn upload(uploader: Uploader, edit tx: Tx, form: multipart.Form) -> Response {
     form.files.size == 1 and content.bytes == form.files[0].content
   }
 
-  // Only a clean file is kept, and with it just the exponents that its lines were converted by.
-  claim before keep(_, _, _, _, content, shown) {
+  // Only a clean file that has something new is kept, and with it how it was shown.
+  claim before keep(_, _, _, _, content, kept) {
     any batch_file.lines_of(file) returned lines {
       file == content and any currencies.exponents(_) returned exponents {
         any ledger.taken_of returned taken {
           review.may_commit(lines, exponents, taken)
-            and review.are_used(shown.exponents, lines, exponents)
+            and review.new_lines(lines, exponents, taken).size > 0
+            and kept.is_of(lines, exponents, taken)
         }
       }
     }
@@ -137,30 +161,59 @@ fn upload(uploader: Uploader, edit tx: Tx, form: multipart.Form) -> Response {
     }
   }
 
+  // Nothing is skipped unless the form asks for that.
+  claim before ledger.taken_of(_, _, _, lines, with_values) {
+    any asks_to_skip(sent, judged) returned may_skip {
+      identical(sent, form) and judged == lines and with_values == may_skip
+    }
+  }
+
   claim before keep(_, _, partner, _, _, _) { ledger.taken_of(_, _, partner, _, _) returned _ }
 
-  // The reply shows each line. A clean file's also has its totals, and the id and the partner that
-  // it's kept by.
+  // The reply is a 201 if the file is clean and has something new, and otherwise says why it isn't.
   claim if succeeds {
     any batch_file.lines_of(_) returned lines {
       any currencies.exponents(_) returned exponents {
         any ledger.taken_of returned taken {
-          if review.may_commit(lines, exponents, taken) {
-            result.status == 201 and any json.encode<Clean>(reply) returned body {
-              result.bytes() == some(body.bytes)
-                and views.show_each_line(reply.lines, lines, exponents, taken)
-                and views.show_totals_of(reply.totals, lines, exponents)
-                and any keep(_, _, partner, _, _, _) returned kept_id {
-                  reply.id == kept_id and reply.partner == partner
-                }
-            }
+          is_clean = review.may_commit(lines, exponents, taken)
+          if is_clean and review.new_lines(lines, exponents, taken).size > 0 {
+            result.status == 201
           } else {
             result.status == 422 and any json.encode<NotKept>(reply) returned body {
               result.bytes() == some(body.bytes)
                 and views.show_each_line(reply.lines, lines, exponents, taken)
+                and reply.code == if is_clean { "nothing_new" } else { "not_clean" }
             }
           }
         }
+      }
+    }
+  }
+
+  // A 201 shows each line too, and has the new lines' totals.
+  claim if succeeds and result.status == 201 {
+    any batch_file.lines_of(_) returned lines {
+      any currencies.exponents(_) returned exponents {
+        any ledger.taken_of returned taken {
+          any json.encode<Clean>(reply) returned body {
+            result.bytes() == some(body.bytes)
+              and views.show_each_line(reply.lines, lines, exponents, taken)
+              and views.show_totals_of(
+                reply.totals,
+                review.new_lines(lines, exponents, taken),
+                exponents,
+              )
+          }
+        }
+      }
+    }
+  }
+
+  // It also has the id and the partner that the file is kept by.
+  claim if succeeds and result.status == 201 {
+    any json.encode<Clean>(reply) returned body {
+      result.bytes() == some(body.bytes) and any keep(_, _, partner, _, _, _) returned kept_id {
+        reply.id == kept_id and reply.partner == partner
       }
     }
   }
@@ -189,9 +242,16 @@ fn upload(uploader: Uploader, edit tx: Tx, form: multipart.Form) -> Response {
     return http.json(422, json.encode(NotKept { error: summary, code: "nothing_new", lines }))
   }
 
-  id = keep(edit tx, uploader, partner, file.header.client_file_name, content, Shown.of(reviewed))
+  spec new = review.new_lines(file_lines, exponents, taken)
+  shown = Shown.of(reviewed)
+  proof review.imported_lines_are_skipped(reviewed, file_lines, exponents, taken)
+  proof review.used_exponents_have_totals(reviewed, new, exponents)
+  prove shown.is_of(file_lines, exponents, taken)
+  id = keep(edit tx, uploader, partner, file.header.client_file_name, content, shown)
   totals = views.totals_of(reviewed.totals)
-  proof views.each_total_is_shown(totals, reviewed, file_lines, exponents)
+  proof views.each_total_is_shown(totals, reviewed, new, exponents)
+  prove new.size > 0 and review.may_commit(file_lines, exponents, taken)
+  prove views.show_each_line(lines, file_lines, exponents, taken)
   http.json(201, json.encode(Clean { id, partner, totals, lines }))
 }
 
@@ -220,19 +280,41 @@ data Committed is Json {
 
 // The batch takes its upload's id, so an upload can't become two batches.
 fn commit(operator: SignedIn<Text>, edit tx: Tx, id: Int) -> Created<Committed> {
-  // What's saved is this upload's own file, under the partner and by the exponents that it was
-  // shown with.
+  // What's saved is this upload's own file, apart from the lines that were shown as skipped, and
+  // under the partner and by the exponents that it was shown with.
   claim before ledger.commit(_, _, batch_id, source, lines, exponents) {
     any take_kept(_, _, upload_id) returned kept {
       upload_id == id
         and batch_id == id
         and source.partner == kept.partner
-        and batch_file.are_lines_of(lines, kept.content.lines())
         and identical(exponents, kept.shown.value.exponents)
+        and any batch_file.lines_of(_) returned in_file {
+          batch_file.are_lines_of(in_file, kept.content.lines())
+            and lines == kept.shown.value.to_import(in_file)
+            and (source.skipped_count else 0) == in_file.size - lines.size
+            and source.skipped_count != some(0)
+        }
     }
   }
 
-  // Those are still the recorded ones.
+  // No payment is lost. Whatever was shown, each of the file's lines is either saved now, or has
+  // just been found to be imported from the same partner, in the same currency and at the same
+  // value.
+  claim before ledger.commit(_, _, _, source, lines, _) {
+    any take_kept returned kept {
+      any batch_file.lines_of(file) returned in_file {
+        file == kept.content and any currencies.exponents(_) returned recorded {
+          lines == in_file or any ledger.taken_of(_, _, partner, _, _) returned taken {
+            partner == source.partner and every line in in_file {
+              lines.has(line) or review.is_imported(line, recorded, taken)
+            }
+          }
+        }
+      }
+    }
+  }
+
+  // The exponents are still the recorded ones.
   claim before ledger.commit(_, _, _, _, _, exponents) {
     any currencies.exponents(_) returned recorded {
       every code, exponent in exponents { recorded.get(code) == some(exponent) }
@@ -257,7 +339,16 @@ fn commit(operator: SignedIn<Text>, edit tx: Tx, id: Int) -> Created<Committed> 
   (file_lines, skipped_numbers) = (batch_file.lines_of(kept.content), kept.shown.value.skipped)
   skipped = file_lines.filter(line => skipped_numbers.has(line.number))
   lines = file_lines.filter(line => not skipped_numbers.has(line.number))
+  prove lines == kept.shown.value.to_import(file_lines)
+  prove skipped.size + lines.size == file_lines.size
+  prove every line in file_lines { lines.has(line) or skipped.has(line) }
+  prove if skipped.is_empty() { lines == file_lines }
   ledger.check_still_imported(edit tx, operator, kept.partner, skipped, recorded)
+  prove skipped.is_empty() or any ledger.taken_of(_, _, partner, _, _) returned taken {
+    partner == kept.partner
+      and every line in file_lines { lines.has(line) or review.is_imported(line, recorded, taken) }
+  }
+
   source = Source {
     partner: kept.partner,
     file_name: kept.file_name,
@@ -275,24 +366,31 @@ fn commit(operator: SignedIn<Text>, edit tx: Tx, id: Int) -> Created<Committed> 
   })
 }
 
-// This joins the claims of `upload` to those of `commit`. By the exponents that were kept, a file
-// that was shown as clean is still clean, and each line that's saved is the one that was shown.
+// This joins the claims of `upload` to those of `commit`. By the exponents that were kept, what's
+// left of a file that was shown as clean is still clean, and the lines that are saved are just
+// those that were shown as converted.
 pub proof fn what_is_saved_was_shown(
   lines: [FileLine],
   exponents: Exponents,
   taken: Taken,
   shown: [Line],
-  kept: Exponents,
+  kept: Shown,
   saved: [Payment],
 ) {
   require review.may_commit(lines, exponents, taken),
     views.show_each_line(shown, lines, exponents, taken)
-  require review.are_used(kept, lines, exponents)
-  claim review.may_commit(lines, kept, Map())
-  claim if review.are_exact(saved, lines, kept) {
-    shown.size == saved.size and every at, payment in saved { shown[at].is_of_payment(payment) }
+  require kept.is_of(lines, exponents, taken)
+  claim review.may_commit(kept.to_import(lines), kept.exponents, Map())
+  claim if review.are_exact(saved, kept.to_import(lines), kept.exponents) {
+    converted = shown.filter(line => line is :converted(_))
+    converted.size == saved.size
+      and every at, payment in saved { converted[at].is_of_payment(payment) }
   }
 
-  review.used_exponents_are_enough(kept, lines, exponents)
+  new = review.new_lines(lines, exponents, taken)
+  prove kept.to_import(lines) == new
+  review.used_exponents_are_enough(kept.exponents, new, exponents)
+  review.new_lines_are_distinct(lines, exponents, taken)
   review.clean_lines_are_accepted(lines, exponents, taken)
+  views.new_lines_are_converted(shown, lines, exponents, taken)
 }

@@ -40,7 +40,7 @@ pub data Refused {
 pub type Line = converted(Converted) | skipped(Skipped) | refused(Refused)
 pub Line is Json { tag = :member("status") }
 
-// The reply has each of the file's lines once and in order, with its own value or reason.
+// The reply has each of the file's lines once and in order, with its own value, batch or reason.
 pub spec fn show_each_line(
   shown: [Line],
   lines: [FileLine],
@@ -48,13 +48,14 @@ pub spec fn show_each_line(
   taken: Taken,
 ) -> Bool {
   shown.size == lines.size and every at, line in lines {
-    shown[at].shows(line, review.reason_at(lines, at, exponents, taken), exponents)
+    shown[at].shows(line, review.reason_at(lines, at, exponents, taken), exponents, taken)
       and shown[at].points_to(references.problem_after(lines[..at], line, taken))
   }
 }
 
 // Only a repeat has a `first_line`, and only a line that's already imported has a `batch_id`.
 spec fn Line.points_to(self, problem: Problem?) -> Bool {
+  if self is :skipped(skipped) { return problem == some(:imported(skipped.batch_id)) }
   :refused(refused) = self else return problem is none
   match problem {
     some(:repeated(first_line)) =>
@@ -64,7 +65,13 @@ spec fn Line.points_to(self, problem: Problem?) -> Bool {
   }
 }
 
-spec fn Line.shows(self, line: FileLine, reason: Reason?, exponents: Exponents) -> Bool {
+spec fn Line.shows(
+  self,
+  line: FileLine,
+  reason: Reason?,
+  exponents: Exponents,
+  taken: Taken,
+) -> Bool {
   match self {
     :converted(converted) => reason is none
       and line.entry is some(entry)
@@ -76,6 +83,7 @@ spec fn Line.shows(self, line: FileLine, reason: Reason?, exponents: Exponents) 
       and Int(converted.minor_units) == amount.exact_units(entry.amount, exponent)
       and spells(converted.amount, Int(converted.minor_units), exponent)
     :skipped(skipped) => reason is none
+      and review.is_imported(line, exponents, taken)
       and skipped.line == line.number
       and line.entry?.reference == some(skipped.reference)
     :refused(refused) => reason == some(refused.reason)
@@ -102,6 +110,22 @@ pub fn Converted.of(payment: Payment) -> Converted {
   }
 }
 
+fn Line.of_skip(skip: Skip) -> Line {
+  :skipped(Skipped { line: skip.line_number, reference: skip.reference, batch_id: skip.batch_id })
+}
+
+fn Line.of_refusal(refusal: Refusal) -> Line {
+  (line, reason) = (refusal.line, refusal.reason)
+  :refused(Refused {
+    line: line.number,
+    text: line.text,
+    reason,
+    message: reason.message_for(line.layout),
+    first_line: if refusal.problem is some(:repeated(first_line)) { first_line } else { none },
+    batch_id: if refusal.problem is some(:imported(batch_id)) { batch_id } else { none },
+  })
+}
+
 fn Line.number(self) -> Int {
   match self {
     :converted(converted) => converted.line
@@ -115,26 +139,11 @@ pub fn lines_of(reviewed: Review) -> List<Line> {
   claim are_of_review(result, reviewed)
 
   var lines = reviewed.payments.map(payment => Line.of(payment))
-  for skip in reviewed.skips {
-    lines.push(:skipped(Skipped {
-      line: skip.line_number,
-      reference: skip.reference,
-      batch_id: skip.batch_id,
-    }))
-  }
+    + reviewed.skips.map(skip => Line.of_skip(skip))
+    + reviewed.refusals.map(refusal => Line.of_refusal(refusal))
 
-  for refusal in reviewed.refusals {
-    (line, reason) = (refusal.line, refusal.reason)
-    lines.push(:refused(Refused {
-      line: line.number,
-      text: line.text,
-      reason,
-      message: reason.message_for(line.layout),
-      first_line: if refusal.problem is some(:repeated(first_line)) { first_line } else { none },
-      batch_id: if refusal.problem is some(:imported(batch_id)) { batch_id } else { none },
-    }))
-  }
-
+  prove numbers_of(lines) == reviewed.numbers()
+  prove every line in lines { line.is_in(reviewed) }
   lines.sort_by_int(line => line.number())
   lines
 }

@@ -11,6 +11,13 @@ pub spec fn Line.is_of_payment(self, payment: Payment) -> Bool {
     and spells(converted.amount, payment.minor_units, payment.exponent)
 }
 
+spec fn Line.is_of_skip(self, skip: Skip) -> Bool {
+  self is :skipped(skipped)
+    and skipped.line == skip.line_number
+    and skipped.reference == skip.reference
+    and skipped.batch_id == skip.batch_id
+}
+
 spec fn Line.is_of_refusal(self, refusal: Refusal) -> Bool {
   self is :refused(refused)
     and refused.line == refusal.line.number
@@ -22,6 +29,7 @@ spec fn Line.is_of_refusal(self, refusal: Refusal) -> Bool {
 
 spec fn Line.is_in(self, reviewed: Review) -> Bool {
   (any payment in reviewed.payments { @is_of_payment(payment) })
+    or (any skip in reviewed.skips { @is_of_skip(skip) })
     or any refusal in reviewed.refusals { @is_of_refusal(refusal) }
 }
 
@@ -33,7 +41,7 @@ pub spec fn are_of_review(shown: [Line], reviewed: Review) -> Bool {
     and every line in shown { line.is_in(reviewed) }
 }
 
-// Sorting a review's payments and refusals by number gives the file's lines in order.
+// Sorting a review's payments, skips and refusals by number gives the file's lines in order.
 pub proof fn each_line_is_shown(
   shown: [Line],
   reviewed: Review,
@@ -66,5 +74,28 @@ pub proof fn each_total_is_shown(
     shown.map(total => total.currency).count_of(code) == reviewed.totals.keys().count_of(code)
   } by {
     permutation_count_of(shown.map(total => total.currency), reviewed.totals.keys(), code)
+  }
+}
+
+// A clean file's converted lines are its new ones, in order.
+pub proof fn new_lines_are_converted(
+  shown: [Line],
+  lines: [FileLine],
+  exponents: Exponents,
+  taken: Taken,
+) {
+  require shown.size == lines.size,
+    every at, line in lines {
+      shown[at].shows(line, none, exponents, taken)
+        and (shown[at] is :skipped(_)) == review.is_imported(line, exponents, taken)
+    }
+
+  spec converted = shown.filter(line => line is :converted(_))
+  spec new = review.new_lines(lines, exponents, taken)
+  claim converted.size == new.size
+    and every at, line in new { converted[at].shows(line, none, exponents, taken) }
+
+  if lines.size > 0 {
+    new_lines_are_converted(shown[..lines.size - 1], lines[..lines.size - 1], exponents, taken)
   }
 }
