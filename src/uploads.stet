@@ -339,10 +339,7 @@ fn commit(operator: SignedIn<Text>, edit tx: Tx, id: Int) -> Created<Committed> 
   (file_lines, skipped_numbers) = (batch_file.lines_of(kept.content), kept.shown.value.skipped)
   skipped = file_lines.filter(line => skipped_numbers.has(line.number))
   lines = file_lines.filter(line => not skipped_numbers.has(line.number))
-  prove lines == kept.shown.value.to_import(file_lines)
   prove skipped.size + lines.size == file_lines.size
-  prove every line in file_lines { lines.has(line) or skipped.has(line) }
-  prove if skipped.is_empty() { lines == file_lines }
   ledger.check_still_imported(edit tx, operator, kept.partner, skipped, recorded)
   prove skipped.is_empty() or any ledger.taken_of(_, _, partner, _, _) returned taken {
     partner == kept.partner

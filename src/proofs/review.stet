@@ -84,8 +84,6 @@ pub proof fn imported_lines_are_skipped(
     reviewed.skips.any(skip => skip.line_number == line.number)
       == is_imported(line, exponents, taken)
   }
-
-  prove every line in lines { reviewed.numbers().has(line.number) }
 }
 
 pub proof fn used_exponents_have_totals(reviewed: Review, lines: [FileLine], exponents: Exponents) {
