@@ -91,6 +91,37 @@ An administrator frees a batch's references by voiding it, which can't be undone
 the audit view as it was, and gains `voided`, with `by`, `at` and `reason`. Its exponents stay fixed.
 A version from before voiding would show it as if it weren't voided, so stop those when you upgrade.
 
+## Skipping imported payments
+If a partner's file repeats earlier payments, send it whole, with the field `skip_imported=true`:
+
+```sh
+printf 'INV-3,USD,10\n' >> acme.csv
+curl -H "$ann" $api/uploads -F partner=ACME -F skip_imported=true -F file=@acme.csv
+```
+
+A line that would be refused as `already_imported` is then skipped, if it converts to the same currency
+and minor units as the imported line. A changed payment is still `already_imported`. A skipped line
+adds nothing to a total, a later line with its reference is still a repeat, and it's shown like this:
+
+```json
+{"status":"skipped","line":2,"reference":"INV-1","batch_id":7}
+```
+
+If every line is skipped, the reply is 422 `nothing_new`, and nothing is kept. Any other value of the
+field, a second one, or one with a two-column file gets 400 `bad_skip`, unless the file or the partner
+gets refused first.
+
+The batch has only the new lines, with their numbers in the file, and `line_count` counts those.
+`file_sha256` is the whole file's. The commit's reply and the audit view have `skipped_count`, unless
+it's zero. Tracing finds only imported lines.
+
+A commit leaves out just the lines that were shown as skipped. It gets 409 `skip_changed` if one of
+those is no longer imported at that value, because its batch was voided, and 409 `already_imported` if
+one of the others has been imported since. Either way it saves nothing, so upload the file again.
+Voiding a batch later doesn't add its lines to the batches that skipped them, so send the file again
+to import those. A version from before skipping can't commit such an upload as it was shown, so stop
+those when you upgrade.
+
 ## Routes
 | Route | Who | What it does |
 |-|-|-|
@@ -104,7 +135,7 @@ A version from before voiding would show it as if it weren't voided, so stop tho
 | `PUT /currencies/:code` | Administrator | Records an `exponent`, from 0 to 18 |
 | `GET /partners` | Signed in | Lists the partners' codes |
 | `PUT /partners/:code` | Administrator | Records a partner, for good |
-| `POST /uploads` | Signed in, and not with a first password | Takes a multipart form with a `file`, and a `partner` if that has references. Returns its lines, with 201 and an `id` if it's clean, or else with 422 |
+| `POST /uploads` | Signed in, and not with a first password | Takes a multipart form with a `file`, and if that has references, a `partner` and perhaps `skip_imported`. Returns its lines, with 201 and an `id` if it's clean and has something new, or else with 422 |
 | `POST /uploads/:id/commit` | Its uploader | Imports it as the batch of that id. A repeat gets 409 `already_committed` |
 | `GET /batches` | Signed in | The audit view, newest first. Pass a page's `next` as `?after=` for the next page, and `?partner=` for one partner's batches |
 | `GET /batches/:id` | Signed in | One batch, with its lines |
@@ -120,17 +151,25 @@ Proved, for every input:
   aren't empty. Each of those is read once and in order, with its own number, text and cells. What a
   cell is comes from the csv library's definition of RFC 4180.
 - Given a file's lines, the exponents and the references that were found to be taken, a batch is clean
-  exactly when every line converts, every currency's running total stays within signed 64 bits at
-  every line, and no reference is malformed, repeated or taken. Finding the taken ones is only tested.
-- If an upload gets as far as showing its lines, it's answered with 201 when it's clean, and otherwise
-  with 422. The value that's sent as JSON has each line once and in order, with its own amount and
-  reference, or its reason and any `first_line` or `batch_id`. A clean one's also has one total for
-  each of its currencies, even if that nets to zero.
-- Only a clean file is passed on to be kept, together with the exponents and the partner that it was
-  shown with. It has a partner exactly when it has references, and that's the one in its form.
-- A commit converts the kept file by the kept exponents, and only if they're the ones that it has
-  just looked up. So if the database gives back what was kept, each line is the one that was shown,
-  with the same reference and partner.
+  exactly when no reference is malformed or repeated, every line with a taken one is skipped, every
+  other line converts, and their running totals stay within signed 64 bits at every line. Finding the
+  taken references, and the values that they were imported at, is only tested.
+- A line is skipped exactly when it would be refused as `already_imported`, and converts to the currency
+  and value that were found for its reference. None are found unless the form has one `skip_imported`,
+  which is `true`.
+- If an upload gets as far as showing its lines, it's answered with 201 when it's clean and has a new
+  line, and otherwise with 422 `not_clean` or `nothing_new`. The value that's sent as JSON has each line
+  once and in order, with its own amount and reference, the batch that it's skipped for, or its reason
+  and any `first_line` or `batch_id`. A 201's also has one total for each currency of its new lines,
+  even if that nets to zero.
+- Only a clean file with a new line is passed on to be kept, together with the exponents, the skipped
+  lines and the partner that it was shown with. It has a partner exactly when it has references, and
+  that's the one in its form.
+- A commit converts the kept file, less the skipped lines, by the kept exponents, and only if they're
+  the ones that it has just looked up. So if the database gives back what was kept, its lines are just
+  those that were shown as converted, with the same references and partner.
+- A commit leaves a line out only if it has just looked up that partner's references, and found the
+  line's with the same currency and value. That the lookup ignores voided batches is only tested.
 - The value that a commit hands to the database library is a clean batch: one exact amount for each
   line, in order, and for each of its currencies one total, which adds up and has its lines'
   exponent. No two of its lines have the same reference. A batch that isn't clean adds nothing to
@@ -152,11 +191,12 @@ is never updated or deleted.
 
 Only tested:
 - That a valid request is accepted, reading the form, looking up the exponents and partners, the reply
-  to a commit, the audit view and tracing. Generated sequences of uploads, commits, voids, changes of
-  exponent and restarts are compared with a plain model.
+  to a commit, the audit view and tracing. Generated sequences of uploads, skips, commits, voids,
+  changes of exponent and restarts are compared with a plain model.
 - That a commit whose reference is taken gets 409 and keeps its upload, and that a void frees just its
   own batch's references, also when they race or the void is cut short.
-- That batches and waiting uploads from before there were partners survive the upgrade.
+- That a commit skips nothing for a batch whose void has been answered, even if it was under way.
+- That batches and waiting uploads from before there were partners, or skipping, survive the upgrade.
 - Saving: that an upload comes back as it was kept, and that a commit stores it whole and once,
   through races, crashes and lost replies.
 - Signing in, ending sessions, and who may commit an upload. Every route but `POST /login` is tried
