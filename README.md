@@ -95,8 +95,7 @@ A version from before voiding would show it as if it weren't voided, so stop tho
 If a partner's file repeats earlier payments, send it whole, with the field `skip_imported=true`:
 
 ```sh
-printf 'INV-3,USD,10\n' >> acme.csv
-curl -H "$ann" $api/uploads -F partner=ACME -F skip_imported=true -F file=@acme.csv
+curl -H "$ann" $api/uploads -F partner=ACME -F skip_imported=true -F file=@month-so-far.csv
 ```
 
 A line that would be refused as `already_imported` is then skipped, if it converts to the same currency
@@ -155,8 +154,8 @@ Proved, for every input:
   other line converts, and their running totals stay within signed 64 bits at every line. Finding the
   taken references, and the values that they were imported at, is only tested.
 - A line is skipped exactly when it would be refused as `already_imported`, and converts to the currency
-  and value that were found for its reference. None are found unless the form has one `skip_imported`,
-  which is `true`.
+  and value that were found for its reference. An upload skips nothing unless its form has one
+  `skip_imported`, which is `true`.
 - If an upload gets as far as showing its lines, it's answered with 201 when it's clean and has a new
   line, and otherwise with 422 `not_clean` or `nothing_new`. The value that's sent as JSON has each line
   once and in order, with its own amount and reference, the batch that it's skipped for, or its reason
