@@ -1,0 +1,49 @@
+# Reviews
+
+## 2027-01-07, of e42e0fd (after `skip_imported`)
+**No bug found.**
+
+### What was tried
+All of it was sent to the built server, on Postgres 15.
+- Amounts and running totals at both ends of 64 bits, and outside the grammar. Bare CRs, stray quotes,
+  byte-order marks, UTF-16, a second header, and forms that are cut short. Odd file names, references
+  (`NULL`, `..`, `001`), account names, void reasons, ids and page cursors. README.md's first example.
+- Strangers, another operator's upload, and an operator on an administrator's routes. Ending a session
+  that had eight large commits under way: none was saved after the reply.
+- Ten desks uploading, skipping and committing overlapping files while two others voided, on two
+  servers, one of which was killed five times. Each of the 1,846 batches was as shown, no reference was
+  live twice, and no line was skipped for a batch whose void was answered before the commit was sent.
+- The largest files: twelve commits at once, a kill during a commit and then a retry, 2,000 currencies
+  in one file, and skipping when Postgres's statistics are out of date.
+- Upgrading from the version before skipping, with an upload waiting.
+
+### Seen, but too small to call bugs
+- A skipping upload of 10,000 lines can take 12 s rather than 0.2 s, and its commit as long. Import 400
+  two-column files of one or two lines, and one file with a single reference. Let Postgres analyze the
+  tables, import 9,999 references, and send those again with one more and `skip_imported=true`. The
+  answers are right, and it's fast again after the next automatic analysis, within about a minute. It
+  didn't happen with five lines to a file, or with five references on record.
+- A `skip_imported` that isn't UTF-8 gets a 400 that names the field, but has no code `bad_skip`.
+
+### For the owner to decide
+Each of these was seen, and could hurt someone. All but the last are named in README.md or NOTES.md.
+1. **A void can leave a skipped payment in no live batch, with no warning.** Import `INV-1` as batch a,
+   import `INV-1` and `INV-2` with `skip_imported` as batch b, and void a. The void's reply doesn't
+   mention b. Batch b still has `skipped_count` 1, and doesn't say which line that was, or which batch
+   it relied on. If b was the month's last file, `INV-1` stays out until someone thinks to send it again.
+   Should a void name the batches that relied on it?
+2. **A wrong exponent can never be corrected once it's used.** Record KRW as 2, import `KRW,5`, and void
+   that batch. Setting KRW to 0 still gets 409 `exponent_in_use`, so every later KRW amount is 100 times
+   too large. Should voided batches still fix an exponent?
+3. **A two-column file that's sent twice is imported twice,** with no warning, though its SHA-256 is
+   already on record.
+4. **An administrator can import in a new operator's name.** They replace the first password, import,
+   and change it back. The operator's only clue is `must_change_password` false at their first sign-in.
+5. **One stolen administrator's account can disable the others, and void any batch.** Neither can be
+   undone. Restarting with a new `ADMIN_NAME` does restore access.
+6. **A copy of the previous version that's left running can commit a line that was shown as skipped.**
+   It does so if that line's batch has been voided since. Only README.md's advice to stop old copies
+   prevents it.
+7. **A file that was cut short before it was uploaded can be clean.** If its last line
+   `Z-1,USD,1234.56` is cut to `Z-1,USD,12`, that's shown as 12.00, since a file needs no final line
+   break or control total. Only the operator's reading of the reply would catch it.
