@@ -142,44 +142,51 @@ those when you upgrade.
 | `GET /partners/:code/payments` | Signed in | Lists each imported line that has the `?reference=`, newest batch first, with its `batch_id`, `operator`, `committed_at` and any `voided` |
 
 ## What's proved, and what isn't
-Proved, for every input:
+These are proved, for every input.
+
+Amounts and files:
 - An amount converts to its exact value, unless it's outside the grammar, has more fractional digits
   than the exponent (even zeros) or doesn't fit in 64 bits. In just those cases it's refused.
 - Converting back gives the same number, with exactly as many fractional digits as the exponent.
 - A file's text is read as a batch exactly when it has either header and 1 to 10,000 lines that
-  aren't empty. Each of those is read once and in order, with its own number, text and cells. What a
-  cell is comes from the csv library's definition of RFC 4180.
-- Given a file's lines, the exponents and the references that were found to be taken, a batch is clean
-  exactly when no reference is malformed or repeated, every line with a taken one is skipped, every
-  other line converts, and their running totals stay within signed 64 bits at every line. Finding the
-  taken references, and the values that they were imported at, is only tested.
-- A line is skipped exactly when it would be refused as `already_imported`, and converts to the currency
-  and value that were found for its reference. An upload skips nothing unless its form has one
-  `skip_imported`, which is `true`.
-- If an upload gets as far as showing its lines, it's answered with 201 when it's clean and has a new
-  line, and otherwise with 422 `not_clean` or `nothing_new`. The value that's sent as JSON has each line
-  once and in order, with its own amount and reference, the batch that it's skipped for, or its reason
-  and any `first_line` or `batch_id`. A 201's also has one total for each currency of its new lines,
-  even if that nets to zero.
-- Only a clean file with a new line is passed on to be kept, together with the exponents, the skipped
-  lines and the partner that it was shown with. It has a partner exactly when it has references, and
-  that's the one in its form.
-- A commit converts the kept file, less the skipped lines, by the kept exponents, and only if they're
-  the ones that it has just looked up. So if the database gives back what was kept, its lines are just
-  those that were shown as converted, with the same references and partner.
-- A commit leaves a line out only if it has just looked up that partner's references, and found the
-  line's with the same currency and value. That the lookup ignores voided batches is only tested.
-- The value that a commit hands to the database library is a clean batch: one exact amount for each
-  line, in order, and for each of its currencies one total, which adds up and has its lines'
-  exponent. No two of its lines have the same reference. A batch that isn't clean adds nothing to
-  that value.
-- Every route but `POST /login` asks for a session. Those under /operators, and those that write
-  under /currencies, /partners or /batches, ask for an administrator's. That covers routes that are
-  added later.
-- An administrator is given permission to disable an account exactly when its id isn't their own.
+  aren't empty. Each of those is read once and in order, with its own number, text and cells, as the
+  csv library defines them.
 
-The proofs stop at the libraries and at SQL. They don't say which rows a statement reads or writes,
-or that the server library judges a session rightly, and they don't rule out a request that fails.
+Uploading:
+- A line is skipped exactly when it would be refused as `already_imported`, and converts to the same
+  currency and value as the imported line. Nothing is skipped unless the form has one `skip_imported`,
+  which is `true`.
+- A file is clean exactly when no reference is malformed or repeated, every line whose reference is
+  already imported is skipped, every other line converts, and their running totals stay within signed
+  64 bits at every line.
+- A reply that shows lines is 201 if the file is clean and has a new line. Otherwise it's 422
+  `not_clean` or `nothing_new`.
+- That reply has each line once and in order, with the right amount, reference, reason, `first_line`
+  or `batch_id`. A 201 also has the right total for each currency of its new lines, even if that's zero.
+- Only a clean file with a new line is kept, together with the exponents, skipped lines and partner
+  that it was shown with. That partner is the one in the form. That a file needs a partner just when
+  it has references is only tested.
+
+Committing:
+- A commit saves just the lines that were shown as converted, with the same values, references and
+  partner. It's refused if one of their exponents has changed.
+- A commit leaves a line out only after looking up the partner's references again, and finding that
+  line's in the same currency and at the same value.
+- A batch has one exact amount for each new line, in order, and no reference twice. Its running totals
+  fit in 64 bits, and each currency's total is the sum of its lines, at their exponent. Nothing is
+  saved of a batch that isn't clean.
+
+Access:
+- Every route but `POST /login` asks for a session. Those under /operators, and those that write
+  under /currencies, /partners or /batches, are marked as an administrator's. That covers routes that
+  are added later. That sessions and roles are then judged rightly is only tested.
+- The check on disabling an account refuses an administrator's own, and no other. That the route
+  applies it to the right account is only tested.
+
+**The proofs stop at the libraries and at SQL.** They take each lookup's answer as right, so finding
+the exponents, the partners, and a partner's imported references and their values is only tested. That
+includes ignoring voided batches. They say what's handed to the database and to the JSON library, but
+not that it's then stored, read back or sent rightly. They don't rule out a request that fails.
 
 Checked at run time, by the database, whichever program writes: a batch has as many lines as it says,
 and its totals are just the sums of those lines. Its rows are never updated, deleted or added to, and
@@ -189,9 +196,9 @@ No two lines of batches that aren't voided have the same partner and reference, 
 is never updated or deleted.
 
 Only tested:
-- That a valid request is accepted, reading the form, looking up the exponents and partners, the reply
-  to a commit, the audit view and tracing. Generated sequences of uploads, skips, commits, voids,
-  changes of exponent and restarts are compared with a plain model.
+- That a valid request is accepted, reading the form, the lookups, the reply to a commit, the audit
+  view and tracing. Generated sequences of uploads, skips, commits, voids, changes of exponent and
+  restarts are compared with a plain model.
 - That a commit whose reference is taken gets 409 and keeps its upload, and that a void frees just its
   own batch's references, also when they race or the void is cut short.
 - That a commit skips nothing for a batch whose void has been answered, even if it was under way.
