@@ -1463,6 +1463,54 @@ test "when commits that skip race each other and a void, each is as shown or sav
   })
 }
 
+// ## Correcting an exponent
+
+test "an exponent can be corrected once its batches are voided, and they stay as they were" {
+  with_partners(() => {
+    (root, ann) = (admin(), add_operator("ann"))
+    expect record(root, "KRW", 2).status() == 200
+    (k, m) = (import_for(ann, "ACME", "K-1,KRW,5"), import_batch(ann, "KRW,7"))
+    waiting = upload_for(ann, "ACME", "K-2,KRW,9").int_at("id")
+    voided = void(root, k)
+    as_voided = ann.get("/batches/{k}")
+    expect is_refused(record(root, "KRW", 0), 409, "exponent_in_use")
+    expect void(root, m).status() == 200 and record(root, "KRW", 0).status() == 200
+    expect is_refused(commit(ann, waiting), 409, "exponent_changed")
+    n = import_for(ann, "ACME", "K-1,KRW,5")
+    expect outcomes(ann.get("/batches/{n}")) == ["5"]
+    expect is_refused(record(root, "KRW", 2), 409, "exponent_in_use")
+    expect record(root, "KRW", 0).status() == 200
+
+    restart_after(1s)
+    expect voided.json_at("totals")
+      == `[{"currency":"KRW","exponent":2,"minor_units":"500","amount":"5.00"}]`
+    expect ann.get("/batches").json_at("items.2") == voided.body
+    expect ann.get("/batches/{k}").body == as_voided.body
+    traced = payments(ann, "ACME", "K-1")
+    expect ids_in(traced, "batch_id") == [n, k]
+    expect [0, 1].map(at => traced.text_at("items.{at}.minor_units")) == ["5", "500"]
+    expect [0, 1].map(at => traced.text_at("items.{at}.amount")) == ["5", "5.00"]
+    expect traced.json_at("items.1.voided") == voided.json_at("voided")
+  })
+}
+
+test "a line isn't left out for the same minor units at another exponent" {
+  with_partners(() => {
+    (root, ann) = (admin(), add_operator("ann"))
+    expect record(root, "CLP", 2).status() == 200
+    first = import_for(ann, "ACME", "C-1,CLP,5")
+    waiting = upload_skipping(ann, "C-1,CLP,5\nC-2,USD,1")
+    expect outcomes(waiting) == ["skipped in batch {first}", "100"]
+    expect void(root, first).status() == 200 and record(root, "CLP", 0).status() == 200
+    _ = import_for(ann, "ACME", "C-1,CLP,500")
+    expect stored_units() == ["500", "500"]
+
+    saved_before = saved_rows()
+    expect is_refused(commit(ann, waiting.int_at("id")), 409, "skip_changed")
+    expect saved_rows() == saved_before
+  })
+}
+
 // ## Importing with a first password
 
 fn is_told_to_change_password(reply: Reply) -> Bool {
