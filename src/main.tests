@@ -1511,6 +1511,38 @@ test "a line isn't left out for the same minor units at another exponent" {
   })
 }
 
+// Lists each line of a batch that isn't voided, if it isn't at its currency's recorded exponent.
+fn lines_at_another_exponent() -> List<Text> {
+  column("""
+    select batch_line::text from batch_line join currency on currency.code = batch_line.currency
+    where batch_line.exponent <> currency.exponent
+      and batch_id not in (select batch_id from batch_void)
+    """)
+}
+
+test "when a void, a commit and a correction race, no live line is left at another exponent" {
+  set_time_limit(5m)
+  with_server(() => {
+    (root, ann) = (admin(), add_operator("ann"))
+    (wrong, waiting) = (import_batch(ann, "USD,1"), upload_id(ann, "USD,2"))
+    replies = simulate(only: [], () => tasks.map_index(3, i => match i {
+      0 => void(root, wrong)
+      1 => commit(ann, waiting)
+      else => record(root, "USD", 3)
+    }))
+
+    expect replies[0].status() == 200 and lines_at_another_exponent().is_empty()
+    if replies[2].status() == 200 {
+      expect is_refused(replies[1], 409, "exponent_changed") and stored_units() == ["100"]
+    } else {
+      expect is_refused(replies[2], 409, "exponent_in_use") and replies[1].status() == 201
+      expect void(root, waiting).status() == 200 and record(root, "USD", 3).status() == 200
+    }
+
+    expect ann.get("/batches/{wrong}").text_at("lines.0.amount") == "1.00"
+  })
+}
+
 // ## Importing with a first password
 
 fn is_told_to_change_password(reply: Reply) -> Bool {
@@ -2025,13 +2057,15 @@ table Amount | text: Str              | digits: Int               | places: Int 
 data ModelLine { invoice: Invoice, coin: Coin, amount: Amount }
 
 // A commit, a void or a resend picks one of the latest uploads. A resend has that one's first new
-// line and another, and asks to skip, as an upload does if its Bool is true.
+// line and another, and asks to skip, as an upload does if its Bool is true. A correction voids
+// each batch that has the coin, and then records its exponent.
 type Action =
   | upload(Who, Firm?, ModelLine, ModelLine?, Bool)
   | resend(Pick, ModelLine)
   | commit(Who, Pick)
   | void(Pick)
   | record(Coin, Places)
+  | correct(Coin, Places)
   | restart
 
 type Actions = List<Action> where it.size <= 16
@@ -2054,6 +2088,8 @@ data Model {
   committed: List<ModelUpload> = [],
   voided: List<Int> = [],
 }
+
+fn Model.live(self) -> List<ModelUpload> { @committed.filter(batch => not @voided.has(batch.id)) }
 
 // The newest comes first.
 fn Model.batches_with(self, firm: Firm, invoice: Invoice) -> List<Int> {
@@ -2207,8 +2243,7 @@ fn Model.commit(edit self, client: TestClient, who: Who, pick: Pick) {
   }
 }
 
-fn Model.void(edit self, root: TestClient, pick: Pick) {
-  picked = @uploads[@uploads.size - 1 - pick % @uploads.size]
+fn Model.void(edit self, root: TestClient, picked: ModelUpload) {
   reply = void(root, picked.id)
   if not @committed.has(picked) {
     expect reply.status() == 404
@@ -2222,7 +2257,7 @@ fn Model.void(edit self, root: TestClient, pick: Pick) {
 
 fn Model.record(edit self, root: TestClient, coin: Coin, exponent: Places) {
   reply = record(root, coin.code, exponent)
-  if exponent != @exponents[Int(coin)] and @committed.any(batch => batch.coins.has(coin)) {
+  if exponent != @exponents[Int(coin)] and @live().any(batch => batch.coins.has(coin)) {
     expect reply.text_at("code") == "exponent_in_use"
   } else {
     expect reply.status() == 200
@@ -2270,10 +2305,19 @@ test "the server agrees with a plain model" (actions: Actions, begins_with_a_ski
           model.upload(clients[0], :ann, picked.firm, [picked.first_new, line], may_skip: true)
         }
         :commit(who, pick) => model.commit(clients[Int(who)], who, pick)
-        :void(pick) => model.void(root, pick)
+        :void(pick) => model.void(root, model.uploads[model.uploads.size - 1 - pick])
         :record(coin, exponent) => model.record(root, coin, exponent)
+        :correct(coin, exponent) => {
+          for batch in model.live() {
+            if batch.coins.has(coin) { model.void(root, batch) }
+          }
+
+          model.record(root, coin, exponent)
+        }
         :restart => restart_after(1s)
       }
+
+      expect lines_at_another_exponent().is_empty()
     }
 
     expect root.get("/batches").int_at("items.size") == model.committed.size
@@ -2281,6 +2325,11 @@ test "the server agrees with a plain model" (actions: Actions, begins_with_a_ski
     for batch in model.committed {
       stored = root.get("/batches/{batch.id}")
       expect stored.text_at("operator") == batch.owner.name and units_in(stored) == batch.units
+      for at, coin in batch.coins {
+        fraction = stored.text_at("lines.{at}.amount").cut('.').1 else ""
+        expect fraction.size == batch.exponents[Int(coin)]
+      }
+
       expect stored.body.contains(`"voided"`) == model.voided.has(batch.id)
       expect counts(stored)
         == (
