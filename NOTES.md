@@ -27,6 +27,8 @@
 12. Voiding changes nothing of what was imported, by whom or when, and its own record never changes.
 13. Skipping loses no payment. An import leaves a line out only when a batch that isn't voided has
     that partner's reference, in the same currency and at the same value, however commits and voids race.
+14. Every line of a batch that isn't voided is at its currency's recorded exponent, however voids,
+    commits and changes race. A voided batch's values never change.
 
 ## Other rules
 - An amount is an optional `-`, digits, and optionally a `.` with more digits. Leading zeros and
@@ -61,10 +63,9 @@
   file could have finds nothing. `GET /batches?partner=` with no code gets 404.
 - A refused upload isn't stored at all, so it isn't in the audit view.
 - A clean upload that isn't committed is deleted about a day later. Batch ids therefore have gaps.
-- If the exponent of one of an upload's currencies differs from the one that it was shown with, its
-  commit gets 409 `exponent_changed`, and the file has to be uploaded again.
-- An exponent is fixed once a committed batch uses it, even if that's later voided. Changing it then
-  gets 409 `exponent_in_use`.
+- If the exponent of one of an upload's new lines differs from the one that it was shown with, its
+  commit gets 409 `exponent_changed`, and the file has to be uploaded again. A skipped line is judged
+  by today's exponent, so it's left out just if the amount that the partner wrote is still imported.
 - An `idempotency-key` header is ignored. An upload that's sent twice makes two uploads.
 - A session ends after 30 minutes unused, or 12 hours after signing in. An account has at most 20,
   and another sign-in ends the one that has been unused longest.

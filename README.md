@@ -88,8 +88,13 @@ An upload reserves nothing. If one of its references is taken by the time it's c
 `already_imported` and saves nothing. It can be committed once they're free again.
 
 An administrator frees a batch's references by voiding it, which can't be undone. The batch stays in
-the audit view as it was, and gains `voided`, with `by`, `at` and `reason`. Its exponents stay fixed.
-A version from before voiding would show it as if it weren't voided, so stop those when you upgrade.
+the audit view as it was, and gains `voided`, with `by`, `at` and `reason`. A version from before
+voiding would show it as if it weren't voided, so stop those when you upgrade.
+
+## Correcting an exponent
+Changing an exponent gets 409 `exponent_in_use` while a batch that isn't voided uses it. So void those
+batches, record the right exponent, and send their files again. A voided batch still shows the
+exponent, minor units and amounts that it was imported with.
 
 ## Skipping imported payments
 If a partner's file repeats earlier payments, send it whole, with the field `skip_imported=true`:
@@ -190,8 +195,8 @@ not that it's then stored, read back or sent rightly. They don't rule out a requ
 
 Checked at run time, by the database, whichever program writes: a batch has as many lines as it says,
 and its totals are just the sums of those lines. Its rows are never updated, deleted or added to, and
-an exponent can't change under a committed line. The last administrator can't be disabled or
-demoted, and no batch is added for an operator who is recorded as having their first password.
+until it's voided, each line is at its currency's recorded exponent. The last administrator can't be
+disabled or demoted, and no batch is added for an operator who is recorded as having their first password.
 No two lines of batches that aren't voided have the same partner and reference, and a void's record
 is never updated or deleted.
 

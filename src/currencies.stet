@@ -36,14 +36,20 @@ data NewExponent is Json { exponent: Exponent }
 fn record_exponent(admin: Staff<Text>, edit tx: Tx, code: Str, new: NewExponent) -> Currency {
   error.check(Code.of(code) is not none, "a code has 1 to 12 capital letters or digits")
 
-  // A foreign key would refuse this too, but couldn't say why.
+  // The database would refuse this too, but couldn't say why.
+  voids = access.voids(http.caller_of_staff(admin))
   conflicting = tx.one<Int>("""
-    select batch_id from {access.totals_for_admin(admin)}
-    where currency = {code} and exponent <> {new.exponent} limit 1
+    select total.batch_id from {access.totals_for_admin(admin)} total
+    where total.currency = {code} and total.exponent <> {new.exponent}
+      and not exists (select 1 from {voids} void where void.batch_id = total.batch_id)
+    limit 1
     """)
 
   if conflicting is not none {
-    fail error.conflict("a committed batch uses this currency's exponent", code: "exponent_in_use")
+    fail error.conflict(
+      "a batch that isn't voided uses this currency's exponent",
+      code: "exponent_in_use",
+    )
   }
 
   tx.execute("""

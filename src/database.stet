@@ -213,5 +213,24 @@ pub Migrations is db.Schema {
         """,
     ),
     db.step("drop_line_by_reference", "drop index concurrently if exists batch_line_by_reference"),
+
+    // Only a batch that isn't voided fixes an exponent, so this replaces the keys that included it.
+    // It covers the lines too, since each has its total's exponent.
+    db_rules.always(
+      "live_total_has_recorded_exponent",
+      "batch_total",
+      """
+        exists (select 1 from batch_void where batch_id = batch_total.batch_id)
+          or exponent = (select exponent from currency where code = batch_total.currency)
+        """,
+    ),
+    db.step(
+      "drop_total_exponent_key",
+      "alter table batch_total drop constraint batch_total_currency_exponent_fkey",
+    ),
+    db.step(
+      "drop_line_exponent_key",
+      "alter table batch_line drop constraint batch_line_currency_exponent_fkey",
+    ),
   ]
 }

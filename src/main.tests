@@ -638,7 +638,7 @@ test "the database refuses to rewrite a committed batch" {
         """,
       "batch_is_kept",
     )
-    expect breaks("update currency set exponent = 3 where code = 'USD'", "currency_exponent_fkey")
+    expect breaks("update currency set exponent = 3 where code = 'USD'", "has_recorded_exponent")
 
     // The rules' triggers refuse these too, with a code in place of a rule's name.
     expect run_sql("truncate batch cascade") fails error.Error { code: "55000", .. }
@@ -1091,8 +1091,9 @@ test "a batch and a waiting upload from before there were partners survive, and 
     signed_in = anonymous().post("/login", with_password("ann", "the password of root"))
     expect commit(as_user("ann").with_login(signed_in), 2).status() == 201
     expect stored_units() == ["150", "700"]
-    expect void(root, 1).status() == 200 and void(root, 2).status() == 200
+    expect void(root, 2).status() == 200
     expect is_refused(record(root, "USD", 3), 409, "exponent_in_use")
+    expect void(root, 1).status() == 200 and record(root, "USD", 3).status() == 200
   })
 }
 
@@ -1540,6 +1541,24 @@ test "when a void, a commit and a correction race, no live line is left at anoth
     }
 
     expect ann.get("/batches/{wrong}").text_at("lines.0.amount") == "1.00"
+  })
+}
+
+test "the database keeps a batch at the recorded exponent until it's voided" {
+  with_server(() => {
+    (root, rule) = (admin(), "has_recorded_exponent")
+    id = import_batch(root, "USD,1")
+    expect breaks("delete from currency where code = 'USD'", rule)
+    expect void(root, id).status() == 200
+    run_sql("update currency set exponent = 3 where code = 'USD'")
+    expect breaks(
+      """
+        with header as (insert into batch select 9, id, 'a.csv', '', 1 from st_member),
+          totals as (insert into batch_total values (9, 'USD', 2, 100))
+        insert into batch_line values (9, 0, 2, 'USD', '1', 2, 100)
+        """,
+      rule,
+    )
   })
 }
 
