@@ -1464,6 +1464,62 @@ test "when commits that skip race each other and a void, each is as shown or sav
   })
 }
 
+// ## Voiding a batch whose lines were skipped
+
+fn import_skipping(client: TestClient, lines: Str, partner: Str = "ACME") -> Int {
+  commit(client, upload_skipping(client, lines, partner).int_at("id")).int_at("id")
+}
+
+// Reads a voided batch's `skipped_by`, which has to be left out if it's empty.
+fn skipped_by(batch: Reply) -> List<Int> {
+  expect batch.status() == 200 and batch.text_at("voided.by") == "root"
+  if not batch.body.contains(`"skipped_by"`) { return [] }
+  count = batch.int_at("voided.skipped_by.size")
+  expect count > 0
+  List.filled_by(count, at => batch.int_at("voided.skipped_by.{at}"))
+}
+
+test "a batch says which lines it skipped, and a void names the live batches that skipped its own" {
+  with_partners(() => {
+    (root, ann) = (admin(), add_operator("ann"))
+    a = import_for(ann, "ACME", "INV-1,USD,1")
+    b = import_skipping(ann, "INV-1,USD,1\nINV-2,USD,2")
+    c = import_skipping(ann, "INV-3,USD,3\nINV-2,USD,2\nINV-1,USD,1")
+    d = import_skipping(ann, "INV-1,USD,1\nINV-4,USD,4")
+    _ = import_for(ann, "BETA", "INV-1,USD,1")
+    _ = import_skipping(ann, "INV-1,USD,1\nINV-2,USD,2", "BETA")
+
+    stored = ann.get("/batches/{c}")
+    expect stored.json_at("skipped")
+      == `[{"line":3,"reference":"INV-2"},{"line":4,"reference":"INV-1"}]`
+    expect stored.int_at("lines.size") == 1 and stored.int_at("lines.0.line") == 2
+    expect not ann.get("/batches/{a}").body.contains("skipped")
+
+    expect skipped_by(void(root, d)).is_empty()
+    voided = void(root, a)
+    expect skipped_by(voided) == [b, c]
+    expect skipped_by(void(root, c)).is_empty() and skipped_by(void(root, b)).is_empty()
+
+    restart_after(1s)
+    record_of_void = voided.json_at("voided")
+    expect ann.get("/batches/{a}").json_at("voided") == record_of_void
+    expect ann.get("/batches").json_at("items.5.voided") == record_of_void
+    expect payments(ann, "ACME", "INV-1").json_at("items.0.voided") == record_of_void
+    expect ann.get("/batches/{c}").json_at("skipped") == stored.json_at("skipped")
+  })
+}
+
+test "a void names each batch once and by ascending id, whichever batch it first relied on" {
+  with_batch_a((ann, a) => {
+    root = admin()
+    earlier = upload_skipping(ann, "{file_a}\nINV-5,USD,5").int_at("id")
+    later = import_skipping(ann, file_b)
+    expect commit(ann, earlier).status() == 201
+    expect skipped_by(void(root, a)) == [earlier, later]
+    expect skipped_by(void(root, import_for(ann, "ACME", "INV-2,EUR,9"))) == [earlier, later]
+  })
+}
+
 // ## Correcting an exponent
 
 test "an exponent can be corrected once its batches are voided, and they stay as they were" {
