@@ -1390,14 +1390,12 @@ test "a batch and a waiting upload from before skipping survive, and that batch'
   })
 }
 
-// Holds up any commit once it has begun. A transaction can't sleep, so this one keeps busy.
-fn lock_uploads(time: Duration) {
+// Holds up whatever needs the rows that this locks. A transaction can't sleep, so it keeps busy.
+fn keep_locked(lock: sql.Statement, time: Duration) {
   until = Clock.monotonic() + time
   with db.Pool = db.new_pool(), db.Db = test_db.of_scene() {
     db.transaction(tx => {
-      while Clock.monotonic() < until {
-        _ = tx.execute_one<Int>("select id from upload for update")
-      }
+      while Clock.monotonic() < until { tx.execute(lock) }
     })
   }
 }
@@ -1421,7 +1419,7 @@ test "a commit that's under way skips nothing for a batch whose void has been an
     add_many_batches()
     (root, id) = (admin(), upload_skipping(ann, file_b).int_at("id"))
     (_, late, _) = tasks.all(
-      () => lock_uploads(300ms),
+      () => keep_locked("select id from upload for update", 300ms),
       () => {
         wait(100ms)
         commit(ann, id)
@@ -1517,6 +1515,46 @@ test "a void names each batch once and by ascending id, whichever batch it first
     expect commit(ann, earlier).status() == 201
     expect skipped_by(void(root, a)) == [earlier, later]
     expect skipped_by(void(root, import_for(ann, "ACME", "INV-2,EUR,9"))) == [earlier, later]
+  })
+}
+
+test "a void that has to wait for a commit names that batch" {
+  with_batch_a((ann, a) => {
+    add_many_batches()
+    (root, id) = (admin(), upload_skipping(ann, file_b).int_at("id"))
+
+    // The commit is held up after it has checked its skipped lines.
+    (_, committed, voided) = tasks.all(
+      () => keep_locked("select code from partner for update", 300ms),
+      () => {
+        wait(100ms)
+        commit(ann, id)
+      },
+      () => {
+        wait(200ms)
+        expect uploads_kept() == 1
+        void(root, a)
+      },
+    )
+
+    expect committed.status() == 201 and skipped_by(voided) == [id]
+  })
+}
+
+test "however commits that skip race a void, it names just those that were imported" {
+  set_time_limit(5m)
+  with_batch_a((ann, a) => {
+    add_many_batches()
+    root = admin()
+    files = ["INV-1,USD,1234.5\nA,USD,1", "Z,USD,1\nINV-2,USD,-0.07"]
+    ids = files.map(file => upload_skipping(ann, file).int_at("id"))
+    replies = simulate(only: [], () => tasks.map_index(3, i => {
+      if i < 2 { commit(ann, ids[i]) } else { void(root, a) }
+    }))
+
+    imported = [0, 1].filter(i => not is_refused(replies[i], 409, "skip_changed"))
+    expect imported.all(i => replies[i].status() == 201)
+    expect skipped_by(replies[2]) == imported.map(i => ids[i])
   })
 }
 
@@ -2155,13 +2193,14 @@ data ModelUpload {
   units: List<Int>,
   first_new: ModelLine,
   skipped: List<ModelLine>,
+  skipped_numbers: List<Int>,
 }
 
 data Model {
   exponents: [Int; 2] = [2, 0],
   uploads: List<ModelUpload> = [],
   committed: List<ModelUpload> = [],
-  voided: List<Int> = [],
+  voided: Map<Int, List<Int>> = Map(),  // Each one's id, and the ids that its void has to name.
 }
 
 fn Model.live(self) -> List<ModelUpload> { @committed.filter(batch => not @voided.has(batch.id)) }
@@ -2248,13 +2287,15 @@ fn Model.upload(
     return
   }
 
-  var new = List<ModelLine>(), skipped = List<ModelLine>(), is_objected_to = false
+  var new = List<ModelLine>(), skipped = List<ModelLine>(), skipped_numbers = List<Int>()
+  var is_objected_to = false
   for at, outcome in outcomes(reply) {
     line = lines[at]
     if firm is some(partner) and @objection_to(partner, invoices, at) is some(objection) {
       if may_skip and objection.starts_with("already") and @has_imported(partner, line) {
         expect outcome == objection.replace("already_imported", "skipped")
         skipped.push(line)
+        skipped_numbers.push(at + 2)
       } else {
         expect outcome == objection
         is_objected_to = true
@@ -2293,6 +2334,7 @@ fn Model.upload(
     units,
     first_new: new[0],
     skipped,
+    skipped_numbers,
   })
 }
 
@@ -2325,8 +2367,13 @@ fn Model.void(edit self, root: TestClient, picked: ModelUpload) {
   } else if @voided.has(picked.id) {
     expect reply.text_at("code") == "already_voided"
   } else {
-    expect reply.status() == 200
-    @voided.push(picked.id)
+    relying = @live().filter(batch => {
+      batch.firm == picked.firm and batch.skipped.any(line => picked.invoices.has(line.invoice))
+    })
+
+    named = relying.map(batch => batch.id).sorted()
+    expect skipped_by(reply) == named
+    @voided[picked.id] = named
   }
 }
 
@@ -2406,6 +2453,14 @@ test "the server agrees with a plain model" (actions: Actions, begins_with_a_ski
       }
 
       expect stored.body.contains(`"voided"`) == model.voided.has(batch.id)
+      if model.voided.get(batch.id) is some(named) { expect skipped_by(stored) == named }
+      expect stored.body.contains(`"skipped"`) != batch.skipped.is_empty()
+      for at, line in batch.skipped {
+        expect stored.int_at("skipped.size") == batch.skipped.size
+        expect stored.int_at("skipped.{at}.line") == batch.skipped_numbers[at]
+        expect stored.text_at("skipped.{at}.reference") == line.invoice.name
+      }
+
       expect counts(stored)
         == (
           batch.units.size,
