@@ -1,9 +1,7 @@
 # Notes
 
 ## Open questions
-- What should a commit do if an upload's skipped lines have changed since it was shown? The ticket
-  says that it imports the new payments and leaves out the imported ones, but judging those afresh
-  would break rule 5. So it gets 409, as described below, and the file has to be uploaded again.
+None.
 
 ## Rules that must always hold
 1. An amount is imported at exactly the value that the partner wrote, and reads back as that number.
@@ -29,6 +27,8 @@
     that partner's reference, in the same currency and at the same value, however commits and voids race.
 14. Every line of a batch that isn't voided is at its currency's recorded exponent, however voids,
     commits and changes race. A voided batch's values never change.
+15. A void names every live batch that skipped one of its payments, however commits race with it,
+    apart from batches committed before skipped lines were listed.
 
 ## Other rules
 - An amount is an optional `-`, digits, and optionally a `.` with more digits. Leading zeros and
@@ -55,8 +55,8 @@
   imported since, even at the same value, it gets 409 `already_imported`. If a skipped line is no
   longer imported at that value, it gets 409 `skip_changed`. Either way its upload is kept. A skipped
   line may have moved to another batch than the one that was shown.
-- Voiding a batch doesn't add its lines to the later batches that skipped them. They're imported when
-  the partner's file is next sent.
+- A void's `skipped_by` goes by partner and reference alone. So it names a batch that skipped the
+  reference while another batch had it, even at another value.
 - A void's reason has 1 to 200 Unicode characters, and is kept as it was sent. It can't be all white
   space of any kind, or have a NUL. A bad reason gets 400 even for an unknown or a voided batch.
 - Tracing with no `reference`, or an empty one, gets 400 even for an unknown partner. One that no

@@ -117,14 +117,21 @@ gets refused first.
 
 The batch has only the new lines, with their numbers in the file, and `line_count` counts those.
 `file_sha256` is the whole file's. The commit's reply and the audit view have `skipped_count`, unless
-it's zero. Tracing finds only imported lines.
+it's zero. `GET /batches/:id` also has `skipped`, with each skipped line's `line` and `reference`, in
+order, unless there are none. Tracing finds only imported lines.
 
 A commit leaves out just the lines that were shown as skipped. It gets 409 `skip_changed` if one of
 those is no longer imported at that value, because its batch was voided, and 409 `already_imported` if
 one of the others has been imported since. Either way it saves nothing, so upload the file again.
-Voiding a batch later doesn't add its lines to the batches that skipped them, so send the file again
-to import those. A version from before skipping can't commit such an upload as it was shown, so stop
-those when you upgrade.
+
+Voiding a batch later doesn't add its lines to the batches that skipped them. Instead its `voided` has
+`skipped_by`: the ids, ascending, of the batches that weren't voided at that moment, and had skipped
+one of its references for the same partner. **Send those batches' files again** to import the payments.
+The list never changes, and is left out if it's empty.
+
+A batch that an earlier version committed has just its `skipped_count`. It has no `skipped`, and **no
+void names it**. Earlier versions also can't commit an upload that skips, and name nothing in a void,
+so stop them when you upgrade.
 
 ## Routes
 | Route | Who | What it does |
@@ -176,7 +183,8 @@ Committing:
 - A commit saves just the lines that were shown as converted, with the same values, references and
   partner. It's refused if one of their exponents has changed.
 - A commit leaves a line out only after looking up the partner's references again, and finding that
-  line's in the same currency and at the same value.
+  line's in the same currency and at the same value. It lists just those lines as skipped, each with
+  its own number and reference.
 - A batch has one exact amount for each new line, in order, and no reference twice. Its running totals
   fit in 64 bits, and each currency's total is the sum of its lines, at their exponent. Nothing is
   saved of a batch that isn't clean.
@@ -198,7 +206,7 @@ and its totals are just the sums of those lines. Its rows are never updated, del
 until it's voided, each line is at its currency's recorded exponent. The last administrator can't be
 disabled or demoted, and no batch is added for an operator who is recorded as having their first password.
 No two lines of batches that aren't voided have the same partner and reference, and a void's record
-is never updated or deleted.
+is never updated or deleted. Nor is a skipped line's, and a new batch lists as many of those as it says.
 
 Only tested:
 - That a valid request is accepted, reading the form, the lookups, the reply to a commit, the audit
@@ -207,6 +215,7 @@ Only tested:
 - That a commit whose reference is taken gets 409 and keeps its upload, and that a void frees just its
   own batch's references, also when they race or the void is cut short.
 - That a commit skips nothing for a batch whose void has been answered, even if it was under way.
+- That a void names just the live batches that skipped its references, also when it races their commits.
 - That batches and waiting uploads from before there were partners, or skipping, survive the upgrade.
 - Saving: that an upload comes back as it was kept, and that a commit stores it whole and once,
   through races, crashes and lost replies.

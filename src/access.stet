@@ -178,6 +178,13 @@ pub fn taken_references_to_change() -> sql.Writable<TakenReferences, sql.Everyon
   TakenReferences.rows()
 }
 
+// A void has to find a skipped line in anyone's batch.
+pub type Skips {}
+Skips is tables.Shared { name = "batch_skip" }
+
+// package.stet lets only ledger.stet call this.
+pub fn skips_to_add() -> sql.Writable<Skips, sql.Everyone> { Skips.rows() }
+
 // ## The audit view
 // The operators are one team, so whoever is signed in may read every committed batch.
 
@@ -192,6 +199,8 @@ pub fn imported_totals(_viewer: SignedIn<Text>) -> sql.Rows<ImportedTotal> {
 pub fn imported_lines(_viewer: SignedIn<Text>) -> sql.Rows<ImportedLine> {
   Lines.whole(Batches.whole()).any_owner_read<ImportedLine>("true")
 }
+
+pub fn skipped_lines(_viewer: SignedIn<Text>) -> sql.Rows<Skips> { Skips.rows().read_only() }
 
 pub fn voids(_viewer: SignedIn<Text>) -> sql.Rows<Voids> { Voids.rows().read_only() }
 

@@ -36,26 +36,29 @@ pub Import is Row, Json
 pub ImportedTotal is Row
 pub ImportedLine is Row
 
-// `by` is the administrator's name.
-pub data Voided { by: Text, at: Moment, reason: Text }
+// `by` is the administrator's name. `skipped_by` has the batches that were live at that moment, and
+// had skipped one of this batch's references.
+pub data Voided { by: Text, at: Moment, reason: Text, skipped_by: List<Int>? }
 pub Voided is Json
 
-// The last three are none unless the batch has been voided.
+// The last four are none unless the batch has been voided.
 data NamedImport is Row {
   imported: Import,
   operator: Text,
   voider: Text?,
   voided_at: Moment?,
   reason: Text?,
+  skipped_by: List<Int>?,
 }
 
 fn NamedImport.voided(self) -> Voided? {
-  Voided { by: try @voider, at: try @voided_at, reason: try @reason }
+  Voided { by: try @voider, at: try @voided_at, reason: try @reason, skipped_by: @skipped_by }
 }
 
 fn named_imports(viewer: SignedIn<Text>) -> sql.Rows<NamedImport> {
   """
-    select batch.*, member.name as operator, voider.name as voider, void.voided_at, void.reason
+    select batch.*, member.name as operator, voider.name as voider, void.voided_at, void.reason,
+      void.skipped_by
     from {access.imports(viewer)} batch
     join {access.operator_names(viewer)} member on member.id = batch.operator_id
     left join {access.voids(viewer)} void on void.batch_id = batch.id
@@ -118,7 +121,13 @@ pub fn summary_of(viewer: SignedIn<Text>, edit tx: Tx, id: Int) -> Summary {
   summarize(viewer, edit tx, [batch])[0]
 }
 
-data Detail is Json { summary: format.Flat<Summary>, lines: List<Line> }
+data SkippedLine is Row, Json { line: Int, reference: Text }
+
+data Detail is Json {
+  summary: format.Flat<Summary>,
+  lines: List<Line>,
+  skipped: List<SkippedLine>?,
+}
 
 fn show_batch(viewer: SignedIn<Text>, edit tx: Tx, id: Int) -> Detail {
   summary = summary_of(viewer, edit tx, id)
@@ -126,7 +135,16 @@ fn show_batch(viewer: SignedIn<Text>, edit tx: Tx, id: Int) -> Detail {
     select * from {access.imported_lines(viewer)} where batch_id = {id} order by position
     """)
 
-  Detail { summary: format.Flat(summary), lines: rows.map(row => Line.of(row.payment)) }
+  skipped = tx.all<SkippedLine>("""
+    select line_number as line, reference from {access.skipped_lines(viewer)}
+    where batch_id = {id} order by line_number
+    """)
+
+  Detail {
+    summary: format.Flat(summary),
+    lines: rows.map(row => Line.of(row.payment)),
+    skipped: if skipped.is_empty() { none } else { skipped },
+  }
 }
 
 // ## Tracing

@@ -232,5 +232,29 @@ pub Migrations is db.Schema {
       "drop_line_exponent_key",
       "alter table batch_line drop constraint batch_line_currency_exponent_fkey",
     ),
+
+    // The lines that a batch left out. Batches from before this step have none here.
+    db.step(
+      "create_batch_skip",
+      """
+        create table batch_skip (
+          batch_id bigint not null references batch,
+          line_number integer not null,
+          partner text not null,
+          reference text not null,
+          primary key (batch_id, line_number));
+        create index batch_skip_by_reference on batch_skip (partner, reference)
+        """,
+    ),
+    db_rules.on_update("skip_is_final", "batch_skip", "false"),
+    db_rules.on_delete("skip_is_kept", "batch_skip", "false"),
+    db_rules.on_insert(
+      "batch_lists_its_skips",
+      "batch",
+      "coalesce(new.skipped_count, 0) = (select count(*) from batch_skip where batch_id = new.id)",
+    ),
+
+    // This is null for a void that names no batch.
+    db.step("add_void_skipped_by", "alter table batch_void add column skipped_by bigint[]"),
   ]
 }

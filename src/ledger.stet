@@ -1,5 +1,5 @@
 // Saves a batch, its totals and its converted lines together, as one value, and keeps track of
-// which references are taken. package.stet lets no other module write those tables.
+// which references are taken or were skipped. package.stet lets no other module write those tables.
 import error
 import sql { Row }
 import server/db { Tx }
@@ -98,9 +98,11 @@ pub fn commit(
   source: Source,
   lines: [FileLine],
   exponents: Exponents,
+  skips: [Skip],
 ) -> Map<Text, Total> {
   claim if succeeds and source.partner is some(partner) {
     take_references(_, partner, id, lines) returned _
+      and record_skips(_, partner, id, skips) returned _
   }
 
   key = access.tables_of_own_batches(operator).key(["{id}"])
@@ -117,7 +119,11 @@ pub fn commit(
     batch.fill(source, lines, exponents)
   })
 
-  if source.partner is some(partner) { take_references(edit tx, partner, id, lines) }
+  if source.partner is some(partner) {
+    take_references(edit tx, partner, id, lines)
+    record_skips(edit tx, partner, id, skips)
+  }
+
   saved.totals
 }
 
@@ -175,14 +181,15 @@ pub fn check_still_imported(
   partner: Text?,
   skipped: [FileLine],
   exponents: Exponents,
-) {
+) -> List<Skip> {
+  claim if succeeds { review.stand_for(result, skipped) }
   claim if succeeds and not skipped.is_empty() {
     any taken_of(_, _, code, _, _) returned taken {
       code == partner and every line in skipped { review.is_imported(line, exponents, taken) }
     }
   }
 
-  if skipped.is_empty() { return }
+  if skipped.is_empty() { return [] }
 
   // Without these locks, a void could be answered before this commit had been saved. They're taken
   // in the order that a batch's references are stored in, so as not to deadlock with one.
@@ -195,12 +202,22 @@ pub fn check_still_imported(
     """)
 
   taken = taken_of(edit tx, operator, partner, skipped, with_values: true)
-  if skipped.any(line => Skip.of(line, exponents, taken) is none) {
-    fail error.conflict(
+  skipped.map(line => {
+    Skip.of(line, exponents, taken) else fail error.conflict(
       "a skipped line is no longer imported, so upload the file again",
       code: "skip_changed",
     )
-  }
+  })
+}
+
+data SkipRow is Row { batch_id: Int, line_number: Int, partner: Text, reference: Text }
+
+fn record_skips(edit tx: Tx, partner: Str, batch_id: Int, skips: [Skip]) {
+  rows = skips.map(skip => {
+    SkipRow { batch_id, line_number: skip.line_number, partner, reference: skip.reference }
+  })
+
+  _ = tx.insert_all(access.skips_to_add(), rows)
 }
 
 // The table's key settles a race. Every commit takes its references in the same order, so that two
@@ -218,13 +235,31 @@ fn take_references(edit tx: Tx, partner: Str, batch_id: Int, lines: [FileLine]) 
 
 // ## Voiding
 
+// Returns the batches that aren't voided, and that skipped one of this batch's references. One
+// that's being committed has locked those, so a void that didn't see it conflicts, and is run
+// again.
+fn batches_relying_on(edit tx: Tx, viewer: SignedIn<Text>, id: Int) -> List<Int> {
+  tx.all<Int>("""
+    select relying.batch_id from (
+      select distinct skip.batch_id from {access.taken_references(viewer)} taken
+      cross join lateral (
+        select distinct candidate.batch_id from {access.skipped_lines(viewer)} candidate
+        where candidate.partner = taken.partner and candidate.reference = taken.reference) skip
+      where taken.batch_id = {id}) relying
+    where not exists (select 1 from {access.voids(viewer)} void where void.batch_id = relying.batch_id)
+    order by relying.batch_id
+    """)
+}
+
 // Records the void beside the batch, and frees the batch's references.
 pub fn void(edit tx: Tx, admin: Staff<Text>, id: Int, reason: Str) {
-  batches = access.imports(http.caller_of_staff(admin))
-  _ = error.found(tx.one<Int>("select id from {batches} where id = {id}"))
+  viewer = http.caller_of_staff(admin)
+  _ = error.found(tx.one<Int>("select id from {access.imports(viewer)} where id = {id}"))
+  skipped_by = batches_relying_on(edit tx, viewer, id)
   added = tx.execute_and_count("""
-    insert into {access.voids_to_add(admin)} (batch_id, voided_by, reason)
-    values ({id}, {admin.id}, {reason}) on conflict (batch_id) do nothing
+    insert into {access.voids_to_add(admin)} (batch_id, voided_by, reason, skipped_by)
+    values ({id}, {admin.id}, {reason}, nullif({skipped_by}::bigint[], array[]::bigint[]))
+    on conflict (batch_id) do nothing
     """)
 
   if added == 0 {

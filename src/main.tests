@@ -1558,6 +1558,25 @@ test "however commits that skip race a void, it names just those that were impor
   })
 }
 
+test "the database takes no batch that doesn't list what it skipped, and keeps that list" {
+  with_batch_a((ann, _) => {
+    _ = import_skipping(ann, file_b)
+    expect breaks("update batch_skip set reference = 'A'", "skip_is_final")
+    expect breaks("delete from batch_skip", "skip_is_kept")
+    expect breaks(
+      """
+        with header as (
+            insert into batch select 9, id, 'a.csv', '', 1, now(), 'ACME', 1
+            from st_member where name = 'root'),
+          totals as (insert into batch_total values (9, 'JPY', 0, 0)),
+          taken as (insert into taken_reference values ('ACME', 'A', 9))
+        insert into batch_line values (9, 0, 2, 'JPY', '0', 0, 0, 'A')
+        """,
+      "batch_lists_its_skips",
+    )
+  })
+}
+
 // ## Correcting an exponent
 
 test "an exponent can be corrected once its batches are voided, and they stay as they were" {
@@ -1965,6 +1984,7 @@ fn saved_rows() -> List<Text> {
     union all select partner::text from partner
     union all select upload::text from upload
     union all select batch::text from batch
+    union all select batch_skip::text from batch_skip
     union all select batch_void::text from batch_void
     union all select taken_reference::text from taken_reference
     order by 1

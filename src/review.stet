@@ -234,6 +234,13 @@ spec fn Skip.is_of(self, line: FileLine, exponents: Exponents, taken: Taken) -> 
     and references.batch_of(line, taken) == some(@batch_id)
 }
 
+// There's one for each line, in order, with its number and reference.
+pub spec fn stand_for(skips: [Skip], lines: [FileLine]) -> Bool {
+  skips.size == lines.size and every at, line in lines {
+    skips[at].line_number == line.number and line.entry?.reference == some(skips[at].reference)
+  }
+}
+
 // Whatever has a line's number is that line's own value, batch or reason.
 spec fn Review.agrees_with(self, lines: [FileLine], exponents: Exponents, taken: Taken) -> Bool {
   every at, line in lines {

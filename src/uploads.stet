@@ -50,6 +50,10 @@ spec fn Shown.to_import(self, lines: [FileLine]) -> [FileLine] {
   lines.filter(line => not @skipped.has(line.number))
 }
 
+spec fn Shown.to_skip(self, lines: [FileLine]) -> [FileLine] {
+  lines.filter(line => @skipped.has(line.number))
+}
+
 fn Shown.of(reviewed: Review) -> Shown {
   claim every code: Text {
     result.exponents.get(code) == reviewed.totals.get(code)?.exponent
@@ -281,8 +285,9 @@ data Committed is Json {
 // The batch takes its upload's id, so an upload can't become two batches.
 fn commit(operator: SignedIn<Text>, edit tx: Tx, id: Int) -> Created<Committed> {
   // What's saved is this upload's own file, apart from the lines that were shown as skipped, and
-  // under the partner and by the exponents that it was shown with.
-  claim before ledger.commit(_, _, batch_id, source, lines, exponents) {
+  // under the partner and by the exponents that it was shown with. The others are listed as
+  // skipped.
+  claim before ledger.commit(_, _, batch_id, source, lines, exponents, skips) {
     any take_kept(_, _, upload_id) returned kept {
       upload_id == id
         and batch_id == id
@@ -291,6 +296,7 @@ fn commit(operator: SignedIn<Text>, edit tx: Tx, id: Int) -> Created<Committed> 
         and any batch_file.lines_of(_) returned in_file {
           batch_file.are_lines_of(in_file, kept.content.lines())
             and lines == kept.shown.value.to_import(in_file)
+            and review.stand_for(skips, kept.shown.value.to_skip(in_file))
             and (source.skipped_count else 0) == in_file.size - lines.size
             and source.skipped_count != some(0)
         }
@@ -300,7 +306,7 @@ fn commit(operator: SignedIn<Text>, edit tx: Tx, id: Int) -> Created<Committed> 
   // No payment is lost. Whatever was shown, each of the file's lines is either saved now, or has
   // just been found to be imported from the same partner, in the same currency and at the same
   // value.
-  claim before ledger.commit(_, _, _, source, lines, _) {
+  claim before ledger.commit(_, _, _, source, lines, _, _) {
     any take_kept returned kept {
       any batch_file.lines_of(file) returned in_file {
         file == kept.content and any currencies.exponents(_) returned recorded {
@@ -315,7 +321,7 @@ fn commit(operator: SignedIn<Text>, edit tx: Tx, id: Int) -> Created<Committed> 
   }
 
   // The exponents are still the recorded ones.
-  claim before ledger.commit(_, _, _, _, _, exponents) {
+  claim before ledger.commit(_, _, _, _, _, exponents, _) {
     any currencies.exponents(_) returned recorded {
       every code, exponent in exponents { recorded.get(code) == some(exponent) }
     }
@@ -340,7 +346,7 @@ fn commit(operator: SignedIn<Text>, edit tx: Tx, id: Int) -> Created<Committed> 
   skipped = file_lines.filter(line => skipped_numbers.has(line.number))
   lines = file_lines.filter(line => not skipped_numbers.has(line.number))
   prove skipped.size + lines.size == file_lines.size
-  ledger.check_still_imported(edit tx, operator, kept.partner, skipped, recorded)
+  skips = ledger.check_still_imported(edit tx, operator, kept.partner, skipped, recorded)
   prove skipped.is_empty() or any ledger.taken_of(_, _, partner, _, _) returned taken {
     partner == kept.partner
       and every line in file_lines { lines.has(line) or review.is_imported(line, recorded, taken) }
@@ -353,7 +359,7 @@ fn commit(operator: SignedIn<Text>, edit tx: Tx, id: Int) -> Created<Committed> 
     skipped_count: if skipped.is_empty() { none } else { skipped.size },
   }
 
-  totals = ledger.commit(edit tx, operator, id, source, lines, shown)
+  totals = ledger.commit(edit tx, operator, id, source, lines, shown, skips)
   Created(Committed {
     id,
     partner: kept.partner,
