@@ -1833,6 +1833,30 @@ test "when administrators each disable the next at once, one is always left" {
   })
 }
 
+fn listed_as_disabled(client: TestClient) -> List<Text> {
+  json.parse(client.get("/operators").body)
+    .at("items")
+    .items()
+    .filter(account => account.at("disabled").bool())
+    .map(account => account.at("name").text())
+}
+
+test "disabling an administrator shuts out the first passwords that they chose, and no others" {
+  with_server(() => {
+    (ann, bob) = (add_operator("ann"), add_with_first_password("bob", "the password of bob"))
+    restart_with_admin("mia")
+    mia = log_in("mia")
+    expect mia.post("/operators", credentials("cy")).status() == 201
+    expect disable(mia, "root").status() == 204
+
+    expect not is_signed_in(bob) and is_shut_out("bob")
+    expect listed_as_disabled(mia) == ["root", "bob"]
+    expect import_batch(ann, "USD,1") == 1
+    changed = log_in("cy").post("/password", password_change("the password of cy", "only cy knows"))
+    expect import_batch(as_user("cy").with_login(changed), "USD,1") == 2
+  })
+}
+
 test "the database refuses to lose its last administrator" {
   with_server(() => {
     _ = add_operator("ann")
