@@ -1857,6 +1857,121 @@ test "disabling an administrator shuts out the first passwords that they chose, 
   })
 }
 
+// The first three are administrators.
+type Person = root | mia | ned | ann | bo | cy
+type Boss = Int where 0 <= it <= 2
+type Hire = Int where 3 <= it <= 5
+type Staffing = add(Boss, Hire) | replace_password(Hire) | disable(Boss, Person)
+type Staffings = List<Staffing> where it.size <= 12
+
+// `known_to` is the administrator who chose the password, unless it's been replaced.
+data ModelAccount {
+  id: Text,
+  desk: TestClient,
+  known_to: Person? = none,
+  is_disabled: Bool = false,
+}
+
+test "whoever is added or disabled, no enabled account has a password that a disabled one chose" (
+  steps: Staffings,
+) {
+  set_time_limit(5m)
+  with_server(() => {
+    var people = Map<Person, ModelAccount>()
+    for boss in Person.all[..3] {
+      restart_with_admin(boss.name)
+      people[boss] = ModelAccount { id: id_of(boss.name), desk: log_in(boss.name) }
+    }
+
+    first: List<Staffing> = [:add(0, 3), :add(1, 4)]
+    for step in first + steps {
+      match step {
+        :add(by, hire) => {
+          (boss, person) = (Person.all[by], Person.all[hire])
+          if people[boss].is_disabled or people.has(person) { continue }
+          id = people[boss].desk.post("/operators", credentials(person.name)).text_at("id")
+          people[person] = ModelAccount { id, desk: log_in(person.name), known_to: boss }
+        }
+        :replace_password(hire) => {
+          person = Person.all[hire]
+          edit account = people.get(person) else continue
+          if account.is_disabled or account.known_to is none { continue }
+          change = password_change("the password of {person.name}", "nobody else knows this")
+          account.desk = as_user(person.name).with_login(account.desk.post("/password", change))
+          account.known_to = none
+        }
+        :disable(by, target) => {
+          boss = Person.all[by]
+          if people[boss].is_disabled or boss == target or not people.has(target) { continue }
+          expect people[boss].desk.post("/operators/{people[target].id}/disable", "").status()
+            == 204
+          for person, edit account in people {
+            if person == target or account.known_to == target { account.is_disabled = true }
+          }
+        }
+      }
+
+      for person, account in people {
+        expect (person, is_signed_in(account.desk)) == (person, not account.is_disabled)
+        if account.is_disabled and account.known_to is not none { expect is_shut_out(person.name) }
+      }
+    }
+  })
+}
+
+fn enabled_with_first_password() -> List<Text> {
+  column("select name from st_member join first_password on operator_id = id where not disabled")
+}
+
+test "no first password outlives a disabling that races its being chosen or replaced" {
+  set_time_limit(5m)
+  with_server(() => {
+    (root, bob) = (admin(), add_with_first_password("bob", "a first password"))
+    restart_with_admin("mia")
+    (mia, root_id) = (log_in("mia"), id_of("root"))
+    change = password_change("a first password", "the password of bob")
+    pause = each(0ms, 2ms, 5ms)
+    statuses = simulate(only: [], () => tasks.map_index(3, i => match i {
+      0 => root.post("/operators", credentials("eve")).status()
+      1 => bob.post("/password", change).status()
+      else => {
+        wait(pause)
+        status = mia.post("/operators/{root_id}/disable", "").status()
+        expect enabled_with_first_password().is_empty()
+        status
+      }
+    }))
+
+    expect statuses[0] is 201 | 401 and statuses[1] is 200 | 401 and statuses[2] == 204
+    expect enabled_with_first_password().is_empty()
+    expect is_shut_out("eve") == (statuses[0] == 201)
+    expect listed_as_disabled(mia).has("bob") == (statuses[1] == 401)
+  })
+}
+
+test "whichever of adding an operator and disabling its administrator is held up, they're shut out" {
+  with_server(() => {
+    _ = add_with_first_password("bob", "a first password")
+    restart_with_admin("mia")
+    (root, mia, root_id) = (admin(), log_in("mia"), id_of("root"))
+    (adding_at, disabling_at) = each((100ms, 200ms), (200ms, 100ms))
+    (_, added, disabled) = tasks.all(
+      () => keep_locked("select id from st_member for update", 300ms),
+      () => {
+        wait(adding_at)
+        root.post("/operators", credentials("eve")).status()
+      },
+      () => {
+        wait(disabling_at)
+        mia.post("/operators/{root_id}/disable", "").status()
+      },
+    )
+
+    expect disabled == 204 and added is 201 | 401 and is_shut_out("eve") == (added == 201)
+    expect enabled_with_first_password().is_empty()
+  })
+}
+
 test "the database refuses to lose its last administrator" {
   with_server(() => {
     _ = add_operator("ann")
