@@ -29,6 +29,8 @@ None.
     commits and changes race. A voided batch's values never change.
 15. A void names every live batch that skipped one of its payments, however commits race with it,
     apart from batches committed before skipped lines were listed.
+16. Once an administrator's disabling is answered, no operator whom they added is both enabled and
+    still on their first password, however requests race.
 
 ## Other rules
 - An amount is an optional `-`, digits, and optionally a `.` with more digits. Leading zeros and
@@ -76,6 +78,8 @@ None.
 - An administrator can do all that an operator can. To add another, restart with a new `ADMIN_NAME`.
 - An administrator may disable any other account. Disabling yourself gets 403 `outranked`. If two
   disable each other at once, at most one succeeds.
+- Disabling an administrator who's already disabled gets 204, and counts as disabling them now. An
+  operator from before first passwords were tracked counts as having replaced theirs.
 - An operator who still has their first password gets 403 `first_password` for an upload, whatever
   its form holds. Changing that password to itself gets 400 `bad_password`, even with its accents
   encoded another way. A later change may keep the password, or go back to any earlier one,

@@ -52,13 +52,17 @@ their first sign-in has `must_change_password` false.
 
 ## If an administrator leaves, or their account is stolen
 Another administrator disables them, with `POST /operators/:id/disable`. Their sessions end, they
-can't sign in, and their batches stay in the audit view under their name. They still know any first
-password that they chose, so have those operators change theirs.
+can't sign in, and their batches stay in the audit view under their name. Each operator whom they
+added, and who still has their first password, is disabled with them, and needs a new account.
+
+Earlier versions didn't record who added an operator, so theirs count as added by any administrator
+who's disabled from now on. If one was disabled before the upgrade, disable them again to shut out
+those first passwords.
 
 A stolen account can disable the other administrators too. To recover, restart with an `ADMIN_NAME`
 that no account has had, and a new `ADMIN_PASSWORD`. That adds an administrator, who can disable any
 other. Restarting with a disabled one's name doesn't bring them back. Then look in `GET /operators`
-for accounts that the thief added, and disable those as well.
+for accounts that the thief added and whose passwords they replaced, and disable those as well.
 
 ## Batch files
 A batch is a UTF-8 CSV file whose first line is `reference,currency,amount` or `currency,amount`. It
@@ -223,7 +227,8 @@ Only tested:
   with no session, and with one that has timed out, or was ended by signing out, from another desk,
   by a new password or by disabling the account. Each is also tried with a session that ends, in each
   of those ways, while the request is arriving.
-- Disabling an administrator, also when two or three disable each other at once.
+- Disabling an administrator, also when two or three disable each other at once. That it shuts out
+  just the first passwords that they chose, also when it races an addition or a change of password.
 - That a new operator is recorded as having their first password, and refused an upload, until a
   different one is saved, through a race and through crashes.
 - test/largest.py sends the built server the largest files, and checks a batch against Python's

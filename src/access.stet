@@ -79,6 +79,14 @@ pub fn first_passwords_of(shown: [members.Member]) -> sql.Rows<FirstPassword> {
   FirstPasswords.whole().any_owner_read<FirstPassword>("operator_id = any({ids})")
 }
 
+// If nothing recorded who chose a first password, any administrator may have.
+pub fn first_passwords_known_to(member: members.Member) -> sql.Rows<FirstPassword> {
+  is_admin = member.role >= Int(Role.administrator)
+  FirstPasswords.whole().any_owner_read<FirstPassword>(
+    "chosen_by = {member.id} or (chosen_by is null and {is_admin})"
+  )
+}
+
 pub type Currencies {}
 
 Currencies is tables.Unowned {

@@ -19,7 +19,7 @@ pub fn add_routes(edit router: http.Router<Text>) {
 
   router.write("POST /logout", log_out)
   router.read("GET /operators", list_operators)
-  router.change("POST /operators/:id/disable", disable_operator)
+  router.write("POST /operators/:id/disable", disable_operator)
 }
 
 data Account is Json {
@@ -81,7 +81,7 @@ fn change_password(caller: SignedIn<Text>, request: Request, change: PasswordCha
 
 // The account is added in the administrator's own transaction, which fails once their session has
 // ended. `members.sign_up` is for public routes, and wouldn't check that.
-fn add_operator(_: Staff<Text>, request: Request) -> Response {
+fn add_operator(admin: Staff<Text>, request: Request) -> Response {
   (name, password) = (account.text_in(request, "name"), account.text_in(request, "password"))
   is_own_name = unicode.name_key(password) == unicode.name_key(name)
   error.check(not is_own_name, "a password can't be the operator's name", code: "bad_password")
@@ -89,7 +89,11 @@ fn add_operator(_: Staff<Text>, request: Request) -> Response {
   hash = members.hash_password(password, accounts)
   db.transaction(tx => {
     added = members.add_account(edit tx, name, hash, accounts)
-    tx.execute("insert into {access.own_first_password(added.owner())} (set_at) values (now())")
+    tx.execute("""
+      insert into {access.own_first_password(added.owner())} (set_at, chosen_by)
+      values (now(), {admin.id})
+      """)
+
     account_reply(edit tx, 201, added.to_member())
   })
 }
@@ -101,7 +105,15 @@ fn list_operators(_: Staff<Text>) -> AccountList {
   AccountList { items: db.snapshot(tx => accounts_of(edit tx, everyone)) }
 }
 
-// An account is never removed, since the audit view names it.
-fn disable_operator(admin: Staff<Text>, edit tx: Tx, id: Str) {
-  members.disable(edit tx, id, access.permission_to_disable(admin, id), accounts)
+// An account is never removed, since the audit view names it. An administrator could still sign in
+// with a first password that they chose, so those accounts are disabled with theirs.
+fn disable_operator(admin: Staff<Text>, id: Str) {
+  // No role ever changes, so this needn't be read in the transaction.
+  known = access.first_passwords_known_to(error.found(members_sql.get(id)))
+  db.transaction(tx => {
+    members.disable(edit tx, id, access.permission_to_disable(admin, id), accounts)
+    for operator in tx.all<Text>("select operator_id from {known} order by operator_id") {
+      members.disable(edit tx, operator, access.permission_to_disable(admin, operator), accounts)
+    }
+  })
 }

@@ -256,5 +256,8 @@ pub Migrations is db.Schema {
 
     // This is null for a void that names no batch.
     db.step("add_void_skipped_by", "alter table batch_void add column skipped_by bigint[]"),
+
+    // An administrator's id. It's null for an operator from before this step.
+    db.step("add_first_password_chosen_by", "alter table first_password add column chosen_by text"),
   ]
 }

@@ -1972,6 +1972,68 @@ test "whichever of adding an operator and disabling its administrator is held up
   })
 }
 
+test "older batches and voids survive, and an older first password counts as any administrator's" {
+  earlier_steps = database.Migrations.steps[..37]
+  inserts: List<Sql> = [
+    "insert into currency values ('USD', 2), ('KRW', 2)",
+    "insert into partner values ('ACME')",
+    """
+      insert into st_member (id, name, login_name, stamp, role) values
+        ('m1', 'ann', 'ann', '', 0), ('m2', 'dee', 'dee', '', 0), ('m3', 'eve', 'eve', '', 0),
+        ('m4', 'mia', 'mia', '', 1)
+      """,
+    "insert into first_password values ('m2', now())",
+    """
+      with headers as (
+          insert into batch values
+            (6, 'm1', 'k.csv', 'ab', 1, '2027-01-04T09:00:00Z', null, null),
+            (7, 'm1', 'a.csv', 'cd', 1, '2027-01-04T09:00:00Z', 'ACME', null),
+            (8, 'm1', 'b.csv', 'ef', 1, '2027-01-04T09:00:00Z', 'ACME', 1)),
+        totals as (
+          insert into batch_total values (6, 'KRW', 2, 500), (7, 'USD', 2, 100), (8, 'USD', 2, 200)),
+        taken as (insert into taken_reference values ('ACME', 'INV-1', 7), ('ACME', 'INV-2', 8)),
+        voids as (insert into batch_void values (6, 'm4', '2027-01-05T09:00:00Z', 'wrong'))
+      insert into batch_line values
+        (6, 0, 2, 'KRW', '5', 2, 500, null), (7, 0, 2, 'USD', '1', 2, 100, 'INV-1'),
+        (8, 0, 3, 'USD', '2', 2, 200, 'INV-2')
+      """,
+    `insert into upload values (9, 'm1', 'c.csv', E'reference,currency,amount\nINV-1,USD,1\nINV-3,USD,3', '{"exponents":{"USD":2},"skipped":[2]}', now(), 'ACME')`,
+  ]
+
+  test_db.run(main, earlier_steps, settings: admin_settings, inserts: inserts, () => {
+    // They borrow root's password, since a hash from outside this run wouldn't match.
+    run_sql("update st_member set stamp = (select stamp from st_member where name = 'root')")
+    (root, as_dee) = (admin(), with_password("dee", "the password of root"))
+    expect record(root, "KRW", 0).status() == 200
+    expect root.get("/batches/6").body
+      == `{"id":6,"operator_id":"m1","file_name":"k.csv","file_sha256":"ab","line_count":1,"committed_at":"2027-01-04T09:00:00.000Z","operator":"ann",`
+        + `"totals":[{"currency":"KRW","exponent":2,"minor_units":"500","amount":"5.00"}],`
+        + `"voided":{"by":"mia","at":"2027-01-05T09:00:00.000Z","reason":"wrong"},`
+        + `"lines":[{"status":"converted","line":2,"currency":"KRW","written":"5","minor_units":"500","amount":"5.00"}]}`
+    expect root.get("/batches/8").body
+      == `{"id":8,"operator_id":"m1","partner":"ACME","file_name":"b.csv","file_sha256":"ef","line_count":1,"skipped_count":1,"committed_at":"2027-01-04T09:00:00.000Z","operator":"ann",`
+        + `"totals":[{"currency":"USD","exponent":2,"minor_units":"200","amount":"2.00"}],`
+        + `"lines":[{"status":"converted","line":3,"reference":"INV-2","currency":"USD","written":"2","minor_units":"200","amount":"2.00"}]}`
+
+    // An upload that was waiting is committed as any other is now.
+    ann = as_user("ann")
+      .with_login(anonymous().post("/login", with_password("ann", "the password of root")))
+    expect commit(ann, 9).status() == 201
+    expect root.get("/batches/9").json_at("skipped") == `[{"line":2,"reference":"INV-1"}]`
+    expect skipped_by(void(root, 7)) == [9]
+
+    // It takes an administrator's disabling, even if they were disabled before.
+    expect disable(root, "eve").status() == 204
+    if each(false, true) {
+      run_sql("update st_member set disabled = true where name = 'mia'")
+    }
+
+    expect anonymous().post("/login", as_dee).status() == 200
+    expect disable(root, "mia").status() == 204
+    expect is_refused(anonymous().post("/login", as_dee), 403, "shut_out") and is_signed_in(ann)
+  })
+}
+
 test "the database refuses to lose its last administrator" {
   with_server(() => {
     _ = add_operator("ann")
