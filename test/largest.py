@@ -3,56 +3,17 @@
 exact fractions. With a number as its argument, it first puts that many batches of 10,000 references
 on record, and checks that none of those is slow, and that several desks can keep importing them."""
 import hashlib
-import json
-import os
 import random
-import subprocess
 import sys
 import time
-import urllib.error
-import urllib.request
 from concurrent.futures import ThreadPoolExecutor
 from fractions import Fraction
 
-MAX_LINES = 10_000
-MAX_BODY = 1 << 20
+sys.dont_write_bytecode = True
+from client import FEW_SECONDS, MAX_BODY, MAX_LINES, call, commit, server, upload, with_references
+
 AT_ONCE = 8
-FEW_SECONDS = 5
 EXPONENTS = {"JPY": 0, "USD": 2, "BHD": 3, "ETH": 18}
-PASSWORD = "a password for this script"
-
-
-def call(method, path, token=None, body=None, content_type="application/json"):
-    headers = {"content-type": content_type}
-    if token:
-        headers["authorization"] = f"Bearer {token}"
-    if isinstance(body, dict):
-        body = json.dumps(body).encode()
-    request = urllib.request.Request(os.environ["URL"] + path, body, headers, method=method)
-    began = time.monotonic()
-    try:
-        reply = urllib.request.urlopen(request, timeout=150)
-    except urllib.error.HTTPError as refusal:
-        reply = refusal
-    answer = json.load(reply)
-    print(f"{method} {path}: {reply.status} in {time.monotonic() - began:.2f} s")
-    return reply.status, answer
-
-
-def field(name, value):
-    return f'--edge\r\ncontent-disposition: form-data; name="{name}"\r\n\r\n{value}\r\n'
-
-
-def upload(token, lines, partner=None, skip=False):
-    form = (
-        (field("partner", partner) if partner else "")
-        + (field("skip_imported", "true") if skip else "")
-        + '--edge\r\ncontent-disposition: form-data; name="file"; filename="large.csv"\r\n\r\n'
-        + "\n".join(["reference,currency,amount" if partner else "currency,amount", *lines])
-        + "\r\n--edge--\r\n"
-    ).encode()
-    assert len(form) <= MAX_BODY
-    return call("POST", "/uploads", token, form, "multipart/form-data; boundary=edge")
 
 
 def random_line(rng):
@@ -84,10 +45,6 @@ def check_clean_batch(token):
     assert {total["currency"]: int(total["minor_units"]) for total in stored["totals"]} == totals
 
 
-def commit(token, id):
-    return call("POST", f"/uploads/{id}/commit", token)
-
-
 def commit_at_once(token, ids):
     with ThreadPoolExecutor(len(ids)) as pool:
         return list(pool.map(lambda id: commit(token, id), ids))
@@ -109,11 +66,6 @@ def check_refused_batches(token):
     assert upload(token, ["," * (MAX_BODY - 200)])[0] == 422
     assert upload(token, [""] * (MAX_BODY - 200))[0] == 400
     assert upload(token, ["JPY,1"] * (MAX_LINES + 1))[0] == 413
-
-
-def with_references(rng, count=MAX_LINES):
-    """The references are as long as they may be, and leading zeros fill the body."""
-    return [f"{rng.getrandbits(140):035x},USD,{'1.5':0>63}" for _ in range(count)]
 
 
 def put_on_record(token, batches):
@@ -201,12 +153,7 @@ def check_steady_commits(token):
         list(pool.map(import_several, range(AT_ONCE)))
 
 
-settings = {**os.environ, "ADMIN_NAME": "root", "ADMIN_PASSWORD": PASSWORD}
-server = subprocess.Popen([os.environ["PROGRAM"]], env=settings, stdout=subprocess.PIPE, text=True)
-try:
-    if not server.stdout.readline().startswith("ready"):
-        sys.exit("the server didn't start")
-    token = call("POST", "/login", body={"name": "root", "password": PASSWORD})[1]["token"]
+with server() as token:
     for code, exponent in EXPONENTS.items():
         assert call("PUT", f"/currencies/{code}", token, {"exponent": exponent})[0] == 200
     check_clean_batch(token)
@@ -222,6 +169,3 @@ try:
     check_references(token)
     check_skipping(token)
     check_overlapping_commits_at_once(token)
-finally:
-    server.terminate()
-    server.wait()
