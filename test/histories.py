@@ -1,6 +1,6 @@
 #!/usr/bin/env python3
 """Checks that the largest file uploads and commits within 5 seconds, after histories that leave
-Postgres with misleading statistics. It needs psql."""
+Postgres with misleading statistics. Some are drawn, and an argument says how many. It needs psql."""
 import contextlib
 import os
 import random
@@ -87,6 +87,39 @@ def check_after_many_small_files():
         history.import_file(lines, skip=True)
 
 
+def check_after_a_drawn_history(seed):
+    """Postgres looks at some imports and voids, and doesn't see those that follow."""
+    with new_history(f"drawn_{seed}") as history:
+        rng, live = history.rng, []
+
+        def import_small_files():
+            for _ in range(rng.choice([1, 100])):
+                history.import_file(["USD,1"] * rng.randint(1, 2), partner=None)
+
+        def import_references():
+            lines = history.new_lines(rng.choice([1, 2, MAX_LINES]))
+            live.append((history.import_file(lines), lines))
+
+        def resend_a_file():
+            old, new = (rng.choice(live)[1][: MAX_LINES - 1] if live else []), history.new_lines(1)
+            live.append((history.import_file(old + new, skip=True), new))
+
+        def void_a_batch():
+            if live:
+                history.void(live.pop(rng.randrange(len(live)))[0])
+
+        steps = [import_small_files, import_references, resend_a_file, void_a_batch]
+        for step in rng.choices(steps, k=5) + [history.pause] + rng.choices(steps, k=2):
+            step()
+
+        lines = history.new_lines(MAX_LINES)
+        first = history.import_file(lines[:-1])
+        second = history.import_file(lines, skip=True)
+        assert history.void(first)["voided"]["skipped_by"] == [second]
+
+
 check_after_a_large_void(left=2)
 check_after_a_large_void(left=1)
 check_after_many_small_files()
+for seed in range(int(sys.argv[1]) if len(sys.argv) > 1 else 4):
+    check_after_a_drawn_history(seed)
