@@ -75,6 +75,8 @@ None.
   was still arriving gets 401, even one to sign out.
 - Large commits take turns, and other writes may wait for one, for up to 10 seconds. If dozens come
   at once, some may get 503, and can be sent again.
+- The largest file uploads within 5 seconds, and commits within 5, whatever was imported or voided
+  before it.
 - An administrator can do all that an operator can. To add another, restart with a new `ADMIN_NAME`.
 - An administrator may disable any other account. Disabling yourself gets 403 `outranked`. If two
   disable each other at once, at most one succeeds.

@@ -134,8 +134,8 @@ one of its references for the same partner. **Send those batches' files again** 
 The list never changes, and is left out if it's empty.
 
 A batch that an earlier version committed has just its `skipped_count`. It has no `skipped`, and **no
-void names it**. Earlier versions also can't commit an upload that skips, and name nothing in a void,
-so stop them when you upgrade.
+void names it**. Earlier versions name nothing in a void, and can't commit a file with references once
+the database has been upgraded, so stop them first.
 
 ## Routes
 | Route | Who | What it does |
@@ -233,4 +233,5 @@ Only tested:
   different one is saved, through a race and through crashes.
 - test/largest.py sends the built server the largest files, and checks a batch against Python's
   fractions. slow/million.sh, which the gate doesn't run, does that with a million references on
-  record, and checks that the largest file uploads and commits within 5 seconds.
+  record, and checks that the largest file uploads and commits within 5 seconds. test/histories.py,
+  which needs `psql`, checks that after given and drawn histories that mislead Postgres's statistics.

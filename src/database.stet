@@ -1,11 +1,18 @@
 // The tables.
-import server/db
+import server/db { Tx }
 import server/db_group
 import server/db_rules
 import server/idempotency_sql
 import server/jobs_sql
 import server/members_sql
 import server/session_sql
+
+// Call this first in a transaction that looks up a row for each of a batch's lines, even by a
+// foreign key. If its statistics say that a table is small, Postgres would otherwise read all of it
+// each time. Turning scans off makes some plans look costly, which would set off its compiler.
+pub fn look_up_by_index(edit tx: Tx) {
+  tx.execute("select set_config('enable_seqscan', 'off', true), set_config('jit', 'off', true)")
+}
 
 pub type Migrations {}
 
@@ -203,8 +210,7 @@ pub Migrations is db.Schema {
     // This is null for a batch that left out none of its file's lines.
     db.step("add_batch_skipped_count", "alter table batch add column skipped_count integer"),
 
-    // Skipping finds a line by both. Where many partners use the same references, Postgres would
-    // otherwise search a whole batch for each.
+    // Tracing finds a line by this.
     db.step(
       "index_line_by_reference_and_batch",
       """
@@ -259,5 +265,46 @@ pub Migrations is db.Schema {
 
     // An administrator's id. It's null for an operator from before this step.
     db.step("add_first_password_chosen_by", "alter table first_password add column chosen_by text"),
+
+    // Each taken reference has its line's value, so that skipping needs just one lookup. Postgres
+    // could find a line by either of two indexes, and one of those searches a whole batch.
+    db.step(
+      "add_taken_value",
+      """
+        alter table taken_reference add column currency text, add column minor_units bigint;
+        set local enable_nestloop = off;
+        update taken_reference taken set currency = line.currency, minor_units = line.minor_units
+        from batch_line line where line.batch_id = taken.batch_id and line.reference = taken.reference;
+        alter table taken_reference
+          alter column currency set not null, alter column minor_units set not null
+        """,
+    ),
+
+    // This is `batch_adds_up_and_holds_its_references`, with each reference held at its line's
+    // value.
+    db_rules.always(
+      "batch_adds_up_and_holds_its_payments",
+      "batch",
+      """
+        (with line as (
+            select reference, currency, exponent, minor_units from batch_line where batch_id = batch.id)
+          select sum(lines.count) = batch.line_count
+            and bool_and(lines.minor_units is not distinct from total.minor_units)
+            and (exists (select 1 from batch_void where batch_id = batch.id)
+              or not exists (
+                select batch.partner, line.reference, line.currency, line.minor_units from line
+                where batch.partner is not null or line.reference is not null
+                except all
+                select partner, reference, currency, minor_units from taken_reference
+                where batch_id = batch.id))
+          from (
+            select line.currency, line.exponent, count(*) as count, sum(line.minor_units) as minor_units
+            from line group by line.currency, line.exponent) lines
+          full join (
+            select currency, exponent, minor_units from batch_total where batch_id = batch.id) total
+          on total.currency = lines.currency and total.exponent = lines.exponent)
+        """,
+    ),
+    db_rules.drop("batch_adds_up_and_holds_its_references"),
   ]
 }

@@ -101,8 +101,10 @@ pub fn commit(
   skips: [Skip],
 ) -> Map<Text, Total> {
   claim if succeeds and source.partner is some(partner) {
-    take_references(_, partner, id, lines) returned _
-      and record_skips(_, partner, id, skips) returned _
+    record_skips(_, partner, id, skips) returned _
+      and any take_references(_, code, batch_id, payments) returned _ {
+        code == partner and batch_id == id and review.are_exact(payments, lines, exponents)
+      }
   }
 
   key = access.tables_of_own_batches(operator).key(["{id}"])
@@ -120,7 +122,7 @@ pub fn commit(
   })
 
   if source.partner is some(partner) {
-    take_references(edit tx, partner, id, lines)
+    take_references(edit tx, partner, id, saved.lines.values())
     record_skips(edit tx, partner, id, skips)
   }
 
@@ -129,13 +131,7 @@ pub fn commit(
 
 // ## References
 
-data TakenReference is Row { partner: Text, reference: Text, batch_id: Int }
-
-data HolderRow is Row { reference: Text, batch_id: Int, currency: Text?, minor_units: Int? }
-
-fn HolderRow.value(self) -> Value? {
-  Value { currency: try @currency, minor_units: try @minor_units }
-}
+data TakenReference is Row { partner: Text, reference: Text, batch_id: Int, value: Value }
 
 // Returns those of the lines' references that this partner's batches have taken.
 pub fn taken_of(
@@ -151,25 +147,20 @@ pub fn taken_of(
 
   code = partner else return Map()
 
-  // Each `limit` makes Postgres look rows up by their keys. Left to plan a join, it may pair every
+  // The `limit` makes Postgres look each reference up. Left to plan a join, it may pair every
   // reference with every row of a partner that its statistics say is small.
-  found = tx.all<HolderRow>("""
-    select taken.reference, taken.batch_id, line.currency, line.minor_units
-    from unnest({references.well_formed_in(lines)}::text[]) wanted (reference)
+  found = tx.all<TakenReference>("""
+    select taken.* from unnest({references.well_formed_in(lines)}::text[]) wanted (reference)
     cross join lateral (
       select * from {access.taken_references(viewer)} candidate
       where candidate.partner = {code} and candidate.reference = wanted.reference limit 1) taken
-    left join lateral (
-      select * from {access.imported_lines(viewer)} candidate
-      where {with_values} and candidate.reference = taken.reference
-        and candidate.batch_id = taken.batch_id limit 1) line on true
     """)
 
   Map.of(
     found,
     row => (
       copy row.reference,
-      Holder { batch_id: row.batch_id, value: if with_values { row.value() } else { none } },
+      Holder { batch_id: row.batch_id, value: if with_values { row.value } else { none } },
     ),
   )
 }
@@ -222,13 +213,18 @@ fn record_skips(edit tx: Tx, partner: Str, batch_id: Int, skips: [Skip]) {
 
 // The table's key settles a race. Every commit takes its references in the same order, so that two
 // which overlap can't deadlock.
-fn take_references(edit tx: Tx, partner: Str, batch_id: Int, lines: [FileLine]) {
-  rows = references.well_formed_in(lines)
-    .sorted()
-    .map(reference => TakenReference { partner, reference, batch_id })
+fn take_references(edit tx: Tx, partner: Str, batch_id: Int, payments: [Payment]) {
+  var rows = payments.filter_map(payment => TakenReference {
+    partner,
+    reference: try payment.reference,
+    batch_id,
+    value: Value { currency: payment.currency, minor_units: payment.minor_units },
+  })
+
+  rows.sort_by(row => row.reference[..])
   added =
     tx.insert_all(access.taken_references_to_change(), rows, "(partner, reference) do nothing")
-  if added < lines.size {
+  if added < payments.size {
     fail error.conflict("another batch has one of these references", code: "already_imported")
   }
 }
@@ -239,12 +235,13 @@ fn take_references(edit tx: Tx, partner: Str, batch_id: Int, lines: [FileLine]) 
 // that's being committed has locked those, so a void that didn't see it conflicts, and is run
 // again.
 fn batches_relying_on(edit tx: Tx, viewer: SignedIn<Text>, id: Int) -> List<Int> {
+  // The `offset` does what the `limit` in `taken_of` does.
   tx.all<Int>("""
     select relying.batch_id from (
       select distinct skip.batch_id from {access.taken_references(viewer)} taken
       cross join lateral (
-        select distinct candidate.batch_id from {access.skipped_lines(viewer)} candidate
-        where candidate.partner = taken.partner and candidate.reference = taken.reference) skip
+        select candidate.batch_id from {access.skipped_lines(viewer)} candidate
+        where candidate.partner = taken.partner and candidate.reference = taken.reference offset 0) skip
       where taken.batch_id = {id}) relying
     where not exists (select 1 from {access.voids(viewer)} void where void.batch_id = relying.batch_id)
     order by relying.batch_id

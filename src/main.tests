@@ -914,14 +914,14 @@ fn batch_with_references(partner: Str, of_lines: [Text], taken: [Text]) -> sql.S
       insert into batch_line select 9, at, at, 'JPY', '0', 0, 0, nullif(reference, '')
       from unnest({of_lines}::text[]) with ordinality line (reference, at)
     ), totals as (insert into batch_total values (9, 'JPY', 0, 0))
-    insert into taken_reference select 'ACME', unnest({taken}::text[]), 9
+    insert into taken_reference select 'ACME', unnest({taken}::text[]), 9, 'JPY', 0
     """
 }
 
 test "the database takes no batch that would import a payment twice" {
   with_partners(() => {
     _ = import_for(admin(), "ACME", "OLD,USD,1")
-    rule = "holds_its_references"
+    rule = "holds_its_payments"
     expect breaks(batch_with_references("ACME", ["OLD"], ["OLD"]), "taken_reference_pkey")
     expect breaks(batch_with_references("ACME", ["OLD"], []), rule)
     expect breaks(batch_with_references("ACME", ["OLD"], ["A"]), rule)
@@ -930,6 +930,8 @@ test "the database takes no batch that would import a payment twice" {
     expect breaks(batch_with_references("BETA", ["A"], ["A"]), rule)
     expect breaks(batch_with_references("", ["A"], ["A"]), rule)
     expect breaks("update taken_reference set reference = 'A'", rule)
+    expect breaks("update taken_reference set currency = 'JPY'", rule)
+    expect breaks("update taken_reference set minor_units = 1", rule)
 
     run_sql(batch_with_references("ACME", ["A", "B"], ["A", "B"]))
     expect rows_stored() == [2, 2, 3]
@@ -1058,7 +1060,7 @@ test "the database frees a reference only for a void, and refuses to change a vo
     root = admin()
     expect void(root, import_for(root, "ACME", file_a)).status() == 200
     _ = import_for(root, "ACME", file_a)
-    expect breaks("delete from taken_reference", "holds_its_references")
+    expect breaks("delete from taken_reference", "holds_its_payments")
     expect breaks("update batch_void set reason = 'another'", "void_is_final")
     expect breaks("delete from batch_void", "void_is_kept")
     expect run_sql("truncate batch_void") fails error.Error { code: "55000", .. }
@@ -1409,7 +1411,7 @@ fn add_many_batches() {
         from ids, st_member where name = 'root'),
       lines as (insert into batch_line select id, 0, 2, 'JPY', '0', 0, 0, 'INV-2.' || id from ids),
       totals as (insert into batch_total select id, 'JPY', 0, 0 from ids)
-    insert into taken_reference select 'ACME', 'INV-2.' || id, id from ids
+    insert into taken_reference select 'ACME', 'INV-2.' || id, id, 'JPY', 0 from ids
     """)
   run_sql("analyze")
 }
@@ -1569,7 +1571,7 @@ test "the database takes no batch that doesn't list what it skipped, and keeps t
             insert into batch select 9, id, 'a.csv', '', 1, now(), 'ACME', 1
             from st_member where name = 'root'),
           totals as (insert into batch_total values (9, 'JPY', 0, 0)),
-          taken as (insert into taken_reference values ('ACME', 'A', 9))
+          taken as (insert into taken_reference values ('ACME', 'A', 9, 'JPY', 0))
         insert into batch_line values (9, 0, 2, 'JPY', '0', 0, 0, 'A')
         """,
       "batch_lists_its_skips",

@@ -1,10 +1,12 @@
 // Judges the references in a file. They're compared exactly, byte for byte.
+import sql { Row }
 import ./batch_file { FileLine }
 
 pub data Value { currency: Text, minor_units: Int }
+pub Value is Row
 
-// The batch that has a reference and isn't voided. `value` is that of its line, and is only looked
-// up where a line that repeats it may be skipped.
+// The batch that has a reference and isn't voided. `value` is that of its line, and is only given
+// where a line that repeats it may be skipped.
 pub data Holder { batch_id: Int, value: Value? = none }
 
 // Some of a partner's references.

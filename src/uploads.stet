@@ -13,6 +13,7 @@ import server/verbs { Verbs }
 import ./access { Uploader }
 import ./batch_file { FileLine }
 import ./currencies
+import ./database
 import ./ledger { Source }
 import ./partners
 import ./references { Taken }
@@ -222,6 +223,7 @@ fn upload(uploader: Uploader, edit tx: Tx, form: multipart.Form) -> Response {
     }
   }
 
+  database.look_up_by_index(edit tx)
   error.check(form.files.size == 1, "send exactly one file", code: "bad_file")
   file = form.file("file")
     else fail error.bad_request("send it in the field named file", code: "bad_file")
@@ -329,6 +331,7 @@ fn commit(operator: SignedIn<Text>, edit tx: Tx, id: Int) -> Created<Committed> 
 
   claim if succeeds { ledger.commit returned _ }
 
+  database.look_up_by_index(edit tx)
   if tx.one<Int>("select id from {access.own_batches(operator)} where id = {id}") is not none {
     fail ledger.already_committed()
   }
