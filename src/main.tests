@@ -1279,6 +1279,47 @@ test "skip_imported has to be sent once, as true, with a file that has reference
   })
 }
 
+// `multipart.encode` only takes fields that are text.
+fn send_fields(client: TestClient, fields: [(Str, [u8])], file: Str) -> Reply {
+  start = "--edge\r\ncontent-disposition: form-data; name="
+  parts = fields.map(((name, value)) => concat(["{start}{name}\r\n\r\n", value, "\r\n"]))
+  body = concat([parts.join([]), "{start}file; filename=a.csv\r\n\r\n{file}\r\n--edge--\r\n"])
+  client.with_header("content-type", "multipart/form-data; boundary=edge")
+    .call_with_bytes("POST", "/uploads", body)
+}
+
+test "a field that isn't UTF-8 is refused as any other wrong value is, and in the same order" {
+  with_partners(() => {
+    (root, file) = (admin(), "reference,currency,amount\n{file_a}")
+    odd: List<List<u8>> = [[0xff], [0xc3], [0xed, 0xa0, 0x80], [0xc1, 0x81]]
+    for bytes in odd {
+      for (partner, skip) in [
+        (copy bytes, copy bytes),
+        (concat(["ACME", bytes]), concat(["true", bytes])),
+      ] {
+        bad_partner = ("partner", partner[..])
+        bad_skip = ("skip_imported", skip[..])
+        acme = ("partner", "ACME".bytes)
+        expect is_refused(send_fields(root, [bad_partner], file), 400, "bad_partner")
+        expect is_refused(send_fields(root, [acme, bad_partner], file), 400, "bad_partner")
+        expect is_refused(send_fields(root, [acme, bad_skip], file), 400, "bad_skip")
+        expect is_refused(send_fields(root, [bad_skip, bad_partner], file), 400, "bad_partner")
+        expect is_refused(
+          send_fields(root, [bad_partner], "currency,amount\nUSD,1"),
+          400,
+          "bad_partner",
+        )
+        expect is_refused(send_fields(root, [bad_partner, bad_skip], file_a), 400, "bad_file")
+      }
+    }
+
+    // A field that an upload doesn't read is ignored, whatever it holds.
+    expect uploads_kept() == 0
+    expect send_fields(root, [("partner", "ACME".bytes), ("note", odd[0][..])], file).status()
+      == 201
+  })
+}
+
 fn counts(reply: Reply) -> (Int, Int?) {
   (reply.int_at("line_count"), json.parse(reply.body).at("skipped_count").opt_int())
 }
