@@ -50,6 +50,7 @@ None.
   exactly. Partners are never removed.
 - A `partner` field counts even if it's empty, so a two-column file that's sent with one gets 400
   `bad_partner`. A file with a bad header, or too few or too many lines, is refused for that first.
+- A field that an upload doesn't read is ignored, even if it isn't UTF-8.
 - A refused line shows its text, and no `reference`.
 - An upload reserves no references. A commit is refused for `already_committed`, then for
   `exponent_changed`, then for `skip_changed`, and then for `already_imported`.

@@ -3,11 +3,10 @@
 import codec
 import error
 import json { Json }
-import multipart
 import sha256
 import sql { Row }
 import server/db { Tx }
-import server/http { Created, Response, SignedIn }
+import server/http { Created, Request, Response, SignedIn }
 import server/row
 import server/verbs { Verbs }
 import ./access { Uploader }
@@ -18,12 +17,13 @@ import ./ledger { Source }
 import ./partners
 import ./references { Taken }
 import ./review { Exponents, Payment, Review }
+import ./upload_form { Form }
 import ./views { CurrencyTotal, Line }
 
 pub const max_body = 1 << 20
 
 pub fn add_routes(edit router: http.Router<Text>) {
-  router.with(http.Options { max_body }, group => group.change("POST /uploads", upload))
+  router.with(http.Options { max_body }, group => group.change("POST /uploads", receive))
 
   // Saving the largest batch takes over 100 ms of CPU time, and as much again after each conflict.
   // Commits that conflict take turns, at about a second each.
@@ -71,19 +71,19 @@ fn Shown.of(reviewed: Review) -> Shown {
 }
 
 // A file with references needs exactly one partner, and any other file needs none.
-fn partner_of(edit tx: Tx, form: multipart.Form, lines: [FileLine]) -> Text? {
+fn partner_of(edit tx: Tx, form: Form, lines: [FileLine]) -> Text? {
   claim if succeeds { (result is not none) == batch_file.has_references(lines) }
   claim if succeeds {
-    every (name, value) in form.fields.all {
+    every (name, value) in form.fields {
       if name == "partner" { result == some(value) }
     }
   }
 
   claim if succeeds and result is some(code) {
-    form.fields.get_all("partner").size == 1 and partners.is_recorded(_, code) returned true
+    form.values_of("partner").size == 1 and partners.is_recorded(_, code) returned true
   }
 
-  sent = form.fields.get_all("partner")
+  sent = form.values_of("partner")
   if not batch_file.has_references(lines) {
     error.check(sent.is_empty(), "a file without references has no partner", code: "bad_partner")
     return none
@@ -99,14 +99,14 @@ fn partner_of(edit tx: Tx, form: multipart.Form, lines: [FileLine]) -> Text? {
 }
 
 // Only a file with references can have its imported lines skipped.
-fn asks_to_skip(form: multipart.Form, lines: [FileLine]) -> Bool {
-  spec values = form.fields.get_all("skip_imported")
+fn asks_to_skip(form: Form, lines: [FileLine]) -> Bool {
+  spec values = form.values_of("skip_imported")
   claim succeeds
     == (values.size == 0
       or (values.size == 1 and values[0] == "true" and batch_file.has_references(lines)))
   claim if succeeds { result == (values.size == 1) }
 
-  sent = form.fields.get_all("skip_imported")
+  sent = form.values_of("skip_imported")
   if sent.is_empty() { return false }
 
   error.check(
@@ -139,7 +139,11 @@ fn keep(
 data Clean is Json { id: Int, partner: Text?, totals: List<CurrencyTotal>, lines: List<Line> }
 data NotKept is Json { error: Text, code: Text, lines: List<Line> }
 
-fn upload(uploader: Uploader, edit tx: Tx, form: multipart.Form) -> Response {
+fn receive(uploader: Uploader, edit tx: Tx, request: Request, body: http.Body) -> Response {
+  upload(uploader, edit tx, Form.of(request.header("content-type"), body.bytes))
+}
+
+fn upload(uploader: Uploader, edit tx: Tx, form: Form) -> Response {
   claim before batch_file.lines_of(content) {
     form.files.size == 1 and content.bytes == form.files[0].content
   }
@@ -225,8 +229,8 @@ fn upload(uploader: Uploader, edit tx: Tx, form: multipart.Form) -> Response {
 
   database.look_up_by_index(edit tx)
   error.check(form.files.size == 1, "send exactly one file", code: "bad_file")
-  file = form.file("file")
-    else fail error.bad_request("send it in the field named file", code: "bad_file")
+  file = form.files[0]
+  error.check(file.header.field_name == "file", "send it in the field named file", code: "bad_file")
   content =
     file.content.utf8() else fail error.bad_request("the file isn't UTF-8", code: "bad_file")
 
