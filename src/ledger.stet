@@ -103,7 +103,9 @@ pub fn commit(
   claim if succeeds and source.partner is some(partner) {
     record_skips(_, partner, id, skips) returned _
       and any take_references(_, code, batch_id, payments) returned _ {
-        code == partner and batch_id == id and review.are_exact(payments, lines, exponents)
+        code == partner and batch_id == id and any db_group.update<Batch, ()> returned updated {
+          payments == updated.1.lines.values()
+        }
       }
   }
 
