@@ -115,6 +115,8 @@ def check_skipping(token):
 
         stored = call("GET", f"/batches/{shown['id']}", token)[1]
         assert stored["lines"] == new and stored.get("skipped_count", 0) == len(holders)
+        listed = [{"line": line["line"], "reference": line["reference"]} for line in old]
+        assert stored.get("skipped", []) == listed
         file = "\n".join(["reference,currency,amount", *lines[:count]])
         assert stored["file_sha256"] == hashlib.sha256(file.encode()).hexdigest()
         holders += [shown["id"]] * len(new)
@@ -126,7 +128,8 @@ def check_skipping(token):
     assert status == 422 and {line["reason"] for line in shown["lines"]} == {"already_imported"}
 
     late = upload(token, lines[:-1] + ["NEW,USD,1"], "ACME", skip=True)[1]["id"]
-    assert call("POST", f"/batches/{holders[-2]}/void", token, {"reason": "wrong"})[0] == 200
+    status, voided = call("POST", f"/batches/{holders[-2]}/void", token, {"reason": "wrong"})
+    assert status == 200 and voided["voided"]["skipped_by"] == [holders[-1]]
     assert commit(token, late)[1]["code"] == "skip_changed"
 
 
