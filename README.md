@@ -135,7 +135,8 @@ The list never changes, and is left out if it's empty.
 
 A batch that an earlier version committed has just its `skipped_count`. It has no `skipped`, and **no
 void names it**. Earlier versions name nothing in a void, and can't commit a file with references once
-the database has been upgraded, so stop them first.
+the database has been upgraded, so stop them first. That upgrade takes about 20 seconds for each million
+references on record.
 
 ## Routes
 | Route | Who | What it does |
@@ -145,7 +146,7 @@ the database has been upgraded, so stop them first.
 | `POST /password` | Signed in | Takes `old_password` and `new_password`, ends all of your sessions, and returns a new `token` |
 | `GET /sessions`, `DELETE /sessions/others` | Signed in | Lists your sessions, or ends all but this one |
 | `GET /operators`, `POST /operators` | Administrator | Lists the accounts, or adds one from `name` and `password` |
-| `POST /operators/:id/disable` | Administrator | Shuts out an operator or another administrator, for good |
+| `POST /operators/:id/disable` | Administrator | Shuts out an operator, or another administrator and the first passwords that they chose, for good |
 | `GET /currencies` | Signed in | Lists the exponents |
 | `PUT /currencies/:code` | Administrator | Records an `exponent`, from 0 to 18 |
 | `GET /partners` | Signed in | Lists the partners' codes |
@@ -153,7 +154,7 @@ the database has been upgraded, so stop them first.
 | `POST /uploads` | Signed in, and not with a first password | Takes a multipart form with a `file`, and if that has references, a `partner` and perhaps `skip_imported`. Returns its lines, with 201 and an `id` if it's clean and has something new, or else with 422 |
 | `POST /uploads/:id/commit` | Its uploader | Imports it as the batch of that id. A repeat gets 409 `already_committed` |
 | `GET /batches` | Signed in | The audit view, newest first. Pass a page's `next` as `?after=` for the next page, and `?partner=` for one partner's batches |
-| `GET /batches/:id` | Signed in | One batch, with its lines |
+| `GET /batches/:id` | Signed in | One batch, with its lines and any that it skipped |
 | `POST /batches/:id/void` | Administrator | Voids a batch, for a `reason` of 1 to 200 characters. A repeat gets 409 `already_voided` |
 | `GET /partners/:code/payments` | Signed in | Lists each imported line that has the `?reference=`, newest batch first, with its `batch_id`, `operator`, `committed_at` and any `voided` |
 
@@ -205,12 +206,15 @@ the exponents, the partners, and a partner's imported references and their value
 includes ignoring voided batches. They say what's handed to the database and to the JSON library, but
 not that it's then stored, read back or sent rightly. They don't rule out a request that fails.
 
-Checked at run time, by the database, whichever program writes: a batch has as many lines as it says,
-and its totals are just the sums of those lines. Its rows are never updated, deleted or added to, and
-until it's voided, each line is at its currency's recorded exponent. The last administrator can't be
-disabled or demoted, and no batch is added for an operator who is recorded as having their first password.
-No two lines of batches that aren't voided have the same partner and reference, and a void's record
-is never updated or deleted. Nor is a skipped line's, and a new batch lists as many of those as it says.
+Checked at run time, by the database, whichever program writes:
+- A batch has as many lines as it says, and its totals are just the sums of those lines. It and they
+  are never updated, deleted or added to.
+- Until it's voided, each of its lines is at its currency's recorded exponent.
+- A new batch lists as many skipped lines as it says, and those are never updated or deleted.
+- No two lines of batches that aren't voided have the same partner and reference, and each is held at
+  its line's value. A void's record is never updated or deleted.
+- The last administrator can't be disabled or demoted, and no batch is added for an operator who is
+  recorded as having their first password.
 
 Only tested:
 - That a valid request is accepted, reading the form, the lookups, the reply to a commit, the audit
@@ -220,7 +224,8 @@ Only tested:
   own batch's references, also when they race or the void is cut short.
 - That a commit skips nothing for a batch whose void has been answered, even if it was under way.
 - That a void names just the live batches that skipped its references, also when it races their commits.
-- That batches and waiting uploads from before there were partners, or skipping, survive the upgrade.
+- That an exponent can be changed once its batches are voided, also when that races a commit.
+- That earlier versions' batches, voids, accounts and waiting uploads survive the upgrade.
 - Saving: that an upload comes back as it was kept, and that a commit stores it whole and once,
   through races, crashes and lost replies.
 - Signing in, ending sessions, and who may commit an upload. Every route but `POST /login` is tried
