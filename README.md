@@ -188,8 +188,8 @@ Committing:
 - A commit saves just the lines that were shown as converted, with the same values, references and
   partner. It's refused if one of their exponents has changed.
 - A commit leaves a line out only after looking up the partner's references again, and finding that
-  line's in the same currency and at the same value. It lists just those lines as skipped, each with
-  its own number and reference.
+  line's in the same currency and at the same value. Its list of skipped lines has just those, each
+  with its own number and reference. Storing that list is only tested.
 - A batch has one exact amount for each new line, in order, and no reference twice. Its running totals
   fit in 64 bits, and each currency's total is the sum of its lines, at their exponent. Nothing is
   saved of a batch that isn't clean.
