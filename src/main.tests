@@ -16,48 +16,22 @@ import server/scenarios {
   move_clock, served_routes, set_peer, start, wait,
 }
 import server/test_db
+import ./scenes/helpers {
+  add_many_batches, add_operator, add_with_first_password, admin, admin_settings, breaks, column,
+  commit, counts, credentials, disable, file_a, id_of, ids_in, import_batch, import_for,
+  import_skipping, is_refused, is_shut_out, is_signed_in, keep_locked, lines_at_another_exponent,
+  live_payments, log_in, must_change, outcomes, password_change, payments, record, record_partner,
+  restart_after, restart_with_admin, rows_stored, run_sql, saved_rows, send_file, send_form,
+  skipped_by, stored_units, taken_references, upload, upload_for, upload_id, upload_skipping,
+  uploads_kept, void, with_batch_a, with_partners, with_password, with_server,
+}
 
 with scenarios
 
 // The test database accepts any client, so its password is empty.
 with Keys, KeyChecks = FakeKeys.with_keys([("DATABASE_URL", "".bytes)])
 
-const admin_settings: [Str] = ["ADMIN_NAME=root", "ADMIN_PASSWORD=the password of root"]
-
-fn with_server(scene: fn()) {
-  inserts: List<Sql> = ["insert into currency values ('USD', 2), ('JPY', 0)"]
-  test_db.run(main, database.Migrations.steps, settings: admin_settings, inserts: inserts, scene)
-}
-
 // ## Accounts
-
-fn with_password(name: Str, password: Str) -> Text {
-  json.object().text("name", name).text("password", password).finish()
-}
-
-fn password_change(before: Str, after: Str) -> Text {
-  json.object().text("old_password", before).text("new_password", after).finish()
-}
-
-fn credentials(name: Str) -> Text { with_password(name, "the password of {name}") }
-
-fn log_in(name: Str) -> TestClient {
-  as_user(name).with_login(anonymous().post("/login", credentials(name)))
-}
-
-fn admin() -> TestClient { log_in("root") }
-
-fn add_operator(name: Str) -> TestClient {
-  change = password_change("a first password", "the password of {name}")
-  as_user(name)
-    .with_login(add_with_first_password(name, "a first password").post("/password", change))
-}
-
-fn is_signed_in(client: TestClient) -> Bool {
-  status = client.get("/currencies").status()
-  expect status == 200 or status == 401
-  status == 200
-}
 
 test "an operator signs in with their password, and signs out" {
   with_server(() => {
@@ -119,23 +93,12 @@ test "a new password shuts out whoever knew the old one" {
 
 // ## First passwords
 
-fn must_change(account: Reply) -> Bool { account.json_at("must_change_password") == "true" }
-
 fn listed_as_must_change() -> List<Text> {
   listed = admin().get("/operators")
   List.filled_by(
     listed.int_at("items.size"),
     at => listed.json_at("items.{at}.must_change_password"),
   )
-}
-
-// Returns a session that was begun with that password.
-fn add_with_first_password(name: Str, password: Str) -> TestClient {
-  added = admin().post("/operators", with_password(name, password))
-  expect added.status() == 201 and must_change(added)
-  signed_in = anonymous().post("/login", with_password(name, password))
-  expect must_change(signed_in)
-  as_user(name).with_login(signed_in)
 }
 
 test "an account says whether it still has its first password" {
@@ -276,10 +239,6 @@ test "currencies are listed by code" {
   })
 }
 
-fn record(client: TestClient, code: Str, exponent: Int) -> Reply {
-  client.put("/currencies/{code}", json.object().int("exponent", exponent).finish())
-}
-
 test "only an administrator records an exponent, and may correct it" {
   with_server(() => {
     (root, ann) = (admin(), add_operator("ann"))
@@ -301,8 +260,6 @@ test "a currency needs a plain code and an exponent from 0 to 18" {
 
 // ## Partners
 
-fn record_partner(client: TestClient, code: Str) -> Reply { client.put("/partners/{code}", "") }
-
 test "only an administrator records a partner, and everyone sees them in order" {
   with_server(() => {
     (root, ann) = (admin(), add_operator("ann"))
@@ -322,19 +279,6 @@ test "only an administrator records a partner, and everyone sees them in order" 
 }
 
 // ## Uploads
-
-fn send_form(client: TestClient, parts: [multipart.Part]) -> Reply {
-  form = multipart.encode(parts) catch _ { panic("a test's form is well formed") }
-  client.with_header("content-type", form.content_type)
-    .call_with_bytes("POST", "/uploads", form.body)
-}
-
-fn upload(client: TestClient, lines: Str) -> Reply {
-  file = "currency,amount\n{lines}\n"
-  send_form(client, [:file("file", "acme.csv", "text/csv", file.bytes)])
-}
-
-fn uploads_kept() -> Int { test_db.rows("select id from upload").size }
 
 test "an upload shows each line in minor units, and each currency's total" {
   with_server(() => {
@@ -381,27 +325,6 @@ test "an upload needs a session, and one file of text" {
 }
 
 // ## Committing
-
-fn upload_id(client: TestClient, lines: Str) -> Int { upload(client, lines).int_at("id") }
-fn commit(client: TestClient, id: Int) -> Reply { client.post("/uploads/{id}/commit", "") }
-
-fn column(query: Sql) -> List<Text> { test_db.rows(query).map(row => row[0] else "null") }
-
-fn stored_units() -> List<Text> {
-  column("select minor_units from batch_line order by batch_id, position")
-}
-
-// Counts the batches, totals and lines in one statement, so that a commit can't come between them.
-fn rows_stored() -> List<Int> {
-  counts = column("""
-    select unnest(array[
-      (select count(*) from batch),
-      (select count(*) from batch_total),
-      (select count(*) from batch_line)])
-    """)
-
-  counts.map(count => count.to_int() else panic("a count is a number"))
-}
 
 test "an upload is imported when its own operator commits it, and only once" {
   with_server(() => {
@@ -517,13 +440,6 @@ test "whatever fails during a commit, the batch is whole or absent, and a retry 
   })
 }
 
-// Time passes quickest while the server is off.
-fn restart_after(pause: Duration) {
-  kill()
-  wait(pause)
-  start([])
-}
-
 test "an upload that nobody commits is deleted after a day" {
   with_server(() => {
     abandoned = upload_id(add_operator("ann"), "USD,1")
@@ -537,10 +453,6 @@ test "an upload that nobody commits is deleted after a day" {
 }
 
 // ## The audit view
-
-fn import_batch(client: TestClient, lines: Str) -> Int {
-  commit(client, upload_id(client, lines)).int_at("id")
-}
 
 test "the audit view shows who imported what and when, newest first" {
   with_server(() => {
@@ -606,17 +518,6 @@ test "a session that's ended during a read isn't shown a later batch" {
     expect late.status() == 401 and not late.contains("123450")
     expect here.with_slow_body(1s).call("GET", path, `{}`).status() == 200
   })
-}
-
-fn run_sql(statement: sql.Statement) {
-  with db.Pool = db.new_pool(), db.Db = test_db.of_scene() {
-    db.transaction(tx => tx.execute(statement))
-  }
-}
-
-fn breaks(statement: sql.Statement, rule: Str) -> Bool {
-  run_sql(statement) catch e { return "{e.detail()}".contains(rule) }
-  false
 }
 
 test "the database refuses to rewrite a committed batch" {
@@ -711,35 +612,6 @@ test "a batch from before totals were checked survives that migration" {
 
 // ## Files with references
 
-const file_a: Str = "INV-1,USD,1234.5\nINV-2,USD,-0.07"
-
-fn with_partners(scene: fn()) {
-  with_server(() => {
-    root = admin()
-    for code in ["ACME", "BETA"] { expect record_partner(root, code).status() == 200 }
-    scene()
-  })
-}
-
-fn send_file(client: TestClient, partners: [Str], file: Str, skips: [Str] = []) -> Reply {
-  var parts: List<multipart.Part> = [:file("file", "acme.csv", "text/csv", file.bytes)]
-  for code in partners { parts.push(:field("partner", code)) }
-  for value in skips { parts.push(:field("skip_imported", value)) }
-  send_form(client, parts)
-}
-
-fn upload_for(client: TestClient, partner: Str, lines: Str) -> Reply {
-  send_file(client, [partner], "reference,currency,amount\n{lines}\n")
-}
-
-fn import_for(client: TestClient, partner: Str, lines: Str) -> Int {
-  commit(client, upload_for(client, partner, lines).int_at("id")).int_at("id")
-}
-
-fn is_refused(reply: Reply, status: Int, code: Str) -> Bool {
-  reply.status() == status and reply.text_at("code") == code
-}
-
 test "a file with references needs exactly one recorded partner, and any other file needs none" {
   with_partners(() => {
     (ann, file) = (add_operator("ann"), "reference,currency,amount\n{file_a}")
@@ -813,19 +685,6 @@ test "a commit checks its file's references again" {
 
 // ## Importing each payment once
 
-// Gives each line's minor units, its reason or "skipped", and the line or the batch that it points
-// to.
-fn outcomes(reply: Reply) -> List<Text> {
-  json.parse(reply.body).at("lines").items().map(line => {
-    var outcome = line.at("minor_units").opt_text()
-      else line.at("reason").opt_text()
-      else line.at("status").text()
-    if line.at("first_line").opt_int() is some(number) { outcome += " on line {number}" }
-    if line.at("batch_id").opt_int() is some(id) { outcome += " in batch {id}" }
-    outcome
-  })
-}
-
 test "a file that's sent again is refused, unless it's for another partner" {
   with_partners(() => {
     ann = add_operator("ann")
@@ -863,10 +722,6 @@ test "a line with a reference is refused for the first reason that applies" {
     expect shown.status() == 422 and outcomes(shown) == cases.map(((_, outcome)) => copy outcome)
     expect shown.text_at("lines.7.message").contains("a reference, a currency and an amount")
   })
-}
-
-fn taken_references() -> List<Text> {
-  column("select concat_ws(' ', partner, reference, batch_id) from taken_reference order by 1")
 }
 
 test "an upload reserves nothing, and its commit saves nothing once a reference is taken" {
@@ -940,10 +795,6 @@ test "the database takes no batch that would import a payment twice" {
 
 // ## Voiding
 
-fn void(client: TestClient, id: Int, reason: Str = "sent in error") -> Reply {
-  client.post("/batches/{id}/void", json.object().text("reason", reason).finish())
-}
-
 test "an administrator voids a batch once, and it stays as it was but for that" {
   with_partners(() => {
     (root, ann) = (admin(), add_operator("ann"))
@@ -1007,14 +858,6 @@ test "voiding frees a batch's own references, and no others" {
     expect outcomes(upload_for(ann, "BETA", file_a))
       == List.filled(2, "already_imported in batch {b}")
   })
-}
-
-// This goes by the lines themselves, and not by the table of taken references.
-fn live_payments() -> List<Text> {
-  column("""
-    select concat_ws(' ', partner, reference, id) from batch join batch_line on batch_id = id
-    where partner is not null and id not in (select batch_id from batch_void) order by 1
-    """)
 }
 
 test "when voids race commits that want the same reference, it's never imported twice" {
@@ -1101,14 +944,6 @@ test "a batch and a waiting upload from before there were partners survive, and 
 
 // ## Tracing
 
-fn payments(client: TestClient, partner: Str, reference: Str) -> Reply {
-  client.get("/partners/{partner}/payments?reference={reference.percent_encode()}")
-}
-
-fn ids_in(reply: Reply, field: Str) -> List<Int> {
-  List.filled_by(reply.int_at("items.size"), at => reply.int_at("items.{at}.{field}"))
-}
-
 test "tracing a reference gives each line that has it from that partner, newest batch first" {
   with_partners(() => {
     (root, ann) = (admin(), add_operator("ann"))
@@ -1174,19 +1009,6 @@ test "the audit view pages through one partner's batches" {
 // ## Skipping imported payments
 
 const file_b: Str = "INV-1,USD,1234.50\nINV-3,USD,10\nINV-2,USD,-0.07\nINV-4,JPY,5"
-
-fn upload_skipping(client: TestClient, lines: Str, partner: Str = "ACME") -> Reply {
-  send_file(client, [partner], "reference,currency,amount\n{lines}\n", ["true"])
-}
-
-// Gives the scene ann, and the id of the batch in which she has imported file A for ACME.
-fn with_batch_a(scene: fn(TestClient, Int)) {
-  with_partners(() => {
-    expect record(admin(), "EUR", 2).status() == 200
-    ann = add_operator("ann")
-    scene(ann, import_for(ann, "ACME", file_a))
-  })
-}
 
 const totals_of_b: Str = `[{"currency":"JPY","exponent":0,"minor_units":"5","amount":"5"},{"currency":"USD","exponent":2,"minor_units":"1000","amount":"10.00"}]`
 
@@ -1320,10 +1142,6 @@ test "a field that isn't UTF-8 is refused as any other wrong value is, and in th
   })
 }
 
-fn counts(reply: Reply) -> (Int, Int?) {
-  (reply.int_at("line_count"), json.parse(reply.body).at("skipped_count").opt_int())
-}
-
 test "a commit imports just the new lines, and records the whole file" {
   with_batch_a((ann, a) => {
     shown = upload_skipping(ann, file_b)
@@ -1433,30 +1251,6 @@ test "a batch and a waiting upload from before skipping survive, and that batch'
   })
 }
 
-// Holds up whatever needs the rows that this locks. A transaction can't sleep, so it keeps busy.
-fn keep_locked(lock: sql.Statement, time: Duration) {
-  until = Clock.monotonic() + time
-  with db.Pool = db.new_pool(), db.Db = test_db.of_scene() {
-    db.transaction(tx => {
-      while Clock.monotonic() < until { tx.execute(lock) }
-    })
-  }
-}
-
-// Postgres finds conflicts by the page, so in small tables any commit conflicts with any void.
-fn add_many_batches() {
-  run_sql("""
-    with ids as (select nextval('upload_id_seq') as id from generate_series(1, 1000)),
-      headers as (
-        insert into batch select ids.id, st_member.id, 'a.csv', '', 1, now(), 'ACME'
-        from ids, st_member where name = 'root'),
-      lines as (insert into batch_line select id, 0, 2, 'JPY', '0', 0, 0, 'INV-2.' || id from ids),
-      totals as (insert into batch_total select id, 'JPY', 0, 0 from ids)
-    insert into taken_reference select 'ACME', 'INV-2.' || id, id, 'JPY', 0 from ids
-    """)
-  run_sql("analyze")
-}
-
 test "a commit that's under way skips nothing for a batch whose void has been answered" {
   with_batch_a((ann, a) => {
     add_many_batches()
@@ -1506,19 +1300,6 @@ test "when commits that skip race each other and a void, each is as shown or sav
 }
 
 // ## Voiding a batch whose lines were skipped
-
-fn import_skipping(client: TestClient, lines: Str, partner: Str = "ACME") -> Int {
-  commit(client, upload_skipping(client, lines, partner).int_at("id")).int_at("id")
-}
-
-// Reads a voided batch's `skipped_by`, which has to be left out if it's empty.
-fn skipped_by(batch: Reply) -> List<Int> {
-  expect batch.status() == 200 and batch.text_at("voided.by") == "root"
-  if not batch.body.contains(`"skipped_by"`) { return [] }
-  count = batch.int_at("voided.skipped_by.size")
-  expect count > 0
-  List.filled_by(count, at => batch.int_at("voided.skipped_by.{at}"))
-}
 
 test "a batch says which lines it skipped, and a void names the live batches that skipped its own" {
   with_partners(() => {
@@ -1668,15 +1449,6 @@ test "a line isn't left out for the same minor units at another exponent" {
   })
 }
 
-// Lists each line of a batch that isn't voided, if it isn't at its currency's recorded exponent.
-fn lines_at_another_exponent() -> List<Text> {
-  column("""
-    select batch_line::text from batch_line join currency on currency.code = batch_line.currency
-    where batch_line.exponent <> currency.exponent
-      and batch_id not in (select batch_id from batch_void)
-    """)
-}
-
 test "when a void, a commit and a correction race, no live line is left at another exponent" {
   set_time_limit(5m)
   with_server(() => {
@@ -1811,24 +1583,6 @@ test "an operator from before first passwords were tracked can still import" {
 }
 
 // ## Administrators
-
-fn restart_with_admin(name: Str) {
-  start(["ADMIN_NAME={name}", "ADMIN_PASSWORD=the password of {name}"])
-}
-
-fn id_of(name: Str) -> Text {
-  at = column("select name from st_member order by id").find(name) else panic("it has an account")
-  column("select id from st_member order by id")[at]
-}
-
-fn disable(client: TestClient, name: Str) -> Reply {
-  client.post("/operators/{id_of(name)}/disable", "")
-}
-
-fn is_shut_out(name: Str) -> Bool {
-  reply = anonymous().post("/login", credentials(name))
-  reply.status() == 403 and reply.text_at("code") == "shut_out"
-}
 
 test "an administrator shuts out another for good, but not themselves" {
   with_server(() => {
@@ -2216,23 +1970,6 @@ fn send_write(client: TestClient, route: Str, upload_to_commit: Int, operator_id
     "POST /batches/:id/void" => void(client, 1)
     else => panic("add a request for {route} here")
   }
-}
-
-// This leaves out sessions that have run out, whose rows are deleted when they're next looked up.
-fn saved_rows() -> List<Text> {
-  column("""
-    select st_member::text from st_member
-    union all select sum::text from st_session where ends > now()
-    union all select first_password::text from first_password
-    union all select currency::text from currency
-    union all select partner::text from partner
-    union all select upload::text from upload
-    union all select batch::text from batch
-    union all select batch_skip::text from batch_skip
-    union all select batch_void::text from batch_void
-    union all select taken_reference::text from taken_reference
-    order by 1
-    """)
 }
 
 type Ending = signing_out | from_another_desk | new_password | timing_out | being_disabled
