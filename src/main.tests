@@ -3,7 +3,7 @@ import codec
 import error
 import json
 import keys { FakeKeys }
-import multipart
+import multipart { Part }
 import sha256
 import sql
 import tasks
@@ -17,13 +17,13 @@ import server/scenarios {
 }
 import server/test_db
 import ./scenes/helpers {
-  add_many_batches, add_operator, add_with_first_password, admin, admin_settings, breaks, column,
-  commit, counts, credentials, disable, file_a, id_of, ids_in, import_batch, import_for,
-  import_skipping, is_refused, is_shut_out, is_signed_in, keep_locked, lines_at_another_exponent,
+  file_part, form_request, add_many_batches, add_operator, add_with_first_password, admin,
+  admin_settings, breaks, column, commit, counts, credentials, disable, file_a, id_of, ids_in,
+  import_batch, is_refused, is_shut_out, is_signed_in, keep_locked, lines_at_another_exponent,
   live_payments, log_in, must_change, outcomes, password_change, payments, record, record_partner,
-  restart_after, restart_with_admin, rows_stored, run_sql, saved_rows, send_file, send_form,
-  skipped_by, stored_units, taken_references, upload, upload_for, upload_id, upload_skipping,
-  uploads_kept, void, with_batch_a, with_partners, with_password, with_server,
+  restart_after, restart_with_admin, rows_stored, run_sql, saved_rows, send_form, skipped_by,
+  stored_units, taken_references, upload, upload_id, uploads_kept, void, with_batch_a,
+  with_partners, with_password, with_server,
 }
 
 with scenarios
@@ -280,6 +280,12 @@ test "only an administrator records a partner, and everyone sees them in order" 
 
 // ## Uploads
 
+// Sends a form that isn't UTF-8, by putting the bytes in place of each `<odd>` in its parts.
+fn send_with_bytes(client: TestClient, parts: [Part], odd: [u8]) -> Reply {
+  request = form_request(client, parts)
+  Call { ..request, binary_body: request.body.bytes.replace("<odd>", odd) }.send()
+}
+
 test "an upload shows each line in minor units, and each currency's total" {
   with_server(() => {
     shown = upload(add_operator("ann"), "USD,1234.5\nJPY,9007199254740993\nUSD,-0.07")
@@ -312,13 +318,13 @@ test "a refused upload shows each line's value or reason in order, and isn't kep
 
 test "an upload needs a session, and one file of text" {
   with_server(() => {
-    (ann, file) = (add_operator("ann"), "currency,amount\nUSD,1\n".bytes)
-    good: multipart.Part = :file("file", "a.csv", "text/csv", file)
+    (ann, file) = (add_operator("ann"), "currency,amount\nUSD,1\n")
+    good = file_part(file)
     expect send_form(anonymous(), [good]).status() == 401
     expect send_form(ann, [good, good]).status() == 400
     expect send_form(ann, [:field("file", "USD,1")]).status() == 400
-    expect send_form(ann, [:file("other", "a.csv", "text/csv", file)]).status() == 400
-    expect send_form(ann, [:file("file", "a.csv", "text/csv", [0xff, 0xfe])]).status() == 400
+    expect send_form(ann, [:file("other", "a.csv", "text/csv", file.bytes)]).status() == 400
+    expect send_with_bytes(ann, [file_part("<odd>")], [0xff, 0xfe]).status() == 400
     expect upload(ann, "").status() == 400
     expect uploads_kept() == 0
   })
@@ -612,21 +618,32 @@ test "a batch from before totals were checked survives that migration" {
 
 // ## Files with references
 
+fn partner(code: Str) -> Part { :field("partner", code) }
+fn skip(value: Str) -> Part { :field("skip_imported", value) }
+
+const with_references: Str = "reference,currency,amount\nINV-1,USD,1234.5\nINV-2,USD,-0.07"
+const without_references: Str = "currency,amount\nUSD,1"
+
 test "a file with references needs exactly one recorded partner, and any other file needs none" {
   with_partners(() => {
-    (ann, file) = (add_operator("ann"), "reference,currency,amount\n{file_a}")
-    expect is_refused(send_file(ann, [], file), 400, "bad_partner")
+    (ann, file) = (add_operator("ann"), file_part(with_references))
+    expect is_refused(send_form(ann, [file]), 400, "bad_partner")
     for code in ["acme", "GAMMA", "", "ACME ", "ACME\u{0}"] {
-      expect is_refused(send_file(ann, [code], file), 400, "bad_partner")
+      expect is_refused(send_form(ann, [file, partner(code)]), 400, "bad_partner")
     }
 
     for code in ["ACME", "BETA", ""] {
-      expect is_refused(send_file(ann, ["ACME", code], file), 400, "bad_partner")
-      expect is_refused(send_file(ann, [code], "currency,amount\nUSD,1"), 400, "bad_partner")
+      expect is_refused(send_form(ann, [file, partner("ACME"), partner(code)]), 400, "bad_partner")
+      expect is_refused(
+        send_form(ann, [file_part(without_references), partner(code)]),
+        400,
+        "bad_partner",
+      )
     }
 
-    expect is_refused(send_file(ann, [], "reference,currency,amount\nUSD,1"), 400, "bad_partner")
-    expect is_refused(upload_for(ann, "GAMMA", ""), 400, "bad_file") and uploads_kept() == 0
+    malformed = file_part("reference,currency,amount\nUSD,1")
+    expect is_refused(send_form(ann, [malformed]), 400, "bad_partner")
+    expect is_refused(upload(ann, "", "GAMMA"), 400, "bad_file") and uploads_kept() == 0
   })
 }
 
@@ -655,7 +672,7 @@ test "a file with two columns can be imported twice, and shows no partner or ref
 test "each line is imported under the partner and reference that were shown" {
   with_partners(() => {
     ann = add_operator("ann")
-    (shown, other) = (upload_for(ann, "ACME", file_a), upload_for(ann, "BETA", file_a))
+    (shown, other) = (upload(ann, file_a, "ACME"), upload(ann, file_a, "BETA"))
     expect shown.status() == 201 and shown.text_at("totals.0.minor_units") == "123443"
     expect shown.json_at("lines.0")
       == `{"status":"converted","line":2,"reference":"INV-1","currency":"USD","written":"1234.5","minor_units":"123450","amount":"1234.50"}`
@@ -676,7 +693,7 @@ test "each line is imported under the partner and reference that were shown" {
 test "a commit checks its file's references again" {
   with_partners(() => {
     ann = add_operator("ann")
-    id = upload_for(ann, "ACME", file_a).int_at("id")
+    id = upload_id(ann, file_a, "ACME")
     run_sql("update upload set content = content || {each("INV-1,USD,1", "INV 3,USD,1")}")
     expect commit(ann, id).text_at("code") == "not_clean"
     expect rows_stored() == [0, 0, 0] and uploads_kept() == 1
@@ -688,18 +705,18 @@ test "a commit checks its file's references again" {
 test "a file that's sent again is refused, unless it's for another partner" {
   with_partners(() => {
     ann = add_operator("ann")
-    a = import_for(ann, "ACME", file_a)
-    again = upload_for(each(ann, admin()), "ACME", file_a)
+    a = import_batch(ann, file_a, "ACME")
+    again = upload(each(ann, admin()), file_a, "ACME")
     expect is_refused(again, 422, "not_clean") and uploads_kept() == 0
     expect outcomes(again) == ["already_imported in batch {a}", "already_imported in batch {a}"]
-    expect import_for(ann, "BETA", file_a) != a
+    expect import_batch(ann, file_a, "BETA") != a
   })
 }
 
 test "a line with a reference is refused for the first reason that applies" {
   with_partners(() => {
     ann = add_operator("ann")
-    a = import_for(ann, "ACME", file_a)
+    a = import_batch(ann, file_a, "ACME")
     cases: List<(Text, Text)> = [
       ("INV-3,USD,1.000", "too_precise"),
       ("INV-3,USD,1", "repeated_reference on line 2"),
@@ -718,7 +735,7 @@ test "a line with a reference is refused for the first reason that applies" {
       ("INV-1\u{0},USD,1", "malformed_reference"),
     ]
 
-    shown = upload_for(ann, "ACME", cases.map(((text, _)) => copy text).join("\n"))
+    shown = upload(ann, cases.map(((text, _)) => copy text).join("\n"), "ACME")
     expect shown.status() == 422 and outcomes(shown) == cases.map(((_, outcome)) => copy outcome)
     expect shown.text_at("lines.7.message").contains("a reference, a currency and an amount")
   })
@@ -727,8 +744,8 @@ test "a line with a reference is refused for the first reason that applies" {
 test "an upload reserves nothing, and its commit saves nothing once a reference is taken" {
   with_partners(() => {
     (root, ann) = (admin(), add_operator("ann"))
-    late = upload_for(ann, "ACME", "A,JPY,1\nNULL,USD,2\nZ,USD,3").int_at("id")
-    first = import_for(root, "ACME", "NULL,USD,5")
+    late = upload_id(ann, "A,JPY,1\nNULL,USD,2\nZ,USD,3", "ACME")
+    first = import_batch(root, "NULL,USD,5", "ACME")
     saved_before = saved_rows()
     expect is_refused(commit(ann, late), 409, "already_imported")
     expect saved_rows() == saved_before and rows_stored() == [1, 1, 1] and uploads_kept() == 1
@@ -746,7 +763,7 @@ test "of two overlapping commits at once, just one is imported" {
   with_partners(() => {
     desks = [add_operator("ann"), admin()]
     files = ["INV-7,USD,1\nINV-8,USD,2", "INV-8,USD,2\nINV-9,USD,3"]
-    ids = List.filled_by(2, i => upload_for(desks[i], "ACME", files[i]).int_at("id"))
+    ids = List.filled_by(2, i => upload_id(desks[i], files[i], "ACME"))
     replies = simulate(only: [], () => tasks.map_index(2, i => commit(desks[i], ids[i])))
 
     winner = if replies[0].status() == 201 { 0 } else { 1 }
@@ -775,7 +792,7 @@ fn batch_with_references(partner: Str, of_lines: [Text], taken: [Text]) -> sql.S
 
 test "the database takes no batch that would import a payment twice" {
   with_partners(() => {
-    _ = import_for(admin(), "ACME", "OLD,USD,1")
+    _ = import_batch(admin(), "OLD,USD,1", "ACME")
     rule = "holds_its_payments"
     expect breaks(batch_with_references("ACME", ["OLD"], ["OLD"]), "taken_reference_pkey")
     expect breaks(batch_with_references("ACME", ["OLD"], []), rule)
@@ -798,7 +815,7 @@ test "the database takes no batch that would import a payment twice" {
 test "an administrator voids a batch once, and it stays as it was but for that" {
   with_partners(() => {
     (root, ann) = (admin(), add_operator("ann"))
-    (other, id) = (import_for(ann, "BETA", file_a), import_for(ann, "ACME", file_a))
+    (other, id) = (import_batch(ann, file_a, "BETA"), import_batch(ann, file_a, "ACME"))
     (as_imported, other_as_imported) = (ann.get("/batches/{id}"), ann.get("/batches/{other}"))
     expect void(ann, id).status() == 403 and void(anonymous(), id).status() == 401
     expect void(root, id + 1).status() == 404
@@ -843,9 +860,9 @@ test "a void needs a reason of 1 to 200 characters, not all spaces" {
 test "voiding frees a batch's own references, and no others" {
   with_partners(() => {
     (root, ann) = (admin(), add_operator("ann"))
-    waiting = upload_for(ann, "ACME", "INV-2,USD,2\nINV-7,USD,3").int_at("id")
-    (a, b) = (import_for(ann, "ACME", file_a), import_for(ann, "BETA", file_a))
-    c = import_for(ann, "ACME", "INV-7,USD,1")
+    waiting = upload_id(ann, "INV-2,USD,2\nINV-7,USD,3", "ACME")
+    (a, b) = (import_batch(ann, file_a, "ACME"), import_batch(ann, file_a, "BETA"))
+    c = import_batch(ann, "INV-7,USD,1", "ACME")
     expect void(root, a).status() == 200
     expect is_refused(commit(ann, waiting), 409, "already_imported")
     expect void(root, c).status() == 200 and commit(ann, waiting).status() == 201
@@ -853,10 +870,9 @@ test "voiding frees a batch's own references, and no others" {
     // Trying again doesn't free what another batch has taken since.
     expect is_refused(void(root, a), 409, "already_voided")
     restart_after(1s)
-    expect outcomes(upload_for(ann, "ACME", file_a))
+    expect outcomes(upload(ann, file_a, "ACME"))
       == ["123450", "already_imported in batch {waiting}"]
-    expect outcomes(upload_for(ann, "BETA", file_a))
-      == List.filled(2, "already_imported in batch {b}")
+    expect outcomes(upload(ann, file_a, "BETA")) == List.filled(2, "already_imported in batch {b}")
   })
 }
 
@@ -864,8 +880,8 @@ test "when voids race commits that want the same reference, it's never imported 
   set_time_limit(5m)
   with_partners(() => {
     (root, ann) = (admin(), add_operator("ann"))
-    ids = List.filled_by(2, _ => upload_for(ann, "ACME", "A,USD,2").int_at("id"))
-    wrong = import_for(ann, "ACME", "A,USD,1")
+    ids = List.filled_by(2, _ => upload_id(ann, "A,USD,2", "ACME"))
+    wrong = import_batch(ann, "A,USD,1", "ACME")
     replies = simulate(only: [], () => tasks.map_index(4, i => {
       if i < 2 { commit(ann, ids[i]) } else { void(root, wrong, "reason {i}") }
     }))
@@ -886,7 +902,7 @@ test "whatever fails during a void, the references are free just if the batch is
   set_time_limit(5m)
   with_partners(() => {
     root = admin()
-    id = import_for(root, "ACME", file_a)
+    id = import_batch(root, file_a, "ACME")
     first = simulate(() => void(root, id))
 
     // A request whose client was cut off still runs to its end.
@@ -894,15 +910,15 @@ test "whatever fails during a void, the references are free just if the batch is
     is_voided = live_payments().is_empty()
     expect taken_references() == live_payments() and (is_voided or first.end is not :status(200))
     expect void(root, id).status() == if is_voided { 409 } else { 200 }
-    expect upload_for(root, "ACME", file_a).status() == 201
+    expect upload(root, file_a, "ACME").status() == 201
   })
 }
 
 test "the database frees a reference only for a void, and refuses to change a void" {
   with_partners(() => {
     root = admin()
-    expect void(root, import_for(root, "ACME", file_a)).status() == 200
-    _ = import_for(root, "ACME", file_a)
+    expect void(root, import_batch(root, file_a, "ACME")).status() == 200
+    _ = import_batch(root, file_a, "ACME")
     expect breaks("delete from taken_reference", "holds_its_payments")
     expect breaks("update batch_void set reason = 'another'", "void_is_final")
     expect breaks("delete from batch_void", "void_is_kept")
@@ -947,9 +963,9 @@ test "a batch and a waiting upload from before there were partners survive, and 
 test "tracing a reference gives each line that has it from that partner, newest batch first" {
   with_partners(() => {
     (root, ann) = (admin(), add_operator("ann"))
-    e = upload_for(ann, "ACME", "INV-1,USD,1234.56\n2027/01.a_b,JPY,1").int_at("id")
+    e = upload_id(ann, "INV-1,USD,1234.56\n2027/01.a_b,JPY,1", "ACME")
     expect ids_in(payments(ann, "ACME", "INV-1"), "batch_id").is_empty()
-    (a, b) = (import_for(ann, "ACME", file_a), import_for(root, "BETA", file_a))
+    (a, b) = (import_batch(ann, file_a, "ACME"), import_batch(root, file_a, "BETA"))
     voided = void(root, a)
     restart_after(1s)
     expect commit(ann, e).status() == 201
@@ -991,10 +1007,10 @@ test "the audit view pages through one partner's batches" {
   with_partners(() => {
     ann = add_operator("ann")
     expect ids_in(ann.get("/batches?partner=ACME"), "id").is_empty()
-    (a, b) = (import_for(ann, "ACME", file_a), import_for(ann, "BETA", file_a))
-    c = import_for(ann, "ACME", "INV-7,USD,1")
+    (a, b) = (import_batch(ann, file_a, "ACME"), import_batch(ann, file_a, "BETA"))
+    c = import_batch(ann, "INV-7,USD,1", "ACME")
     two_columns = import_batch(ann, "USD,1")
-    (d, e) = (import_for(ann, "ACME", "INV-8,USD,1"), import_for(ann, "ACME", "INV-9,USD,1"))
+    (d, e) = (import_batch(ann, "INV-8,USD,1", "ACME"), import_batch(ann, "INV-9,USD,1", "ACME"))
     expect void(admin(), c).status() == 200
 
     first = ann.get("/batches?partner=ACME&limit=2")
@@ -1014,26 +1030,26 @@ const totals_of_b: Str = `[{"currency":"JPY","exponent":0,"minor_units":"5","amo
 
 test "an upload skips the lines that are already imported, if it asks to" {
   with_batch_a((ann, a) => {
-    refused = upload_for(ann, "ACME", file_b)
+    refused = upload(ann, file_b, "ACME")
     expect is_refused(refused, 422, "not_clean")
     expect outcomes(refused)
       == ["already_imported in batch {a}", "1000", "already_imported in batch {a}", "5"]
 
-    shown = upload_skipping(ann, file_b)
+    shown = upload(ann, file_b, "ACME", skip: true)
     expect shown.status() == 201 and shown.json_at("totals") == totals_of_b
     expect outcomes(shown) == ["skipped in batch {a}", "1000", "skipped in batch {a}", "5"]
     expect shown.json_at("lines.0")
       == `{"status":"skipped","line":2,"reference":"INV-1","batch_id":1}`
     expect shown.json_at("lines.2")
       == `{"status":"skipped","line":4,"reference":"INV-2","batch_id":1}`
-    expect outcomes(upload_skipping(ann, file_b, "BETA")) == ["123450", "1000", "-7", "5"]
+    expect outcomes(upload(ann, file_b, "BETA", skip: true)) == ["123450", "1000", "-7", "5"]
   })
 }
 
 test "a file with nothing new isn't kept" {
   with_batch_a((ann, a) => {
-    b = import_for(admin(), "ACME", "INV-3,USD,10\nINV-4,JPY,5")
-    shown = upload_skipping(ann, file_b)
+    b = import_batch(admin(), "INV-3,USD,10\nINV-4,JPY,5", "ACME")
+    shown = upload(ann, file_b, "ACME", skip: true)
     expect is_refused(shown, 422, "nothing_new") and not shown.body.contains(`"id"`)
     expect outcomes(shown) == [a, b, a, b].map(id => "skipped in batch {id}")
     expect uploads_kept() == 0
@@ -1042,7 +1058,7 @@ test "a file with nothing new isn't kept" {
 
 test "a payment that has changed isn't skipped, and nor is a repeat of a skipped line" {
   with_batch_a((ann, a) => {
-    b = import_for(ann, "ACME", "INV-3,USD,10\nINV-4,JPY,5")
+    b = import_batch(ann, "INV-3,USD,10\nINV-4,JPY,5", "ACME")
     cases: List<(Text, Text)> = [
       ("INV-1,USD,1234.56", "already_imported in batch {a}"),
       ("INV-2,EUR,-0.07", "already_imported in batch {a}"),
@@ -1052,99 +1068,94 @@ test "a payment that has changed isn't skipped, and nor is a repeat of a skipped
       ("INV-5,JPY,9223372036854775807", "9223372036854775807"),
     ]
 
-    shown = upload_skipping(ann, cases.map(((text, _)) => copy text).join("\n"))
+    shown = upload(ann, cases.map(((text, _)) => copy text).join("\n"), "ACME", skip: true)
     expect is_refused(shown, 422, "not_clean") and uploads_kept() == 0
     expect outcomes(shown) == cases.map(((_, outcome)) => copy outcome)
     expect shown.text_at("error") == "4 of 6 lines can't be imported"
-    expect is_refused(upload_skipping(ann, "INV-4,JPY,5\nINV-4,JPY,5"), 422, "not_clean")
+    expect is_refused(upload(ann, "INV-4,JPY,5\nINV-4,JPY,5", "ACME", skip: true), 422, "not_clean")
   })
 }
 
 test "a line isn't skipped for the value that a voided batch or another partner has" {
   with_batch_a((ann, a) => {
-    _ = import_for(ann, "BETA", "INV-1,USD,1")
+    _ = import_batch(ann, "INV-1,USD,1", "BETA")
     expect void(admin(), a).status() == 200
-    corrected = import_for(ann, "ACME", "INV-0,USD,3\nINV-1,USD,2")
+    corrected = import_batch(ann, "INV-0,USD,3\nINV-1,USD,2", "ACME")
     for amount in ["1234.5", "1", "3"] {
-      expect outcomes(upload_skipping(ann, "INV-1,USD,{amount}"))
+      expect outcomes(upload(ann, "INV-1,USD,{amount}", "ACME", skip: true))
         == ["already_imported in batch {corrected}"]
     }
 
-    expect outcomes(upload_skipping(ann, "INV-1,USD,2\nINV-2,USD,-0.07"))
+    expect outcomes(upload(ann, "INV-1,USD,2\nINV-2,USD,-0.07", "ACME", skip: true))
       == ["skipped in batch {corrected}", "-7"]
   })
 }
 
 test "skip_imported has to be sent once, as true, with a file that has references" {
   with_batch_a((ann, _) => {
-    file = "reference,currency,amount\n{file_b}"
+    content = "reference,currency,amount\n{file_b}"
+    (file, acme) = (file_part(content), partner("ACME"))
     for value in ["yes", "false", "", "TRUE", "true "] {
-      expect is_refused(send_file(ann, ["ACME"], file, [value]), 400, "bad_skip")
+      expect is_refused(send_form(ann, [file, acme, skip(value)]), 400, "bad_skip")
     }
 
     for second in ["true", ""] {
-      expect is_refused(send_file(ann, ["ACME"], file, ["true", second]), 400, "bad_skip")
+      expect is_refused(send_form(ann, [file, acme, skip("true"), skip(second)]), 400, "bad_skip")
     }
 
-    expect is_refused(send_file(ann, [], "currency,amount\nUSD,1", ["true"]), 400, "bad_skip")
+    plain = file_part(without_references)
+    expect is_refused(send_form(ann, [plain, skip("true")]), 400, "bad_skip")
 
     // These come first.
-    expect is_refused(send_file(ann, [], file, ["yes"]), 400, "bad_partner")
-    expect is_refused(send_file(ann, ["GAMMA"], file, ["yes"]), 400, "bad_partner")
-    expect is_refused(
-      send_file(ann, ["ACME"], "currency,amount\nUSD,1", ["true"]),
-      400,
-      "bad_partner",
-    )
-    expect is_refused(send_file(ann, ["ACME"], file_b, ["yes"]), 400, "bad_file")
+    expect is_refused(send_form(ann, [file, skip("yes")]), 400, "bad_partner")
+    expect is_refused(send_form(ann, [file, partner("GAMMA"), skip("yes")]), 400, "bad_partner")
+    expect is_refused(send_form(ann, [plain, acme, skip("true")]), 400, "bad_partner")
+    expect is_refused(send_form(ann, [file_part(file_b), acme, skip("yes")]), 400, "bad_file")
     expect uploads_kept() == 0
   })
 }
 
-// `multipart.encode` only takes fields that are text.
-fn send_fields(client: TestClient, fields: [(Str, [u8])], file: Str) -> Reply {
-  start = "--edge\r\ncontent-disposition: form-data; name="
-  parts = fields.map(((name, value)) => concat(["{start}{name}\r\n\r\n", value, "\r\n"]))
-  body = concat([parts.join([]), "{start}file; filename=a.csv\r\n\r\n{file}\r\n--edge--\r\n"])
-  client.with_header("content-type", "multipart/form-data; boundary=edge")
-    .call_with_bytes("POST", "/uploads", body)
-}
-
 test "a field that isn't UTF-8 is refused as any other wrong value is, and in the same order" {
   with_partners(() => {
-    (root, file) = (admin(), "reference,currency,amount\n{file_a}")
+    (root, acme) = (admin(), partner("ACME"))
+    (file, plain, no_header) =
+      (file_part(with_references), file_part(without_references), file_part(file_a))
     odd: List<List<u8>> = [[0xff], [0xc3], [0xed, 0xa0, 0x80], [0xc1, 0x81]]
     for bytes in odd {
-      for (partner, skip) in [
-        (copy bytes, copy bytes),
-        (concat(["ACME", bytes]), concat(["true", bytes])),
+      for (bad_partner, bad_skip) in [
+        (partner("<odd>"), skip("<odd>")),
+        (partner("ACME<odd>"), skip("true<odd>")),
       ] {
-        bad_partner = ("partner", partner[..])
-        bad_skip = ("skip_imported", skip[..])
-        acme = ("partner", "ACME".bytes)
-        expect is_refused(send_fields(root, [bad_partner], file), 400, "bad_partner")
-        expect is_refused(send_fields(root, [acme, bad_partner], file), 400, "bad_partner")
-        expect is_refused(send_fields(root, [acme, bad_skip], file), 400, "bad_skip")
-        expect is_refused(send_fields(root, [bad_skip, bad_partner], file), 400, "bad_partner")
+        expect is_refused(send_with_bytes(root, [bad_partner, file], bytes), 400, "bad_partner")
         expect is_refused(
-          send_fields(root, [bad_partner], "currency,amount\nUSD,1"),
+          send_with_bytes(root, [acme, bad_partner, file], bytes),
           400,
           "bad_partner",
         )
-        expect is_refused(send_fields(root, [bad_partner, bad_skip], file_a), 400, "bad_file")
+        expect is_refused(send_with_bytes(root, [acme, bad_skip, file], bytes), 400, "bad_skip")
+        expect is_refused(
+          send_with_bytes(root, [bad_skip, bad_partner, file], bytes),
+          400,
+          "bad_partner",
+        )
+        expect is_refused(send_with_bytes(root, [bad_partner, plain], bytes), 400, "bad_partner")
+        expect is_refused(
+          send_with_bytes(root, [bad_partner, bad_skip, no_header], bytes),
+          400,
+          "bad_file",
+        )
       }
     }
 
     // A field that an upload doesn't read is ignored, whatever it holds.
     expect uploads_kept() == 0
-    expect send_fields(root, [("partner", "ACME".bytes), ("note", odd[0][..])], file).status()
-      == 201
+    expect send_with_bytes(root, [acme, :field("note", "<odd>"), file], odd[0]).status() == 201
   })
 }
 
 test "a commit imports just the new lines, and records the whole file" {
   with_batch_a((ann, a) => {
-    shown = upload_skipping(ann, file_b)
+    shown = upload(ann, file_b, "ACME", skip: true)
     b = shown.int_at("id")
     restart_after(1s)
     committed = commit(ann, b)
@@ -1163,14 +1174,14 @@ test "a commit imports just the new lines, and records the whole file" {
     traced = payments(ann, "ACME", "INV-4")
     expect ids_in(traced, "batch_id") == [b] and ids_in(traced, "line") == [5]
     expect is_refused(commit(ann, b), 409, "already_committed")
-    expect is_refused(upload_skipping(ann, file_b), 422, "nothing_new")
+    expect is_refused(upload(ann, file_b, "ACME", skip: true), 422, "nothing_new")
 
-    for_beta = commit(ann, upload_skipping(ann, file_b, "BETA").int_at("id"))
+    for_beta = commit(ann, upload_id(ann, file_b, "BETA", skip: true))
     expect for_beta.int_at("line_count") == 4 and not for_beta.body.contains("skipped_count")
 
     // A void frees only the lines that its batch imported.
     expect counts(void(admin(), b)) == (2, some(2))
-    again = upload_skipping(ann, file_b)
+    again = upload(ann, file_b, "ACME", skip: true)
     expect again.json_at("lines") == shown.json_at("lines")
     expect counts(commit(ann, again.int_at("id"))) == (2, some(2))
     expect taken_references() == live_payments()
@@ -1179,7 +1190,7 @@ test "a commit imports just the new lines, and records the whole file" {
 
 test "a currency whose lines are all skipped has no total" {
   with_batch_a((ann, _) => {
-    shown = upload_skipping(ann, "INV-1,USD,1234.5\n\nINV-6,EUR,3")
+    shown = upload(ann, "INV-1,USD,1234.5\n\nINV-6,EUR,3", "ACME", skip: true)
     id = shown.int_at("id")
     for reply in [shown, commit(ann, id), ann.get("/batches/{id}")] {
       expect reply.json_at("totals")
@@ -1192,28 +1203,28 @@ test "a currency whose lines are all skipped has no total" {
 
 test "a commit leaves a line out only while a batch that isn't voided has the same payment" {
   with_batch_a((ann, a) => {
-    (root, id) = (admin(), upload_skipping(ann, file_b).int_at("id"))
+    (root, id) = (admin(), upload_id(ann, file_b, "ACME", skip: true))
     expect void(root, a).status() == 200
-    _ = import_for(ann, "BETA", file_a)
+    _ = import_batch(ann, file_a, "BETA")
     saved_before = saved_rows()
     expect is_refused(commit(ann, id), 409, "skip_changed") and saved_rows() == saved_before
 
     for changed in ["INV-9,USD,-0.07", "INV-2,USD,0.07", "INV-2,EUR,-0.07"] {
-      other = import_for(ann, "ACME", "INV-1,USD,1234.5\n{changed}")
+      other = import_batch(ann, "INV-1,USD,1234.5\n{changed}", "ACME")
       expect is_refused(commit(ann, id), 409, "skip_changed")
       expect void(root, other).status() == 200
     }
 
     // It doesn't matter which batch has them.
-    _ = import_for(root, "ACME", file_a)
+    _ = import_batch(root, file_a, "ACME")
     expect counts(commit(ann, id)) == (2, some(2))
   })
 }
 
 test "a commit doesn't skip a line that was shown as new, even if it's been imported since" {
   with_batch_a((ann, a) => {
-    (root, id) = (admin(), upload_skipping(ann, file_b).int_at("id"))
-    _ = import_for(root, "ACME", "INV-3,USD,10")
+    (root, id) = (admin(), upload_id(ann, file_b, "ACME", skip: true))
+    _ = import_batch(root, "INV-3,USD,10", "ACME")
     saved_before = saved_rows()
     expect is_refused(commit(ann, id), 409, "already_imported") and saved_rows() == saved_before
 
@@ -1246,7 +1257,7 @@ test "a batch and a waiting upload from before skipping survive, and that batch'
     ann = as_user("ann")
       .with_login(anonymous().post("/login", with_password("ann", "the password of root")))
     expect counts(ann.get("/batches/7")) == (1, none) and counts(commit(ann, 8)) == (1, none)
-    expect outcomes(upload_skipping(ann, file_b))
+    expect outcomes(upload(ann, file_b, "ACME", skip: true))
       == ["skipped in batch 7", "1000", "skipped in batch 8", "5"]
   })
 }
@@ -1254,7 +1265,7 @@ test "a batch and a waiting upload from before skipping survive, and that batch'
 test "a commit that's under way skips nothing for a batch whose void has been answered" {
   with_batch_a((ann, a) => {
     add_many_batches()
-    (root, id) = (admin(), upload_skipping(ann, file_b).int_at("id"))
+    (root, id) = (admin(), upload_id(ann, file_b, "ACME", skip: true))
     (_, late, _) = tasks.all(
       () => keep_locked("select id from upload for update", 300ms),
       () => {
@@ -1276,7 +1287,7 @@ test "when commits that skip race each other and a void, each is as shown or sav
   set_time_limit(5m)
   with_batch_a((ann, a) => {
     desks = [ann, admin()]
-    ids = desks.map(desk => upload_skipping(desk, file_b).int_at("id"))
+    ids = desks.map(desk => upload_id(desk, file_b, "ACME", skip: true))
     replies = simulate(only: [], () => tasks.map_index(3, i => {
       if i < 2 { commit(desks[i], ids[i]) } else { void(desks[1], a) }
     }))
@@ -1294,7 +1305,7 @@ test "when commits that skip race each other and a void, each is as shown or sav
     expect live_payments() == imported.flat_map(i => ["ACME INV-3 {ids[i]}", "ACME INV-4 {ids[i]}"])
 
     // Sending the file again brings back what was voided.
-    expect commit(ann, upload_skipping(ann, file_b).int_at("id")).status() == 201
+    expect commit(ann, upload_id(ann, file_b, "ACME", skip: true)).status() == 201
     expect live_payments().size == 4 and taken_references() == live_payments()
   })
 }
@@ -1304,12 +1315,12 @@ test "when commits that skip race each other and a void, each is as shown or sav
 test "a batch says which lines it skipped, and a void names the live batches that skipped its own" {
   with_partners(() => {
     (root, ann) = (admin(), add_operator("ann"))
-    a = import_for(ann, "ACME", "INV-1,USD,1")
-    b = import_skipping(ann, "INV-1,USD,1\nINV-2,USD,2")
-    c = import_skipping(ann, "INV-3,USD,3\nINV-2,USD,2\nINV-1,USD,1")
-    d = import_skipping(ann, "INV-1,USD,1\nINV-4,USD,4")
-    _ = import_for(ann, "BETA", "INV-1,USD,1")
-    _ = import_skipping(ann, "INV-1,USD,1\nINV-2,USD,2", "BETA")
+    a = import_batch(ann, "INV-1,USD,1", "ACME")
+    b = import_batch(ann, "INV-1,USD,1\nINV-2,USD,2", "ACME", skip: true)
+    c = import_batch(ann, "INV-3,USD,3\nINV-2,USD,2\nINV-1,USD,1", "ACME", skip: true)
+    d = import_batch(ann, "INV-1,USD,1\nINV-4,USD,4", "ACME", skip: true)
+    _ = import_batch(ann, "INV-1,USD,1", "BETA")
+    _ = import_batch(ann, "INV-1,USD,1\nINV-2,USD,2", "BETA", skip: true)
 
     stored = ann.get("/batches/{c}")
     expect stored.json_at("skipped")
@@ -1334,18 +1345,18 @@ test "a batch says which lines it skipped, and a void names the live batches tha
 test "a void names each batch once and by ascending id, whichever batch it first relied on" {
   with_batch_a((ann, a) => {
     root = admin()
-    earlier = upload_skipping(ann, "{file_a}\nINV-5,USD,5").int_at("id")
-    later = import_skipping(ann, file_b)
+    earlier = upload_id(ann, "{file_a}\nINV-5,USD,5", "ACME", skip: true)
+    later = import_batch(ann, file_b, "ACME", skip: true)
     expect commit(ann, earlier).status() == 201
     expect skipped_by(void(root, a)) == [earlier, later]
-    expect skipped_by(void(root, import_for(ann, "ACME", "INV-2,EUR,9"))) == [earlier, later]
+    expect skipped_by(void(root, import_batch(ann, "INV-2,EUR,9", "ACME"))) == [earlier, later]
   })
 }
 
 test "a void that has to wait for a commit names that batch" {
   with_batch_a((ann, a) => {
     add_many_batches()
-    (root, id) = (admin(), upload_skipping(ann, file_b).int_at("id"))
+    (root, id) = (admin(), upload_id(ann, file_b, "ACME", skip: true))
 
     // The commit is held up after it has checked its skipped lines.
     (_, committed, voided) = tasks.all(
@@ -1371,7 +1382,7 @@ test "however commits that skip race a void, it names just those that were impor
     add_many_batches()
     root = admin()
     files = ["INV-1,USD,1234.5\nA,USD,1", "Z,USD,1\nINV-2,USD,-0.07"]
-    ids = files.map(file => upload_skipping(ann, file).int_at("id"))
+    ids = files.map(file => upload_id(ann, file, "ACME", skip: true))
     replies = simulate(only: [], () => tasks.map_index(3, i => {
       if i < 2 { commit(ann, ids[i]) } else { void(root, a) }
     }))
@@ -1384,7 +1395,7 @@ test "however commits that skip race a void, it names just those that were impor
 
 test "the database takes no batch that doesn't list what it skipped, and keeps that list" {
   with_batch_a((ann, _) => {
-    _ = import_skipping(ann, file_b)
+    _ = import_batch(ann, file_b, "ACME", skip: true)
     expect breaks("update batch_skip set reference = 'A'", "skip_is_final")
     expect breaks("delete from batch_skip", "skip_is_kept")
     expect breaks(
@@ -1407,14 +1418,14 @@ test "an exponent can be corrected once its batches are voided, and they stay as
   with_partners(() => {
     (root, ann) = (admin(), add_operator("ann"))
     expect record(root, "KRW", 2).status() == 200
-    (k, m) = (import_for(ann, "ACME", "K-1,KRW,5"), import_batch(ann, "KRW,7"))
-    waiting = upload_for(ann, "ACME", "K-2,KRW,9").int_at("id")
+    (k, m) = (import_batch(ann, "K-1,KRW,5", "ACME"), import_batch(ann, "KRW,7"))
+    waiting = upload_id(ann, "K-2,KRW,9", "ACME")
     voided = void(root, k)
     as_voided = ann.get("/batches/{k}")
     expect is_refused(record(root, "KRW", 0), 409, "exponent_in_use")
     expect void(root, m).status() == 200 and record(root, "KRW", 0).status() == 200
     expect is_refused(commit(ann, waiting), 409, "exponent_changed")
-    n = import_for(ann, "ACME", "K-1,KRW,5")
+    n = import_batch(ann, "K-1,KRW,5", "ACME")
     expect outcomes(ann.get("/batches/{n}")) == ["5"]
     expect is_refused(record(root, "KRW", 2), 409, "exponent_in_use")
     expect record(root, "KRW", 0).status() == 200
@@ -1436,11 +1447,11 @@ test "a line isn't left out for the same minor units at another exponent" {
   with_partners(() => {
     (root, ann) = (admin(), add_operator("ann"))
     expect record(root, "CLP", 2).status() == 200
-    first = import_for(ann, "ACME", "C-1,CLP,5")
-    waiting = upload_skipping(ann, "C-1,CLP,5\nC-2,USD,1")
+    first = import_batch(ann, "C-1,CLP,5", "ACME")
+    waiting = upload(ann, "C-1,CLP,5\nC-2,USD,1", "ACME", skip: true)
     expect outcomes(waiting) == ["skipped in batch {first}", "100"]
     expect void(root, first).status() == 200 and record(root, "CLP", 0).status() == 200
-    _ = import_for(ann, "ACME", "C-1,CLP,500")
+    _ = import_batch(ann, "C-1,CLP,500", "ACME")
     expect stored_units() == ["500", "500"]
 
     saved_before = saved_rows()
@@ -1886,7 +1897,7 @@ fn do_some_work(root: TestClient, operator: TestClient) {
   _ = upload_id(operator, "USD,3")
   expect record(root, "BHD", 3).status() == 200
   expect record_partner(root, "ACME").status() == 200
-  expect void(root, import_for(operator, "ACME", file_a)).status() == 200
+  expect void(root, import_batch(operator, file_a, "ACME")).status() == 200
   expect payments(operator, "ACME", "INV-1").status() == 200
 }
 
@@ -2056,9 +2067,7 @@ fn prying_call(client: TestClient, method: Str, pattern: Str) -> Call {
     "POST /uploads" => {
       // This is larger than any other route's body may be.
       file = "currency,amount\nUSD,1\nUSD,1.{"0".repeat(70_000)}\n"
-      part = "content-disposition: form-data; name=file; filename=a.csv\r\n\r\n{file}"
-      client.with_header("content-type", "multipart/form-data; boundary=edge")
-        .new_request(method, path, "--edge\r\n{part}\r\n--edge--\r\n")
+      form_request(client, [file_part(file)])
     }
     "POST /operators" => client.new_request(method, path, credentials("root"))
     "POST /password" => client.new_request(method, path, same_password("nobody"))
@@ -2109,7 +2118,7 @@ test "no route shows anything to a session that ends while its request is arrivi
   (ending, framing) = (each(Ending.all), each(Framing.all))
   with_partners(() => {
     restart_with_admin("mia")
-    expect import_for(admin(), "ACME", file_a) == 1 and void(admin(), 1).status() == 200
+    expect import_batch(admin(), file_a, "ACME") == 1 and void(admin(), 1).status() == 200
     for (method, path) in routes_with_a_session() {
       (left_behind, here) = (admin(), admin())
       request = framing.bytes_of(prying_call(left_behind, method, path))
@@ -2272,17 +2281,8 @@ fn Model.upload(
     "{if firm is none { "" } else { "{line.invoice.name}," }}{line.coin.code},{line.amount.text}"
   })
 
-  skips: List<Str> = if may_skip { ["true"] } else { [] }
-  reply = match firm {
-    some(partner) => send_file(
-      client,
-      [partner.name.upper_ascii()],
-      "reference,currency,amount\n{texts.join("\n")}\n",
-      skips,
-    )
-    none => send_file(client, [], "currency,amount\n{texts.join("\n")}\n", skips)
-  }
-
+  code = firm.map(partner => partner.name.upper_ascii())
+  reply = upload(client, texts.join("\n"), code, skip: may_skip)
   if may_skip and firm is none {
     expect is_refused(reply, 400, "bad_skip")
     return

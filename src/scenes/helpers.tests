@@ -1,10 +1,10 @@
 // What the scenes in this folder share. A scene runs the real server beside an empty database, on a
 // simulated network and clock.
 import json
-import multipart
+import multipart { Part }
 import sql
 import server/db { Schema }
-import server/scenarios { Reply, TestClient, anonymous, as_user, kill, start, wait }
+import server/scenarios { Call, Reply, TestClient, anonymous, as_user, kill, start, wait }
 import server/test_db
 import ../database
 import ../main
@@ -39,7 +39,7 @@ pub fn with_batch_a(scene: fn(TestClient, Int)) {
   with_partners(() => {
     expect record(admin(), "EUR", 2).status() == 200
     ann = add_operator("ann")
-    scene(ann, import_for(ann, "ACME", file_a))
+    scene(ann, import_batch(ann, file_a, "ACME"))
   })
 }
 
@@ -117,46 +117,41 @@ pub fn record(client: TestClient, code: Str, exponent: Int) -> Reply {
 
 pub fn record_partner(client: TestClient, code: Str) -> Reply { client.put("/partners/{code}", "") }
 
-pub fn send_form(client: TestClient, parts: [multipart.Part]) -> Reply {
+pub fn file_part(content: Str) -> Part { :file("file", "acme.csv", "text/csv", content.bytes) }
+
+// Returns an upload that hasn't been sent yet. Its parts have to be text.
+pub fn form_request(client: TestClient, parts: [Part]) -> Call {
   form = multipart.encode(parts) catch _ { panic("a test's form is well formed") }
-  client.with_header("content-type", form.content_type)
-    .call_with_bytes("POST", "/uploads", form.body)
+  body = form.body.utf8() else panic("a test's form is text")
+  client.with_header("content-type", form.content_type).new_request("POST", "/uploads", body)
 }
 
-pub fn send_file(client: TestClient, partners: [Str], file: Str, skips: [Str] = []) -> Reply {
-  var parts: List<multipart.Part> = [:file("file", "acme.csv", "text/csv", file.bytes)]
-  for code in partners { parts.push(:field("partner", code)) }
-  for value in skips { parts.push(:field("skip_imported", value)) }
+pub fn send_form(client: TestClient, parts: [Part]) -> Reply { form_request(client, parts).send() }
+
+// The file has a column for references if it's for a partner.
+pub fn upload(client: TestClient, lines: Str, partner: Str? = none, skip: Bool = false) -> Reply {
+  header = if partner is none { "currency,amount" } else { "reference,currency,amount" }
+  file = "{header}\n{lines}\n"
+  var parts = List<Part>()
+  parts.push(file_part(file))
+  if partner is some(code) { parts.push(:field("partner", code)) }
+  if skip { parts.push(:field("skip_imported", "true")) }
   send_form(client, parts)
 }
 
-pub fn upload(client: TestClient, lines: Str) -> Reply {
-  file = "currency,amount\n{lines}\n"
-  send_form(client, [:file("file", "acme.csv", "text/csv", file.bytes)])
+pub fn upload_id(client: TestClient, lines: Str, partner: Str? = none, skip: Bool = false) -> Int {
+  upload(client, lines, partner, skip).int_at("id")
 }
-
-pub fn upload_for(client: TestClient, partner: Str, lines: Str) -> Reply {
-  send_file(client, [partner], "reference,currency,amount\n{lines}\n")
-}
-
-pub fn upload_skipping(client: TestClient, lines: Str, partner: Str = "ACME") -> Reply {
-  send_file(client, [partner], "reference,currency,amount\n{lines}\n", ["true"])
-}
-
-pub fn upload_id(client: TestClient, lines: Str) -> Int { upload(client, lines).int_at("id") }
 
 pub fn commit(client: TestClient, id: Int) -> Reply { client.post("/uploads/{id}/commit", "") }
 
-pub fn import_batch(client: TestClient, lines: Str) -> Int {
-  commit(client, upload_id(client, lines)).int_at("id")
-}
-
-pub fn import_for(client: TestClient, partner: Str, lines: Str) -> Int {
-  commit(client, upload_for(client, partner, lines).int_at("id")).int_at("id")
-}
-
-pub fn import_skipping(client: TestClient, lines: Str, partner: Str = "ACME") -> Int {
-  commit(client, upload_skipping(client, lines, partner).int_at("id")).int_at("id")
+pub fn import_batch(
+  client: TestClient,
+  lines: Str,
+  partner: Str? = none,
+  skip: Bool = false,
+) -> Int {
+  commit(client, upload_id(client, lines, partner, skip)).int_at("id")
 }
 
 pub fn void(client: TestClient, id: Int, reason: Str = "sent in error") -> Reply {
