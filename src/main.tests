@@ -17,9 +17,9 @@ import server/scenarios {
 }
 import server/test_db
 import ./scenes/helpers {
-  file_part, form_request, add_many_batches, add_operator, add_with_first_password, admin,
+  adds_up, file_part, form_request, add_many_batches, add_operator, add_with_first_password, admin,
   admin_settings, breaks, column, commit, counts, credentials, disable, file_a, id_of, ids_in,
-  import_batch, is_refused, is_shut_out, is_signed_in, keep_locked, lines_at_another_exponent,
+  import_batch, is_refused, try_log_in, is_signed_in, keep_locked, lines_at_another_exponent,
   live_payments, log_in, must_change, outcomes, password_change, payments, record, record_partner,
   restart_after, restart_with_admin, rows_stored, run_sql, saved_rows, send_form, skipped_by,
   stored_units, taken_references, upload, upload_id, uploads_kept, void, with_batch_a,
@@ -37,7 +37,7 @@ test "an operator signs in with their password, and signs out" {
   with_server(() => {
     ann = add_operator("ann")
     expect is_signed_in(ann) and not is_signed_in(anonymous())
-    expect anonymous().post("/login", `{"name":"ann","password":"a wrong guess"}`).status() == 401
+    expect try_log_in("ann", "a wrong guess").status() == 401
     expect ann.post("/logout", "").status() == 204
     expect not is_signed_in(ann)
   })
@@ -58,7 +58,7 @@ test "only an administrator adds, lists and disables operators" {
 
     expect root.post(disable, "").status() == 204
     expect not is_signed_in(ann)
-    expect anonymous().post("/login", credentials("ann")).status() == 403
+    expect try_log_in("ann").status() == 403
   })
 }
 
@@ -68,11 +68,11 @@ test "a new operator needs a plain name, and a password that isn't easy to guess
     for password in ["7 chars", "iloveyou", "Åsa Lindqvist", "åSA lINDQVIST"] {
       body = json.object().text("name", "Åsa Lindqvist").text("password", password).finish()
       refused = root.post("/operators", body)
-      expect refused.status() == 400 and refused.text_at("code") == "bad_password"
+      expect is_refused(refused, 400, "bad_password")
     }
 
     for name in ["", "ann ", "a\u{200b}nn"] {
-      expect root.post("/operators", credentials(name)).text_at("code") == "bad_name"
+      expect is_refused(root.post("/operators", credentials(name)), 400, "bad_name")
     }
 
     expect root.get("/operators").int_at("items.size") == 1
@@ -87,7 +87,7 @@ test "a new password shuts out whoever knew the old one" {
     change = `{"old_password":"the password of ann","new_password":"only ann knows this"}`
     expect is_signed_in(as_user("ann").with_login(ann.post("/password", change)))
     expect not is_signed_in(other_desk)
-    expect anonymous().post("/login", credentials("ann")).status() == 401
+    expect try_log_in("ann").status() == 401
   })
 }
 
@@ -105,13 +105,12 @@ test "an account says whether it still has its first password" {
   with_server(() => {
     ann = add_with_first_password("ann", "a first password")
     _ = add_with_first_password("bo", "a first password")
-    expect anonymous().post("/login", credentials("root")).json_at("must_change_password")
-      == "false"
+    expect try_log_in("root").json_at("must_change_password") == "false"
     expect listed_as_must_change() == ["false", "true", "true"]
 
     changed = ann.post("/password", password_change("a first password", "the password of ann"))
     expect changed.status() == 200 and changed.json_at("must_change_password") == "false"
-    expect not must_change(anonymous().post("/login", credentials("ann")))
+    expect not must_change(try_log_in("ann"))
     expect listed_as_must_change() == ["false", "false", "true"]
   })
 }
@@ -134,11 +133,11 @@ test "a first password isn't replaced by itself, or by a change that's refused" 
       ("a wrong guess", first, 403),
     ] {
       refused = ann.post("/password", password_change(before, after))
-      expect refused.status() == status and refused.text_at("code") == "bad_password"
+      expect is_refused(refused, status, "bad_password")
       expect saved_rows() == saved_before and is_signed_in(ann)
     }
 
-    expect must_change(anonymous().post("/login", with_password("ann", again)))
+    expect must_change(try_log_in("ann", again))
   })
 }
 
@@ -153,7 +152,7 @@ test "any other password replaces the first, and a later change may keep it" {
     ann = add_with_first_password("ann", "a first password")
     changed = ann.post("/password", password_change("a first password", other))
     expect not must_change(changed)
-    expect anonymous().post("/login", with_password("ann", "a first password")).status() == 401
+    expect try_log_in("ann", "a first password").status() == 401
     kept = as_user("ann").with_login(changed).post("/password", password_change(other, other))
     expect kept.status() == 200 and not must_change(kept)
   })
@@ -200,7 +199,7 @@ test "an administrator's session that's ended during its request adds no operato
     )
 
     expect added.status() == 401
-    expect anonymous().post("/login", credentials("eve")).status() == 401
+    expect try_log_in("eve").status() == 401
   })
 }
 
@@ -343,7 +342,7 @@ test "an upload is imported when its own operator commits it, and only once" {
     committed = commit(ann, id)
     expect committed.status() == 201 and committed.text_at("totals.1.minor_units") == "123443"
     expect committed.int_at("id") == id and committed.int_at("line_count") == 3
-    expect commit(ann, id).text_at("code") == "already_committed"
+    expect is_refused(commit(ann, id), 409, "already_committed")
     expect stored_units() == ["123450", "-9223372036854775808", "-7"]
     expect uploads_kept() == 0
   })
@@ -362,10 +361,10 @@ test "a batch isn't committed with another exponent than it was shown with" {
     (root, ann) = (admin(), add_operator("ann"))
     (dollars, yen) = (upload_id(ann, "JPY,1\nUSD,1.5"), upload_id(ann, "JPY,7"))
     expect record(root, "USD", 3).status() == 200
-    expect commit(ann, dollars).text_at("code") == "exponent_changed"
+    expect is_refused(commit(ann, dollars), 409, "exponent_changed")
     expect commit(ann, yen).status() == 201 and stored_units() == ["7"]
 
-    expect record(root, "JPY", 2).text_at("code") == "exponent_in_use"
+    expect is_refused(record(root, "JPY", 2), 409, "exponent_in_use")
     expect record(root, "JPY", 0).status() == 200
   })
 }
@@ -375,12 +374,12 @@ test "a currency that nets to zero keeps its exponent like any other" {
     (root, ann) = (admin(), add_operator("ann"))
     id = upload_id(ann, each("USD,1\nUSD,-1", "USD,0\nUSD,-0"))
     expect record(root, "USD", 3).status() == 200
-    expect commit(ann, id).text_at("code") == "exponent_changed" and rows_stored() == [0, 0, 0]
+    expect is_refused(commit(ann, id), 409, "exponent_changed") and rows_stored() == [0, 0, 0]
 
     expect record(root, "USD", 2).status() == 200
     expect commit(ann, id).json_at("totals")
       == `[{"currency":"USD","exponent":2,"minor_units":"0","amount":"0.00"}]`
-    expect record(root, "USD", 3).text_at("code") == "exponent_in_use"
+    expect is_refused(record(root, "USD", 3), 409, "exponent_in_use")
   })
 }
 
@@ -534,10 +533,10 @@ test "the database refuses to rewrite a committed batch" {
     expect breaks("update batch_line set minor_units = 0", "line_is_final")
     expect breaks("delete from batch_total", "total_is_kept")
     expect breaks("delete from batch_line where position = 0", "line_is_kept")
-    expect breaks("insert into batch_line values (1, 2, 4, 'USD', '5', 2, 500)", "batch_adds_up")
-    expect breaks("insert into batch_line values (1, 2, 4, 'USD', '0', 2, 0)", "batch_adds_up")
-    expect breaks("insert into batch_total values (1, 'JPY', 0, 0)", "batch_adds_up")
-    expect breaks("insert into batch_total values (1, 'JPY', 0, 5)", "batch_adds_up")
+    expect breaks("insert into batch_line values (1, 2, 4, 'USD', '5', 2, 500)", adds_up)
+    expect breaks("insert into batch_line values (1, 2, 4, 'USD', '0', 2, 0)", adds_up)
+    expect breaks("insert into batch_total values (1, 'JPY', 0, 0)", adds_up)
+    expect breaks("insert into batch_total values (1, 'JPY', 0, 5)", adds_up)
     expect breaks(
       """
         with lines as (delete from batch_line), totals as (delete from batch_total)
@@ -545,7 +544,10 @@ test "the database refuses to rewrite a committed batch" {
         """,
       "batch_is_kept",
     )
-    expect breaks("update currency set exponent = 3 where code = 'USD'", "has_recorded_exponent")
+    expect breaks(
+      "update currency set exponent = 3 where code = 'USD'",
+      "live_total_has_recorded_exponent",
+    )
 
     // The rules' triggers refuse these too, with a code in place of a rule's name.
     expect run_sql("truncate batch cascade") fails error.Error { code: "55000", .. }
@@ -560,7 +562,7 @@ test "a commit checks its file again, and one that's refused leaves nothing behi
     ann = add_operator("ann")
     id = upload_id(ann, "USD,1\nJPY,9223372036854775807")
     run_sql("update upload set content = content || {each("JPY,1", "USD,1.000")}")
-    expect commit(ann, id).text_at("code") == "not_clean"
+    expect is_refused(commit(ann, id), 422, "not_clean")
     expect rows_stored() == [0, 0, 0] and uploads_kept() == 1
   })
 }
@@ -584,13 +586,13 @@ fn batch_with_totals(currencies: [Text], units: [Int]) -> sql.Statement {
 test "the database takes a batch only if its totals are the sums of its lines" {
   with_server(() => {
     expect record(admin(), "EUR", 2).status() == 200
-    expect breaks("insert into batch select 1, id, 'a.csv', '', 1 from st_member", "batch_adds_up")
-    expect breaks(batch_with_totals([], []), "batch_adds_up")
-    expect breaks(batch_with_totals(["JPY"], [7]), "batch_adds_up")
-    expect breaks(batch_with_totals(["JPY", "USD"], [8, 0]), "batch_adds_up")
-    expect breaks(batch_with_totals(["JPY", "USD"], [0, 7]), "batch_adds_up")
-    expect breaks(batch_with_totals(["JPY", "EUR"], [7, 0]), "batch_adds_up")
-    expect breaks(batch_with_totals(["JPY", "USD", "EUR"], [7, 0, 0]), "batch_adds_up")
+    expect breaks("insert into batch select 1, id, 'a.csv', '', 1 from st_member", adds_up)
+    expect breaks(batch_with_totals([], []), adds_up)
+    expect breaks(batch_with_totals(["JPY"], [7]), adds_up)
+    expect breaks(batch_with_totals(["JPY", "USD"], [8, 0]), adds_up)
+    expect breaks(batch_with_totals(["JPY", "USD"], [0, 7]), adds_up)
+    expect breaks(batch_with_totals(["JPY", "EUR"], [7, 0]), adds_up)
+    expect breaks(batch_with_totals(["JPY", "USD", "EUR"], [7, 0, 0]), adds_up)
     expect rows_stored() == [0, 0, 0]
 
     run_sql(batch_with_totals(["JPY", "USD"], [7, 0]))
@@ -612,7 +614,7 @@ test "a batch from before totals were checked survives that migration" {
 
   test_db.run(main, earlier_steps, settings: admin_settings, inserts: inserts, () => {
     expect admin().get("/batches/1").int_at("lines.size") == 2
-    expect breaks("insert into batch_total values (1, 'JPY', 0, 0)", "batch_adds_up")
+    expect breaks("insert into batch_total values (1, 'JPY', 0, 0)", adds_up)
   })
 }
 
@@ -695,7 +697,7 @@ test "a commit checks its file's references again" {
     ann = add_operator("ann")
     id = upload_id(ann, file_a, "ACME")
     run_sql("update upload set content = content || {each("INV-1,USD,1", "INV 3,USD,1")}")
-    expect commit(ann, id).text_at("code") == "not_clean"
+    expect is_refused(commit(ann, id), 422, "not_clean")
     expect rows_stored() == [0, 0, 0] and uploads_kept() == 1
   })
 }
@@ -793,17 +795,16 @@ fn batch_with_references(partner: Str, of_lines: [Text], taken: [Text]) -> sql.S
 test "the database takes no batch that would import a payment twice" {
   with_partners(() => {
     _ = import_batch(admin(), "OLD,USD,1", "ACME")
-    rule = "holds_its_payments"
     expect breaks(batch_with_references("ACME", ["OLD"], ["OLD"]), "taken_reference_pkey")
-    expect breaks(batch_with_references("ACME", ["OLD"], []), rule)
-    expect breaks(batch_with_references("ACME", ["OLD"], ["A"]), rule)
-    expect breaks(batch_with_references("ACME", ["A", "A"], ["A"]), rule)
-    expect breaks(batch_with_references("ACME", ["A", ""], ["A"]), rule)
-    expect breaks(batch_with_references("BETA", ["A"], ["A"]), rule)
-    expect breaks(batch_with_references("", ["A"], ["A"]), rule)
-    expect breaks("update taken_reference set reference = 'A'", rule)
-    expect breaks("update taken_reference set currency = 'JPY'", rule)
-    expect breaks("update taken_reference set minor_units = 1", rule)
+    expect breaks(batch_with_references("ACME", ["OLD"], []), adds_up)
+    expect breaks(batch_with_references("ACME", ["OLD"], ["A"]), adds_up)
+    expect breaks(batch_with_references("ACME", ["A", "A"], ["A"]), adds_up)
+    expect breaks(batch_with_references("ACME", ["A", ""], ["A"]), adds_up)
+    expect breaks(batch_with_references("BETA", ["A"], ["A"]), adds_up)
+    expect breaks(batch_with_references("", ["A"], ["A"]), adds_up)
+    expect breaks("update taken_reference set reference = 'A'", adds_up)
+    expect breaks("update taken_reference set currency = 'JPY'", adds_up)
+    expect breaks("update taken_reference set minor_units = 1", adds_up)
 
     run_sql(batch_with_references("ACME", ["A", "B"], ["A", "B"]))
     expect rows_stored() == [2, 2, 3]
@@ -919,7 +920,7 @@ test "the database frees a reference only for a void, and refuses to change a vo
     root = admin()
     expect void(root, import_batch(root, file_a, "ACME")).status() == 200
     _ = import_batch(root, file_a, "ACME")
-    expect breaks("delete from taken_reference", "holds_its_payments")
+    expect breaks("delete from taken_reference", adds_up)
     expect breaks("update batch_void set reason = 'another'", "void_is_final")
     expect breaks("delete from batch_void", "void_is_kept")
     expect run_sql("truncate batch_void") fails error.Error { code: "55000", .. }
@@ -949,7 +950,7 @@ test "a batch and a waiting upload from before there were partners survive, and 
 
     // She borrows root's password, since a hash from outside this run wouldn't match.
     run_sql("update st_member set stamp = (select stamp from st_member where name = 'root')")
-    signed_in = anonymous().post("/login", with_password("ann", "the password of root"))
+    signed_in = try_log_in("ann", "the password of root")
     expect commit(as_user("ann").with_login(signed_in), 2).status() == 201
     expect stored_units() == ["150", "700"]
     expect void(root, 2).status() == 200
@@ -1254,8 +1255,7 @@ test "a batch and a waiting upload from before skipping survive, and that batch'
   test_db.run(main, earlier_steps, settings: admin_settings, inserts: inserts, () => {
     // She borrows root's password, since a hash from outside this run wouldn't match.
     run_sql("update st_member set stamp = (select stamp from st_member where name = 'root')")
-    ann = as_user("ann")
-      .with_login(anonymous().post("/login", with_password("ann", "the password of root")))
+    ann = as_user("ann").with_login(try_log_in("ann", "the password of root"))
     expect counts(ann.get("/batches/7")) == (1, none) and counts(commit(ann, 8)) == (1, none)
     expect outcomes(upload(ann, file_b, "ACME", skip: true))
       == ["skipped in batch 7", "1000", "skipped in batch 8", "5"]
@@ -1485,7 +1485,7 @@ test "when a void, a commit and a correction race, no live line is left at anoth
 
 test "the database keeps a batch at the recorded exponent until it's voided" {
   with_server(() => {
-    (root, rule) = (admin(), "has_recorded_exponent")
+    (root, rule) = (admin(), "live_total_has_recorded_exponent")
     id = import_batch(root, "USD,1")
     expect breaks("delete from currency where code = 'USD'", rule)
     expect void(root, id).status() == 200
@@ -1503,26 +1503,22 @@ test "the database keeps a batch at the recorded exponent until it's voided" {
 
 // ## Importing with a first password
 
-fn is_told_to_change_password(reply: Reply) -> Bool {
-  reply.status() == 403 and reply.text_at("code") == "first_password"
-}
-
 test "an operator uploads only once their first password has been replaced" {
   with_server(() => {
     ann = add_with_first_password("ann", "a first password")
     for path in ["/batches", "/currencies", "/sessions"] { expect ann.get(path).status() == 200 }
     for lines in ["USD,1234.5", "USD,1.000", ""] {
-      expect is_told_to_change_password(upload(ann, lines))
+      expect is_refused(upload(ann, lines), 403, "first_password")
     }
 
-    expect is_told_to_change_password(ann.post("/uploads", "not a form"))
+    expect is_refused(ann.post("/uploads", "not a form"), 403, "first_password")
     expect commit(ann, 1).status() == 404
     restart_after(1s)
-    expect is_told_to_change_password(upload(ann, "USD,1234.5"))
+    expect is_refused(upload(ann, "USD,1234.5"), 403, "first_password")
 
     same = ann.post("/password", password_change("a first password", "a first password"))
-    expect same.status() == 400 and same.text_at("code") == "bad_password"
-    expect is_told_to_change_password(upload(ann, "USD,1234.5")) and uploads_kept() == 0
+    expect is_refused(same, 400, "bad_password")
+    expect is_refused(upload(ann, "USD,1234.5"), 403, "first_password") and uploads_kept() == 0
 
     changed = ann.post("/password", password_change("a first password", "one that only ann knows"))
     expect changed.status() == 200 and not must_change(changed)
@@ -1538,8 +1534,7 @@ test "an operator uploads only once their first password has been replaced" {
 test "whoever else knew the first password can't upload as it's being replaced" {
   with_server(() => {
     ann = add_with_first_password("ann", "a first password")
-    other = as_user("ann")
-      .with_login(anonymous().post("/login", with_password("ann", "a first password")))
+    other = as_user("ann").with_login(try_log_in("ann", "a first password"))
     change = password_change("a first password", "the password of ann")
     statuses = simulate(only: [], () => tasks.map_index(2, i => {
       if i == 0 { ann.post("/password", change).status() } else { upload(other, "USD,1").status() }
@@ -1559,10 +1554,10 @@ test "whatever fails during a first change, only the new password lets an operat
 
     // A request whose client was cut off may still be running.
     wait(61s)
-    by_first = anonymous().post("/login", with_password("ann", "a first password"))
+    by_first = try_log_in("ann", "a first password")
     if by_first.status() == 200 {
       expect changed.end is not :status(200)
-      expect is_told_to_change_password(upload(as_user("ann").with_login(by_first), "USD,1"))
+      expect is_refused(upload(as_user("ann").with_login(by_first), "USD,1"), 403, "first_password")
     } else {
       expect upload(log_in("ann"), "USD,1").status() == 201
     }
@@ -1586,7 +1581,7 @@ test "an operator from before first passwords were tracked can still import" {
   test_db.run(main, earlier_steps, settings: admin_settings, inserts: inserts, () => {
     // She borrows root's password, since a hash from outside this run wouldn't match.
     run_sql("update st_member set stamp = (select stamp from st_member where name = 'root')")
-    signed_in = anonymous().post("/login", with_password("ann", "the password of root"))
+    signed_in = try_log_in("ann", "the password of root")
     expect signed_in.json_at("must_change_password") == "false"
     expect import_batch(as_user("ann").with_login(signed_in), "USD,1234.5") == 1
     expect admin().get("/batches/1").text_at("operator") == "ann"
@@ -1602,7 +1597,7 @@ test "an administrator shuts out another for good, but not themselves" {
     restart_with_admin("mia")
     mia = log_in("mia")
     refused = disable(mia, "mia")
-    expect refused.status() == 403 and refused.text_at("code") == "outranked"
+    expect is_refused(refused, 403, "outranked")
     for unknown in ["nobody", id_of("mia").upper_ascii(), "{id_of("mia")}%20"] {
       expect mia.post("/operators/{unknown}/disable", "").status() == 404
     }
@@ -1610,9 +1605,9 @@ test "an administrator shuts out another for good, but not themselves" {
     expect disable(add_operator("ann"), "root").status() == 403 and is_signed_in(root)
 
     expect disable(mia, "root").status() == 204
-    expect not is_signed_in(root) and is_shut_out("root")
+    expect not is_signed_in(root) and is_refused(try_log_in("root"), 403, "shut_out")
     restart_with_admin(each("root", "ROOT"))
-    expect not is_signed_in(root) and is_shut_out("root")
+    expect not is_signed_in(root) and is_refused(try_log_in("root"), 403, "shut_out")
     expect mia.get("/operators").int_at("items.size") == 3
     expect mia.get("/batches").text_at("items.0.operator") == "root"
     expect mia.get("/batches/{id}").text_at("operator") == "root"
@@ -1633,7 +1628,7 @@ test "when administrators each disable the next at once, one is always left" {
     for at, status in statuses {
       next = names[(at + 1) % names.size]
       if status == 204 {
-        expect is_shut_out(next)
+        expect is_refused(try_log_in(next), 403, "shut_out")
       } else {
         expect status == 401 and log_in(next).get("/operators").status() == 200
       }
@@ -1657,7 +1652,7 @@ test "disabling an administrator shuts out the first passwords that they chose, 
     expect mia.post("/operators", credentials("cy")).status() == 201
     expect disable(mia, "root").status() == 204
 
-    expect not is_signed_in(bob) and is_shut_out("bob")
+    expect not is_signed_in(bob) and is_refused(try_log_in("bob"), 403, "shut_out")
     expect listed_as_disabled(mia) == ["root", "bob"]
     expect import_batch(ann, "USD,1") == 1
     changed = log_in("cy").post("/password", password_change("the password of cy", "only cy knows"))
@@ -1721,7 +1716,9 @@ test "whoever is added or disabled, no enabled account has a password that a dis
 
       for person, account in people {
         expect (person, is_signed_in(account.desk)) == (person, not account.is_disabled)
-        if account.is_disabled and account.known_to is not none { expect is_shut_out(person.name) }
+        if account.is_disabled and account.known_to is not none {
+          expect is_refused(try_log_in(person.name), 403, "shut_out")
+        }
       }
     }
   })
@@ -1752,7 +1749,7 @@ test "no first password outlives a disabling that races its being chosen or repl
 
     expect statuses[0] is 201 | 401 and statuses[1] is 200 | 401 and statuses[2] == 204
     expect enabled_with_first_password().is_empty()
-    expect is_shut_out("eve") == (statuses[0] == 201)
+    expect is_refused(try_log_in("eve"), 403, "shut_out") == (statuses[0] == 201)
     expect listed_as_disabled(mia).has("bob") == (statuses[1] == 401)
   })
 }
@@ -1775,7 +1772,9 @@ test "whichever of adding an operator and disabling its administrator is held up
       },
     )
 
-    expect disabled == 204 and added is 201 | 401 and is_shut_out("eve") == (added == 201)
+    expect disabled == 204
+      and added is 201 | 401
+      and is_refused(try_log_in("eve"), 403, "shut_out") == (added == 201)
     expect enabled_with_first_password().is_empty()
   })
 }
@@ -1811,7 +1810,7 @@ test "older batches and voids survive, and an older first password counts as any
   test_db.run(main, earlier_steps, settings: admin_settings, inserts: inserts, () => {
     // They borrow root's password, since a hash from outside this run wouldn't match.
     run_sql("update st_member set stamp = (select stamp from st_member where name = 'root')")
-    (root, as_dee) = (admin(), with_password("dee", "the password of root"))
+    root = admin()
     expect record(root, "KRW", 0).status() == 200
     expect root.get("/batches/6").body
       == `{"id":6,"operator_id":"m1","file_name":"k.csv","file_sha256":"ab","line_count":1,"committed_at":"2027-01-04T09:00:00.000Z","operator":"ann",`
@@ -1824,8 +1823,7 @@ test "older batches and voids survive, and an older first password counts as any
         + `"lines":[{"status":"converted","line":3,"reference":"INV-2","currency":"USD","written":"2","minor_units":"200","amount":"2.00"}]}`
 
     // An upload that was waiting is committed as any other is now.
-    ann = as_user("ann")
-      .with_login(anonymous().post("/login", with_password("ann", "the password of root")))
+    ann = as_user("ann").with_login(try_log_in("ann", "the password of root"))
     expect commit(ann, 9).status() == 201
     expect root.get("/batches/9").json_at("skipped") == `[{"line":2,"reference":"INV-1"}]`
     expect skipped_by(void(root, 7)) == [9]
@@ -1836,9 +1834,10 @@ test "older batches and voids survive, and an older first password counts as any
       run_sql("update st_member set disabled = true where name = 'mia'")
     }
 
-    expect anonymous().post("/login", as_dee).status() == 200
+    expect try_log_in("dee", "the password of root").status() == 200
     expect disable(root, "mia").status() == 204
-    expect is_refused(anonymous().post("/login", as_dee), 403, "shut_out") and is_signed_in(ann)
+    expect is_refused(try_log_in("dee", "the password of root"), 403, "shut_out")
+      and is_signed_in(ann)
   })
 }
 
@@ -2053,7 +2052,7 @@ test "no route saves anything for a session that's ended just after it was looke
         },
       )
 
-      expect (route, late.status()) == (route, 401) and late.text_at("code") == "session_ended"
+      expect (route, late.status()) == (route, 401) and is_refused(late, 401, "session_ended")
       expect saved_rows() == saved_at_end
     }
   })
@@ -2346,15 +2345,15 @@ fn Model.commit(edit self, client: TestClient, who: Who, pick: Pick) {
   if who != picked.owner {
     expect reply.status() == 404
   } else if @committed.has(picked) {
-    expect reply.text_at("code") == "already_committed"
+    expect is_refused(reply, 409, "already_committed")
   } else if picked.coins.any(coin => picked.exponents[Int(coin)] != @exponents[Int(coin)]) {
-    expect reply.text_at("code") == "exponent_changed"
+    expect is_refused(reply, 409, "exponent_changed")
   } else if picked.firm is some(firm)
       and picked.skipped.any(line => not @has_imported(firm, line)) {
-    expect reply.text_at("code") == "skip_changed"
+    expect is_refused(reply, 409, "skip_changed")
   } else if picked.firm is some(firm)
       and picked.invoices.any(invoice => @holder_of(firm, invoice) is not none) {
-    expect reply.text_at("code") == "already_imported"
+    expect is_refused(reply, 409, "already_imported")
   } else {
     expect reply.status() == 201
     @committed.push(picked)
@@ -2366,7 +2365,7 @@ fn Model.void(edit self, root: TestClient, picked: ModelUpload) {
   if not @committed.has(picked) {
     expect reply.status() == 404
   } else if @voided.has(picked.id) {
-    expect reply.text_at("code") == "already_voided"
+    expect is_refused(reply, 409, "already_voided")
   } else {
     relying = @live().filter(batch => {
       batch.firm == picked.firm and batch.skipped.any(line => picked.invoices.has(line.invoice))
@@ -2381,7 +2380,7 @@ fn Model.void(edit self, root: TestClient, picked: ModelUpload) {
 fn Model.record(edit self, root: TestClient, coin: Coin, exponent: Places) {
   reply = record(root, coin.code, exponent)
   if exponent != @exponents[Int(coin)] and @live().any(batch => batch.coins.has(coin)) {
-    expect reply.text_at("code") == "exponent_in_use"
+    expect is_refused(reply, 409, "exponent_in_use")
   } else {
     expect reply.status() == 200
     @exponents[Int(coin)] = exponent

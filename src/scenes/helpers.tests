@@ -66,9 +66,13 @@ pub fn password_change(before: Str, after: Str) -> Text {
   json.object().text("old_password", before).text("new_password", after).finish()
 }
 
-pub fn log_in(name: Str) -> TestClient {
-  as_user(name).with_login(anonymous().post("/login", credentials(name)))
+// With no password, it sends the account's usual one.
+pub fn try_log_in(name: Str, password: Str? = none) -> Reply {
+  body = if password is some(given) { with_password(name, given) } else { credentials(name) }
+  anonymous().post("/login", body)
 }
+
+pub fn log_in(name: Str) -> TestClient { as_user(name).with_login(try_log_in(name)) }
 
 pub fn admin() -> TestClient { log_in("root") }
 
@@ -76,7 +80,7 @@ pub fn admin() -> TestClient { log_in("root") }
 pub fn add_with_first_password(name: Str, password: Str) -> TestClient {
   added = admin().post("/operators", with_password(name, password))
   expect added.status() == 201 and must_change(added)
-  signed_in = anonymous().post("/login", with_password(name, password))
+  signed_in = try_log_in(name, password)
   expect must_change(signed_in)
   as_user(name).with_login(signed_in)
 }
@@ -100,11 +104,6 @@ pub fn is_signed_in(client: TestClient) -> Bool {
   status = client.get("/currencies").status()
   expect status == 200 or status == 401
   status == 200
-}
-
-pub fn is_shut_out(name: Str) -> Bool {
-  reply = anonymous().post("/login", credentials(name))
-  reply.status() == 403 and reply.text_at("code") == "shut_out"
 }
 
 pub fn must_change(account: Reply) -> Bool { account.json_at("must_change_password") == "true" }
@@ -264,10 +263,15 @@ pub fn run_sql(statement: sql.Statement) {
   }
 }
 
+pub const adds_up: Str = "batch_adds_up_and_holds_its_payments"
+
+// The rule or the constraint has to be named in full.
 pub fn breaks(statement: sql.Statement, rule: Str) -> Bool {
-  run_sql(statement) catch e { return "{e.detail()}".contains(rule) }
+  run_sql(statement) catch e { return "{e.detail()}".split_in(outside_names).has(rule) }
   false
 }
+
+const outside_names = ascii_set_where(c => not c.is_letter() and c != '_')
 
 // Holds up whatever needs the rows that this locks. A transaction can't sleep, so it keeps busy.
 pub fn keep_locked(lock: sql.Statement, time: Duration) {
