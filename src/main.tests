@@ -9,7 +9,6 @@ import sql
 import tasks
 import time
 import server/access_test { Customer }
-import server/db { Schema }
 import server/request_search
 import server/scenarios {
   Call, Reply, TestClient, anonymous, as_user, becomes_true, checkpoint, fill_in_path, kill,
@@ -17,19 +16,16 @@ import server/scenarios {
 }
 import server/test_db
 import ./scenes/helpers {
-  adds_up, file_part, form_request, add_many_batches, add_operator, add_with_first_password, admin,
-  admin_settings, breaks, column, commit, counts, credentials, disable, file_a, id_of, ids_in,
-  import_batch, is_refused, try_log_in, is_signed_in, keep_locked, lines_at_another_exponent,
-  live_payments, log_in, must_change, outcomes, password_change, payments, record, record_partner,
-  restart_after, restart_with_admin, rows_stored, run_sql, saved_rows, send_form, skipped_by,
-  stored_units, taken_references, upload, upload_id, uploads_kept, void, with_batch_a,
-  with_partners, with_password, with_server,
+  file_b, database_key, adds_up, file_part, form_request, add_many_batches, add_operator,
+  add_with_first_password, admin, admin_settings, breaks, column, commit, counts, credentials,
+  disable, file_a, id_of, ids_in, import_batch, is_refused, try_log_in, is_signed_in, keep_locked,
+  lines_at_another_exponent, live_payments, log_in, must_change, outcomes, password_change,
+  payments, record, record_partner, restart_after, restart_with_admin, rows_stored, run_sql,
+  saved_rows, send_form, skipped_by, stored_units, taken_references, upload, upload_id,
+  uploads_kept, void, with_batch_a, with_partners, with_password, with_server,
 }
 
-with scenarios
-
-// The test database accepts any client, so its password is empty.
-with Keys, KeyChecks = FakeKeys.with_keys([("DATABASE_URL", "".bytes)])
+with scenarios, Keys, KeyChecks = database_key()
 
 // ## Accounts
 
@@ -600,24 +596,6 @@ test "the database takes a batch only if its totals are the sums of its lines" {
   })
 }
 
-test "a batch from before totals were checked survives that migration" {
-  earlier_steps = database.Migrations.steps[..17]
-  inserts: List<Sql> = [
-    "insert into currency values ('USD', 2), ('JPY', 0)",
-    "insert into st_member (id, name, login_name, stamp) values ('m1', 'ann', 'ann', '')",
-    """
-      with header as (insert into batch values (1, 'm1', 'a.csv', '', 2)),
-        totals as (insert into batch_total values (1, 'USD', 2, 0))
-      insert into batch_line values (1, 0, 2, 'USD', '1', 2, 100), (1, 1, 3, 'USD', '-1', 2, -100)
-      """,
-  ]
-
-  test_db.run(main, earlier_steps, settings: admin_settings, inserts: inserts, () => {
-    expect admin().get("/batches/1").int_at("lines.size") == 2
-    expect breaks("insert into batch_total values (1, 'JPY', 0, 0)", adds_up)
-  })
-}
-
 // ## Files with references
 
 fn partner(code: Str) -> Part { :field("partner", code) }
@@ -928,37 +906,6 @@ test "the database frees a reference only for a void, and refuses to change a vo
   })
 }
 
-test "a batch and a waiting upload from before there were partners survive, and can be voided" {
-  earlier_steps = database.Migrations.steps[..22]
-  inserts: List<Sql> = [
-    "insert into currency values ('USD', 2)",
-    "insert into st_member (id, name, login_name, stamp) values ('m1', 'ann', 'ann', '')",
-    """
-      with header as (insert into batch values (1, 'm1', 'a.csv', 'ab', 1, '2027-01-04T09:00:00Z')),
-        totals as (insert into batch_total values (1, 'USD', 2, 150))
-      insert into batch_line values (1, 0, 2, 'USD', '1.5', 2, 150)
-      """,
-    `insert into upload values (2, 'm1', 'b.csv', E'currency,amount\nUSD,7', '{"exponents":{"USD":2}}')`,
-  ]
-
-  test_db.run(main, earlier_steps, settings: admin_settings, inserts: inserts, () => {
-    root = admin()
-    expect root.get("/batches/1").body
-      == `{"id":1,"operator_id":"m1","file_name":"a.csv","file_sha256":"ab","line_count":1,"committed_at":"2027-01-04T09:00:00.000Z","operator":"ann",`
-        + `"totals":[{"currency":"USD","exponent":2,"minor_units":"150","amount":"1.50"}],`
-        + `"lines":[{"status":"converted","line":2,"currency":"USD","written":"1.5","minor_units":"150","amount":"1.50"}]}`
-
-    // She borrows root's password, since a hash from outside this run wouldn't match.
-    run_sql("update st_member set stamp = (select stamp from st_member where name = 'root')")
-    signed_in = try_log_in("ann", "the password of root")
-    expect commit(as_user("ann").with_login(signed_in), 2).status() == 201
-    expect stored_units() == ["150", "700"]
-    expect void(root, 2).status() == 200
-    expect is_refused(record(root, "USD", 3), 409, "exponent_in_use")
-    expect void(root, 1).status() == 200 and record(root, "USD", 3).status() == 200
-  })
-}
-
 // ## Tracing
 
 test "tracing a reference gives each line that has it from that partner, newest batch first" {
@@ -1024,8 +971,6 @@ test "the audit view pages through one partner's batches" {
 }
 
 // ## Skipping imported payments
-
-const file_b: Str = "INV-1,USD,1234.50\nINV-3,USD,10\nINV-2,USD,-0.07\nINV-4,JPY,5"
 
 const totals_of_b: Str = `[{"currency":"JPY","exponent":0,"minor_units":"5","amount":"5"},{"currency":"USD","exponent":2,"minor_units":"1000","amount":"10.00"}]`
 
@@ -1234,31 +1179,6 @@ test "a commit doesn't skip a line that was shown as new, even if it's been impo
     expect is_refused(commit(ann, id), 409, "skip_changed")
     expect record(root, "JPY", 1).status() == 200
     expect is_refused(commit(ann, id), 409, "exponent_changed")
-  })
-}
-
-test "a batch and a waiting upload from before skipping survive, and that batch's lines are skipped" {
-  earlier_steps = database.Migrations.steps[..34]
-  inserts: List<Sql> = [
-    "insert into currency values ('USD', 2), ('JPY', 0)",
-    "insert into partner values ('ACME')",
-    "insert into st_member (id, name, login_name, stamp) values ('m1', 'ann', 'ann', '')",
-    """
-      with header as (insert into batch values (7, 'm1', 'a.csv', 'ab', 1, now(), 'ACME')),
-        totals as (insert into batch_total values (7, 'USD', 2, 123450)),
-        taken as (insert into taken_reference values ('ACME', 'INV-1', 7))
-      insert into batch_line values (7, 0, 2, 'USD', '1234.5', 2, 123450, 'INV-1')
-      """,
-    `insert into upload values (8, 'm1', 'b.csv', E'reference,currency,amount\nINV-2,USD,-0.07', '{"exponents":{"USD":2}}', now(), 'ACME')`,
-  ]
-
-  test_db.run(main, earlier_steps, settings: admin_settings, inserts: inserts, () => {
-    // She borrows root's password, since a hash from outside this run wouldn't match.
-    run_sql("update st_member set stamp = (select stamp from st_member where name = 'root')")
-    ann = as_user("ann").with_login(try_log_in("ann", "the password of root"))
-    expect counts(ann.get("/batches/7")) == (1, none) and counts(commit(ann, 8)) == (1, none)
-    expect outcomes(upload(ann, file_b, "ACME", skip: true))
-      == ["skipped in batch 7", "1000", "skipped in batch 8", "5"]
   })
 }
 
@@ -1571,23 +1491,6 @@ test "the database takes no batch from an operator who has their first password"
   })
 }
 
-test "an operator from before first passwords were tracked can still import" {
-  earlier_steps = database.Migrations.steps[..19]
-  inserts: List<Sql> = [
-    "insert into currency values ('USD', 2)",
-    "insert into st_member (id, name, login_name, stamp) values ('m1', 'ann', 'ann', '')",
-  ]
-
-  test_db.run(main, earlier_steps, settings: admin_settings, inserts: inserts, () => {
-    // She borrows root's password, since a hash from outside this run wouldn't match.
-    run_sql("update st_member set stamp = (select stamp from st_member where name = 'root')")
-    signed_in = try_log_in("ann", "the password of root")
-    expect signed_in.json_at("must_change_password") == "false"
-    expect import_batch(as_user("ann").with_login(signed_in), "USD,1234.5") == 1
-    expect admin().get("/batches/1").text_at("operator") == "ann"
-  })
-}
-
 // ## Administrators
 
 test "an administrator shuts out another for good, but not themselves" {
@@ -1776,68 +1679,6 @@ test "whichever of adding an operator and disabling its administrator is held up
       and added is 201 | 401
       and is_refused(try_log_in("eve"), 403, "shut_out") == (added == 201)
     expect enabled_with_first_password().is_empty()
-  })
-}
-
-test "older batches and voids survive, and an older first password counts as any administrator's" {
-  earlier_steps = database.Migrations.steps[..37]
-  inserts: List<Sql> = [
-    "insert into currency values ('USD', 2), ('KRW', 2)",
-    "insert into partner values ('ACME')",
-    """
-      insert into st_member (id, name, login_name, stamp, role) values
-        ('m1', 'ann', 'ann', '', 0), ('m2', 'dee', 'dee', '', 0), ('m3', 'eve', 'eve', '', 0),
-        ('m4', 'mia', 'mia', '', 1)
-      """,
-    "insert into first_password values ('m2', now())",
-    """
-      with headers as (
-          insert into batch values
-            (6, 'm1', 'k.csv', 'ab', 1, '2027-01-04T09:00:00Z', null, null),
-            (7, 'm1', 'a.csv', 'cd', 1, '2027-01-04T09:00:00Z', 'ACME', null),
-            (8, 'm1', 'b.csv', 'ef', 1, '2027-01-04T09:00:00Z', 'ACME', 1)),
-        totals as (
-          insert into batch_total values (6, 'KRW', 2, 500), (7, 'USD', 2, 100), (8, 'USD', 2, 200)),
-        taken as (insert into taken_reference values ('ACME', 'INV-1', 7), ('ACME', 'INV-2', 8)),
-        voids as (insert into batch_void values (6, 'm4', '2027-01-05T09:00:00Z', 'wrong'))
-      insert into batch_line values
-        (6, 0, 2, 'KRW', '5', 2, 500, null), (7, 0, 2, 'USD', '1', 2, 100, 'INV-1'),
-        (8, 0, 3, 'USD', '2', 2, 200, 'INV-2')
-      """,
-    `insert into upload values (9, 'm1', 'c.csv', E'reference,currency,amount\nINV-1,USD,1\nINV-3,USD,3', '{"exponents":{"USD":2},"skipped":[2]}', now(), 'ACME')`,
-  ]
-
-  test_db.run(main, earlier_steps, settings: admin_settings, inserts: inserts, () => {
-    // They borrow root's password, since a hash from outside this run wouldn't match.
-    run_sql("update st_member set stamp = (select stamp from st_member where name = 'root')")
-    root = admin()
-    expect record(root, "KRW", 0).status() == 200
-    expect root.get("/batches/6").body
-      == `{"id":6,"operator_id":"m1","file_name":"k.csv","file_sha256":"ab","line_count":1,"committed_at":"2027-01-04T09:00:00.000Z","operator":"ann",`
-        + `"totals":[{"currency":"KRW","exponent":2,"minor_units":"500","amount":"5.00"}],`
-        + `"voided":{"by":"mia","at":"2027-01-05T09:00:00.000Z","reason":"wrong"},`
-        + `"lines":[{"status":"converted","line":2,"currency":"KRW","written":"5","minor_units":"500","amount":"5.00"}]}`
-    expect root.get("/batches/8").body
-      == `{"id":8,"operator_id":"m1","partner":"ACME","file_name":"b.csv","file_sha256":"ef","line_count":1,"skipped_count":1,"committed_at":"2027-01-04T09:00:00.000Z","operator":"ann",`
-        + `"totals":[{"currency":"USD","exponent":2,"minor_units":"200","amount":"2.00"}],`
-        + `"lines":[{"status":"converted","line":3,"reference":"INV-2","currency":"USD","written":"2","minor_units":"200","amount":"2.00"}]}`
-
-    // An upload that was waiting is committed as any other is now.
-    ann = as_user("ann").with_login(try_log_in("ann", "the password of root"))
-    expect commit(ann, 9).status() == 201
-    expect root.get("/batches/9").json_at("skipped") == `[{"line":2,"reference":"INV-1"}]`
-    expect skipped_by(void(root, 7)) == [9]
-
-    // It takes an administrator's disabling, even if they were disabled before.
-    expect disable(root, "eve").status() == 204
-    if each(false, true) {
-      run_sql("update st_member set disabled = true where name = 'mia'")
-    }
-
-    expect try_log_in("dee", "the password of root").status() == 200
-    expect disable(root, "mia").status() == 204
-    expect is_refused(try_log_in("dee", "the password of root"), 403, "shut_out")
-      and is_signed_in(ann)
   })
 }
 

@@ -1,6 +1,7 @@
 // What the scenes in this folder share. A scene runs the real server beside an empty database, on a
 // simulated network and clock.
 import json
+import keys { FakeKeys }
 import multipart { Part }
 import sql
 import server/db { Schema }
@@ -10,6 +11,9 @@ import ../database
 import ../main
 
 // ## The server
+
+// The test database accepts any client, so its password is empty.
+pub fn database_key() -> FakeKeys { FakeKeys.with_keys([("DATABASE_URL", "".bytes)]) }
 
 pub const admin_settings: [Str] = ["ADMIN_NAME=root", "ADMIN_PASSWORD=the password of root"]
 
@@ -33,6 +37,9 @@ pub fn with_partners(scene: fn()) {
 }
 
 pub const file_a: Str = "INV-1,USD,1234.5\nINV-2,USD,-0.07"
+
+// This has both of file A's payments, and two more.
+pub const file_b: Str = "INV-1,USD,1234.50\nINV-3,USD,10\nINV-2,USD,-0.07\nINV-4,JPY,5"
 
 // Gives the scene ann, and the id of the batch in which she has imported file A for ACME.
 pub fn with_batch_a(scene: fn(TestClient, Int)) {
