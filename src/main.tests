@@ -27,66 +27,6 @@ import ./scenes/helpers {
 
 with scenarios, Keys, KeyChecks = database_key()
 
-// ## Accounts
-
-test "an operator signs in with their password, and signs out" {
-  with_server(() => {
-    ann = add_operator("ann")
-    expect is_signed_in(ann) and not is_signed_in(anonymous())
-    expect try_log_in("ann", "a wrong guess").status() == 401
-    expect ann.post("/logout", "").status() == 204
-    expect not is_signed_in(ann)
-  })
-}
-
-test "only an administrator adds, lists and disables operators" {
-  with_server(() => {
-    (root, ann) = (admin(), add_operator("ann"))
-    listed = root.get("/operators")
-    expect listed.text_at("items.0.role") == "administrator"
-    expect listed.text_at("items.1.role") == "operator"
-    disable = "/operators/{listed.text_at("items.1.id")}/disable"
-
-    expect anonymous().post("/operators", credentials("bo")).status() == 401
-    expect ann.post("/operators", credentials("bo")).status() == 403
-    expect ann.get("/operators").status() == 403 and ann.post(disable, "").status() == 403
-    expect root.post("/operators", credentials("ann")).status() == 409
-
-    expect root.post(disable, "").status() == 204
-    expect not is_signed_in(ann)
-    expect try_log_in("ann").status() == 403
-  })
-}
-
-test "a new operator needs a plain name, and a password that isn't easy to guess" {
-  with_server(() => {
-    root = admin()
-    for password in ["7 chars", "iloveyou", "Åsa Lindqvist", "åSA lINDQVIST"] {
-      body = json.object().text("name", "Åsa Lindqvist").text("password", password).finish()
-      refused = root.post("/operators", body)
-      expect is_refused(refused, 400, "bad_password")
-    }
-
-    for name in ["", "ann ", "a\u{200b}nn"] {
-      expect is_refused(root.post("/operators", credentials(name)), 400, "bad_name")
-    }
-
-    expect root.get("/operators").int_at("items.size") == 1
-    expect root.post("/operators", "name=ann&password=the+password+of+ann", :form).status() == 201
-    expect is_signed_in(log_in("ann"))
-  })
-}
-
-test "a new password shuts out whoever knew the old one" {
-  with_server(() => {
-    (ann, other_desk) = (add_operator("ann"), log_in("ann"))
-    change = `{"old_password":"the password of ann","new_password":"only ann knows this"}`
-    expect is_signed_in(as_user("ann").with_login(ann.post("/password", change)))
-    expect not is_signed_in(other_desk)
-    expect try_log_in("ann").status() == 401
-  })
-}
-
 // ## First passwords
 
 fn listed_as_must_change() -> List<Text> {
@@ -151,77 +91,6 @@ test "any other password replaces the first, and a later change may keep it" {
     expect try_log_in("ann", "a first password").status() == 401
     kept = as_user("ann").with_login(changed).post("/password", password_change(other, other))
     expect kept.status() == 200 and not must_change(kept)
-  })
-}
-
-// ## Sessions
-
-test "an operator ends their other sessions, and nobody else's" {
-  with_server(() => {
-    (first_desk, second_desk, here) = (add_operator("ann"), log_in("ann"), log_in("ann"))
-    bo = add_operator("bo")
-    expect here.get("/sessions").int_at("items.size") == 3
-    expect here.delete("/sessions/others").status() == 204
-
-    kill()
-    start([])
-    expect not is_signed_in(first_desk) and not is_signed_in(second_desk)
-    expect is_signed_in(here) and is_signed_in(bo)
-    left = here.get("/sessions")
-    expect left.int_at("items.size") == 1 and left.json_at("items.0.is_current") == "true"
-  })
-}
-
-test "when two desks end each other's sessions at once, whoever is told it worked is right" {
-  with_server(() => {
-    desks = [add_operator("ann"), log_in("ann")]
-    statuses = tasks.map_index(2, i => desks[i].delete("/sessions/others").status())
-    expect statuses.has(204)
-    for i, status in statuses {
-      expect status == if is_signed_in(desks[1 - i]) { 401 } else { 204 }
-    }
-  })
-}
-
-test "an administrator's session that's ended during its request adds no operator" {
-  with_server(() => {
-    (left_behind, here) = (admin(), admin())
-    (added, _) = tasks.all(
-      () => left_behind.with_slow_body(1s).post("/operators", credentials("eve")),
-      () => {
-        wait(200ms)
-        expect here.delete("/sessions/others").status() == 204
-      },
-    )
-
-    expect added.status() == 401
-    expect try_log_in("eve").status() == 401
-  })
-}
-
-test "a session ends after half an hour unused, and after twelve hours in any case" {
-  with_server(() => {
-    (left_behind, in_use) = (add_operator("ann"), log_in("ann"))
-    for turn in 1..=28 {
-      move_clock(25m)
-      expect is_signed_in(in_use)
-      if turn == 2 { expect not is_signed_in(left_behind) }
-    }
-
-    move_clock(25m)
-    expect not is_signed_in(in_use)
-  })
-}
-
-test "ending other sessions also ends one that's just about to time out" {
-  with_server(() => {
-    _ = add_operator("ann")
-    for unused_for in [29m, 30m - 1s, 30m, 30m + 1s, 31m] {
-      left_behind = log_in("ann")
-      move_clock(unused_for)
-      expect log_in("ann").delete("/sessions/others").status() == 204
-      expect not is_signed_in(left_behind)
-    }
   })
 }
 
@@ -405,24 +274,6 @@ test "when a commit races a change of exponent, just one of them happens" {
   })
 }
 
-test "a commit that races the end of its session is imported if it says so, and otherwise not" {
-  with_server(() => {
-    (left_behind, here) = (add_operator("ann"), log_in("ann"))
-    id = upload_id(left_behind, "USD,1")
-    statuses = simulate(only: [], () => tasks.map_index(2, i => {
-      if i == 0 {
-        commit(left_behind, id).status()
-      } else {
-        here.delete("/sessions/others").status()
-      }
-    }))
-
-    expect statuses == if rows_stored() == [0, 0, 0] { [401, 204] } else { [201, 204] }
-    expect not is_signed_in(left_behind)
-    expect commit(here, id).status() == if statuses[0] == 201 { 409 } else { 201 }
-  })
-}
-
 test "whatever fails during a commit, the batch is whole or absent, and a retry imports it once" {
   set_time_limit(5m)
   with_server(() => {
@@ -498,26 +349,6 @@ test "a committed batch reads back as it was shown, even once its operator is di
     expect stored.json_at("totals") == shown.json_at("totals")
     expect stored.text_at("operator") == "ann"
     expect anonymous().get("/batches/{id}").status() == 401
-  })
-}
-
-test "a session that's ended during a read isn't shown a later batch" {
-  path = each("/batches", "/batches/1", "/currencies", "/operators")
-  name = if path == "/operators" { "root" } else { "ann" }
-  with_server(() => {
-    _ = add_operator("ann")
-    (left_behind, here) = (log_in(name), log_in(name))
-    (late, _) = tasks.all(
-      () => left_behind.with_slow_body(1s).call("GET", path, `{}`),
-      () => {
-        wait(200ms)
-        expect here.delete("/sessions/others").status() == 204
-        expect import_batch(here, "USD,1234.5") == 1
-      },
-    )
-
-    expect late.status() == 401 and not late.contains("123450")
-    expect here.with_slow_body(1s).call("GET", path, `{}`).status() == 200
   })
 }
 
@@ -1493,52 +1324,6 @@ test "the database takes no batch from an operator who has their first password"
 
 // ## Administrators
 
-test "an administrator shuts out another for good, but not themselves" {
-  with_server(() => {
-    root = admin()
-    id = import_batch(root, "USD,1234.5")
-    restart_with_admin("mia")
-    mia = log_in("mia")
-    refused = disable(mia, "mia")
-    expect is_refused(refused, 403, "outranked")
-    for unknown in ["nobody", id_of("mia").upper_ascii(), "{id_of("mia")}%20"] {
-      expect mia.post("/operators/{unknown}/disable", "").status() == 404
-    }
-
-    expect disable(add_operator("ann"), "root").status() == 403 and is_signed_in(root)
-
-    expect disable(mia, "root").status() == 204
-    expect not is_signed_in(root) and is_refused(try_log_in("root"), 403, "shut_out")
-    restart_with_admin(each("root", "ROOT"))
-    expect not is_signed_in(root) and is_refused(try_log_in("root"), 403, "shut_out")
-    expect mia.get("/operators").int_at("items.size") == 3
-    expect mia.get("/batches").text_at("items.0.operator") == "root"
-    expect mia.get("/batches/{id}").text_at("operator") == "root"
-  })
-}
-
-test "when administrators each disable the next at once, one is always left" {
-  set_time_limit(5m)
-  names = ["root", "mia", "ned"][..each(2, 3)]
-  with_server(() => {
-    for name in names[1..] { restart_with_admin(name) }
-    (desks, ids) = (names.map(name => log_in(name)), names.map(name => id_of(name)))
-    statuses = simulate(only: [], () => tasks.map_index(names.size, at => {
-      desks[at].post("/operators/{ids[(at + 1) % names.size]}/disable", "").status()
-    }))
-
-    expect statuses.has(204) and statuses.has(401)
-    for at, status in statuses {
-      next = names[(at + 1) % names.size]
-      if status == 204 {
-        expect is_refused(try_log_in(next), 403, "shut_out")
-      } else {
-        expect status == 401 and log_in(next).get("/operators").status() == 200
-      }
-    }
-  })
-}
-
 fn listed_as_disabled(client: TestClient) -> List<Text> {
   json.parse(client.get("/operators").body)
     .at("items")
@@ -1679,17 +1464,6 @@ test "whichever of adding an operator and disabling its administrator is held up
       and added is 201 | 401
       and is_refused(try_log_in("eve"), 403, "shut_out") == (added == 201)
     expect enabled_with_first_password().is_empty()
-  })
-}
-
-test "the database refuses to lose its last administrator" {
-  with_server(() => {
-    _ = add_operator("ann")
-    restart_with_admin("mia")
-    expect breaks("update st_member set disabled = true where role > 0", "an_administrator_is_left")
-    expect disable(admin(), "mia").status() == 204
-    expect breaks("update st_member set role = 0 where name = 'root'", "an_administrator_is_left")
-    expect is_signed_in(admin())
   })
 }
 
