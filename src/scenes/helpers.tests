@@ -280,6 +280,22 @@ pub fn breaks(statement: sql.Statement, rule: Str) -> Bool {
 
 const outside_names = ascii_set_where(c => not c.is_letter() and c != '_')
 
+// Stores a batch as another program might. Its dollars net to zero, and its yen come to 7.
+pub fn batch_with_totals(currencies: [Text], units: [Int]) -> sql.Statement {
+  """
+    with header as (
+      insert into batch select 1, id, 'a.csv', '', 4 from st_member where name = 'root'
+    ), lines as (
+      insert into batch_line values
+        (1, 0, 2, 'USD', '1', 2, 100), (1, 1, 3, 'JPY', '3', 0, 3),
+        (1, 2, 4, 'USD', '-1', 2, -100), (1, 3, 5, 'JPY', '4', 0, 4)
+    )
+    insert into batch_total
+    select 1, code, exponent, units
+    from unnest({currencies}::text[], {units}::bigint[]) total (code, units) join currency using (code)
+    """
+}
+
 // Holds up whatever needs the rows that this locks. A transaction can't sleep, so it keeps busy.
 pub fn keep_locked(lock: sql.Statement, time: Duration) {
   until = Clock.monotonic() + time
