@@ -1,23 +1,14 @@
-// These tests run the real server beside an empty database, on a simulated network and clock.
-import keys { FakeKeys }
-import tasks
-import server/scenarios {
-  Call, Reply, TestClient, anonymous, as_user, becomes_true, checkpoint, fill_in_path, kill,
-  move_clock, served_routes, set_peer, start, wait,
-}
-import ./scenes/helpers {
-  batch_with_totals, file_b, database_key, adds_up, file_part, form_request, add_many_batches,
-  add_operator, add_with_first_password, admin, admin_settings, breaks, column, commit, counts,
-  credentials, disable, file_a, id_of, ids_in, import_batch, is_refused, try_log_in, is_signed_in,
-  keep_locked, lines_at_another_exponent, live_payments, log_in, must_change, outcomes,
-  password_change, payments, record, record_partner, restart_after, restart_with_admin, rows_stored,
-  run_sql, saved_rows, send_form, skipped_by, stored_units, taken_references, upload, upload_id,
-  uploads_kept, void, with_batch_a, with_partners, with_password, with_server,
+// Compares the server with a plain model of uploads, skips, commits, voids and exponents. The model
+// uses none of the server's code.
+import keys
+import server/scenarios { Reply, TestClient }
+import ./helpers {
+  add_operator, admin, commit, counts, database_key, ids_in, is_refused, lines_at_another_exponent,
+  live_payments, outcomes, payments, record, restart_after, skipped_by, stored_units,
+  taken_references, upload, void, with_partners,
 }
 
-with scenarios, Keys, KeyChecks = database_key()
-
-// ## A plain model of uploads, skips, commits, voids and exponents
+with scenarios, Keys, keys.KeyChecks = database_key()
 
 type Who = ann | bo
 type Firm = acme | beta
