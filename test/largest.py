@@ -133,6 +133,20 @@ def check_skipping(token):
     assert commit(token, late)[1]["code"] == "skip_changed"
 
 
+def check_skipped_lines_count_toward_the_limit(token):
+    """A file that's too long is refused for that before its partner is looked at."""
+    assert call("PUT", "/currencies/CLP", token, {"exponent": 0})[0] == 200
+    lines = ["C-1,CLP,5"] + [f"N-{number},USD,1" for number in range(MAX_LINES)]
+    assert commit(token, upload(token, lines[:1], "ACME")[1]["id"])[0] == 201
+
+    status, shown = upload(token, lines[:-1], "ACME", skip=True)
+    statuses = [line["status"] for line in shown["lines"]]
+    assert status == 201 and statuses == ["skipped"] + ["converted"] * (MAX_LINES - 1)
+    for partner in ["ACME", "NOBODY"]:
+        status, refusal = upload(token, lines, partner, skip=True)
+        assert (status, refusal["code"]) == (413, "too_many_lines")
+
+
 def check_overlapping_commits_at_once(token):
     """Each file of the first half has the lines of one in the second, in the opposite order."""
     rng = random.Random(4)
@@ -171,4 +185,5 @@ with server() as token:
         check_steady_commits(token)
     check_references(token)
     check_skipping(token)
+    check_skipped_lines_count_toward_the_limit(token)
     check_overlapping_commits_at_once(token)

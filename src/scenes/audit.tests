@@ -120,3 +120,12 @@ test "tracing needs a session, a recorded partner and a reference" {
     for code in ["GAMMA", "acme", ""] { expect root.get("/batches?partner={code}").status() == 404 }
   })
 }
+
+test "a missing reference is refused before an unknown partner" {
+  with_partners(() => {
+    ann = add_operator("ann")
+    expect ann.get("/partners/NOBODY/payments").status() == 400
+    expect payments(ann, "NOBODY", "").status() == 400
+    expect payments(ann, "NOBODY", "C-1").status() == 404
+  })
+}

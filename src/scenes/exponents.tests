@@ -3,9 +3,9 @@ import keys
 import tasks
 import server/scenarios { anonymous }
 import ./helpers {
-  add_operator, admin, breaks, column, commit, database_key, ids_in, import_batch, is_refused,
-  lines_at_another_exponent, outcomes, payments, record, restart_after, rows_stored, run_sql,
-  saved_rows, stored_units, upload, upload_id, void, with_partners, with_server,
+  add_operator, admin, breaks, column, commit, counts, database_key, ids_in, import_batch,
+  is_refused, lines_at_another_exponent, outcomes, payments, record, restart_after, rows_stored,
+  run_sql, saved_rows, stored_units, upload, upload_id, void, with_partners, with_server,
 }
 
 with scenarios, Keys, keys.KeyChecks = database_key()
@@ -98,6 +98,26 @@ test "a line isn't left out for the same minor units at another exponent" {
     saved_before = saved_rows()
     expect is_refused(commit(ann, waiting.int_at("id")), 409, "skip_changed")
     expect saved_rows() == saved_before
+  })
+}
+
+test "a line is still left out if the amount as written has been imported at the new exponent" {
+  with_partners(() => {
+    (root, ann) = (admin(), add_operator("ann"))
+    expect record(root, "CLP", 2).status() == 200
+    first = import_batch(ann, "C-1,CLP,5", "ACME")
+    waiting = upload(ann, "C-1,CLP,5\nC-2,USD,1", "ACME", skip: true)
+    expect outcomes(waiting) == ["skipped in batch {first}", "100"]
+    expect void(root, first).status() == 200 and record(root, "CLP", 0).status() == 200
+    _ = import_batch(ann, "C-1,CLP,5", "ACME")
+    expect stored_units() == ["500", "5"]
+
+    id = waiting.int_at("id")
+    committed = commit(ann, id)
+    expect committed.status() == 201 and counts(committed) == (1, some(1))
+    expect committed.json_at("totals")
+      == `[{"currency":"USD","exponent":2,"minor_units":"100","amount":"1.00"}]`
+    expect ann.get("/batches/{id}").json_at("skipped") == `[{"line":2,"reference":"C-1"}]`
   })
 }
 

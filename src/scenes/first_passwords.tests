@@ -79,6 +79,15 @@ test "any other password replaces the first, and a later change may keep it" {
   })
 }
 
+test "a later change may go back to the first password" {
+  with_server(() => {
+    ann = add_operator("ann")
+    changed = ann.post("/password", password_change("the password of ann", "a first password"))
+    expect changed.status() == 200 and changed.json_at("must_change_password") == "false"
+    expect upload(as_user("ann").with_login(changed), "USD,1").status() == 201
+  })
+}
+
 // ## Importing with it
 
 test "an operator uploads only once their first password has been replaced" {

@@ -62,6 +62,19 @@ test "ending other sessions also ends one that's just about to time out" {
   })
 }
 
+test "a sign-in past an account's twentieth session ends the one that's been unused longest" {
+  with_server(() => {
+    oldest = add_operator("bo")
+    newer = List.filled_by(20, _ => {
+      wait(1s)
+      log_in("bo")
+    })
+
+    expect not is_signed_in(oldest) and newer.all(desk => is_signed_in(desk))
+    expect newer[0].get("/sessions").int_at("items.size") == 20
+  })
+}
+
 // ## Ending during a request
 
 test "an administrator's session that's ended during its request adds no operator" {

@@ -6,9 +6,10 @@ import sha256
 import tasks
 import server/scenarios { wait }
 import ./helpers {
-  add_many_batches, admin, breaks, commit, counts, database_key, file_a, file_b, ids_in,
-  import_batch, is_refused, keep_locked, live_payments, outcomes, payments, record, restart_after,
-  saved_rows, taken_references, upload, upload_id, uploads_kept, void, with_batch_a,
+  add_many_batches, add_operator, admin, breaks, commit, counts, database_key, file_a, file_b,
+  file_part, ids_in, import_batch, is_refused, keep_locked, live_payments, outcomes, payments,
+  record, restart_after, saved_rows, send_form, taken_references, upload, upload_id, uploads_kept,
+  void, with_batch_a, with_partners,
 }
 
 with scenarios, Keys, keys.KeyChecks = database_key()
@@ -77,6 +78,21 @@ test "a line isn't skipped for the value that a voided batch or another partner 
 
     expect outcomes(upload(ann, "INV-1,USD,2\nINV-2,USD,-0.07", "ACME", skip: true))
       == ["skipped in batch {corrected}", "-7"]
+  })
+}
+
+test "a respelled reference is a new payment, and a last line needs no line break" {
+  with_partners(() => {
+    ann = add_operator("ann")
+    _ = import_batch(ann, "001,USD,5\nINV-9,USD,7", "ACME")
+    file = file_part("reference,currency,amount\n1,USD,5\ninv-9,USD,7\nZ-1,USD,12")
+    shown = send_form(ann, [file, :field("partner", "ACME"), :field("skip_imported", "true")])
+    expect outcomes(shown) == ["500", "700", "1200"]
+
+    committed = commit(ann, shown.int_at("id"))
+    expect committed.status() == 201 and counts(committed) == (3, none)
+    expect committed.json_at("totals")
+      == `[{"currency":"USD","exponent":2,"minor_units":"2400","amount":"24.00"}]`
   })
 }
 

@@ -40,6 +40,19 @@ test "a refused upload shows each line's value or reason in order, and isn't kep
   })
 }
 
+test "an upload that's sent twice makes two batches, even with the same idempotency key" {
+  with_server(() => {
+    ann = add_operator("ann")
+    shown = List.filled_by(2, _ => upload(ann.with_header("idempotency-key", "k1"), "USD,1"))
+    ids = shown.map(reply => reply.int_at("id"))
+    expect shown.all(reply => reply.status() == 201) and ids[0] != ids[1]
+    for id in ids { expect commit(ann, id).status() == 201 }
+
+    hashes = ids.map(id => ann.get("/batches/{id}").text_at("file_sha256"))
+    expect hashes[0] == hashes[1]
+  })
+}
+
 test "an upload that nobody commits is deleted after a day" {
   with_server(() => {
     abandoned = upload_id(add_operator("ann"), "USD,1")

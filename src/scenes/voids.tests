@@ -59,6 +59,17 @@ test "a void needs a reason of 1 to 200 characters, not all spaces" {
   })
 }
 
+test "a bad reason is refused before a batch that's unknown or already voided" {
+  with_server(() => {
+    root = admin()
+    id = import_batch(root, "USD,1")
+    expect void(root, id).status() == 200
+    expect void(root, id, "").status() == 400 and void(root, 999, "").status() == 400
+    expect is_refused(void(root, id, "wrong"), 409, "already_voided")
+    expect void(root, 999, "wrong").status() == 404
+  })
+}
+
 // ## Freeing references
 
 test "voiding frees a batch's own references, and no others" {
