@@ -8,7 +8,7 @@ import server/http { SignedIn, Staff }
 import ./access
 import ./batch_file { FileLine }
 import ./references { Holder, Taken, Value }
-import ./review { Exponents, Payment, Review, Skip, Total }
+import ./review { Exponents, Payment, Review, Skip, Terms, Total }
 
 // `skipped_count` is how many of the file's lines were left out, or none if none were.
 pub data Source {
@@ -57,7 +57,7 @@ fn by_position(payments: [Payment]) -> Map<Int, Payment> {
 }
 
 fn Batch.fill(edit self, source: Source, lines: [FileLine], exponents: Exponents) {
-  claim succeeds == (old @header is none and review.may_commit(lines, exponents, Map()))
+  claim succeeds == (old @header is none and review.may_commit(lines, Terms { exponents }))
   claim if fails { identical(self, old self) }
   claim if succeeds {
     @is_whole() and review.are_exact(@lines.values(), lines, exponents)
@@ -76,7 +76,7 @@ fn Batch.fill(edit self, source: Source, lines: [FileLine], exponents: Exponents
   if @header is not none { fail already_committed() }
 
   // Other batches' references are left to `take_references`.
-  reviewed = Review.of(lines, exponents, Map())
+  reviewed = Review.of(lines, Terms { exponents })
   if not reviewed.is_clean() {
     fail error.new(422, "the batch isn't clean", code: "not_clean")
   }
@@ -136,17 +136,7 @@ pub fn commit(
 data TakenReference is Row { partner: Text, reference: Text, batch_id: Int, value: Value }
 
 // Returns those of the lines' references that this partner's batches have taken.
-pub fn taken_of(
-  edit tx: Tx,
-  viewer: SignedIn<Text>,
-  partner: Text?,
-  lines: [FileLine],
-  with_values: Bool,
-) -> Taken {
-  claim if succeeds and not with_values {
-    every _, holder in result { holder.value is none }
-  }
-
+pub fn taken_of(edit tx: Tx, viewer: SignedIn<Text>, partner: Text?, lines: [FileLine]) -> Taken {
   code = partner else return Map()
 
   // The `limit` makes Postgres look each reference up. Left to plan a join, it may pair every
@@ -158,13 +148,7 @@ pub fn taken_of(
       where candidate.partner = {code} and candidate.reference = wanted.reference limit 1) taken
     """)
 
-  Map.of(
-    found,
-    row => (
-      copy row.reference,
-      Holder { batch_id: row.batch_id, value: if with_values { row.value } else { none } },
-    ),
-  )
+  Map.of(found, row => (copy row.reference, Holder { batch_id: row.batch_id, value: row.value }))
 }
 
 // A batch may have been voided since these lines were shown as skipped, and they'd then be lost.
@@ -177,7 +161,7 @@ pub fn check_still_imported(
 ) -> List<Skip> {
   claim if succeeds { review.stand_for(result, skipped) }
   claim if succeeds and not skipped.is_empty() {
-    any taken_of(_, _, code, _, _) returned taken {
+    any taken_of(_, _, code, _) returned taken {
       code == partner and every line in skipped { review.is_imported(line, exponents, taken) }
     }
   }
@@ -194,7 +178,7 @@ pub fn check_still_imported(
       limit 1 for share) taken
     """)
 
-  taken = taken_of(edit tx, operator, partner, skipped, with_values: true)
+  taken = taken_of(edit tx, operator, partner, skipped)
   skipped.map(line => {
     Skip.of(line, exponents, taken) else fail error.conflict(
       "a skipped line is no longer imported, so upload the file again",

@@ -5,9 +5,8 @@ import ./batch_file { FileLine }
 pub data Value { currency: Text, minor_units: Int }
 pub Value is Row
 
-// The batch that has a reference and isn't voided. `value` is that of its line, and is only given
-// where a line that repeats it may be skipped.
-pub data Holder { batch_id: Int, value: Value? = none }
+// The batch that has a reference and isn't voided, and the value of its line.
+pub data Holder { batch_id: Int, value: Value }
 
 // Some of a partner's references.
 pub type Taken = Map<Text, Holder>

@@ -10,6 +10,10 @@ part proofs/review
 
 pub type Exponents = Map<Text, Exponent>
 
+// What a file's lines are judged by. A line whose reference is taken is refused, unless the
+// operator has chosen `may_skip`, and it's the very payment that was imported.
+pub data Terms { exponents: Exponents, taken: Taken = Map(), may_skip: Bool = false }
+
 pub data Payment {
   line_number: Int,
   reference: Text? = none,
@@ -148,22 +152,25 @@ pub spec fn is_imported(line: FileLine, exponents: Exponents, taken: Taken) -> B
     and line.entry is some(entry)
     and entry.reference is some(reference)
     and taken.get(reference) is some(holder)
-    and holder.value is some(value)
-    and value.currency == entry.currency
-    and value.minor_units == worth(line, exponents, entry.currency)
+    and holder.value.currency == entry.currency
+    and holder.value.minor_units == worth(line, exponents, entry.currency)
 }
 
-pub spec fn new_lines(lines: [FileLine], exponents: Exponents, taken: Taken) -> [FileLine] {
-  lines.filter(line => not is_imported(line, exponents, taken))
+pub spec fn is_skipped(line: FileLine, terms: Terms) -> Bool {
+  terms.may_skip and is_imported(line, terms.exponents, terms.taken)
+}
+
+pub spec fn new_lines(lines: [FileLine], terms: Terms) -> [FileLine] {
+  lines.filter(line => not is_skipped(line, terms))
 }
 
 // Each line whose reference is taken can be skipped, and the others can be imported.
-pub spec fn may_commit(lines: [FileLine], exponents: Exponents, taken: Taken) -> Bool {
+pub spec fn may_commit(lines: [FileLine], terms: Terms) -> Bool {
   references.are_distinct(lines)
     and (every line in lines {
-      if references.batch_of(line, taken) is not none { is_imported(line, exponents, taken) }
+      if references.batch_of(line, terms.taken) is not none { is_skipped(line, terms) }
     })
-    and amounts_fit(new_lines(lines, exponents, taken), exponents)
+    and amounts_fit(new_lines(lines, terms), terms.exponents)
 }
 
 pub spec fn is_named(code: Text, lines: [FileLine]) -> Bool {
@@ -197,28 +204,24 @@ spec fn reason_after(earlier: [FileLine], line: FileLine, exponents: Exponents) 
   if amount.fits_64_bits(total) { none } else { :total_out_of_range }
 }
 
-spec fn accepted(lines: [FileLine], exponents: Exponents, taken: Taken) -> [FileLine] {
+spec fn accepted(lines: [FileLine], terms: Terms) -> [FileLine] {
   last = lines.last() else return []
   before = lines[..lines.size - 1]
-  earlier = accepted(before, exponents, taken)
-  if references.problem_after(before, last, taken) is not none { return earlier }
-  if reason_after(earlier, last, exponents) is none { earlier + [last] } else { earlier }
+  earlier = accepted(before, terms)
+  if references.problem_after(before, last, terms.taken) is not none { return earlier }
+  if reason_after(earlier, last, terms.exponents) is none { earlier + [last] } else { earlier }
 }
 
-pub spec fn reason_at(lines: [FileLine], at: Int, exponents: Exponents, taken: Taken) -> Reason? {
+pub spec fn reason_at(lines: [FileLine], at: Int, terms: Terms) -> Reason? {
   line = try lines.get(at)
-  match references.problem_after(lines[..at], line, taken) {
+  match references.problem_after(lines[..at], line, terms.taken) {
     some(:malformed) => return :malformed_reference
     some(:repeated(_)) => return :repeated_reference
-    some(:imported(_)) => return if is_imported(line, exponents, taken) {
-      none
-    } else {
-      :already_imported
-    }
+    some(:imported(_)) => return if is_skipped(line, terms) { none } else { :already_imported }
     none => {}
   }
 
-  reason_after(accepted(lines[..at], exponents, taken), line, exponents)
+  reason_after(accepted(lines[..at], terms), line, terms.exponents)
 }
 
 pub spec fn Review.numbers(self) -> [Int] {
@@ -242,39 +245,35 @@ pub spec fn stand_for(skips: [Skip], lines: [FileLine]) -> Bool {
 }
 
 // Whatever has a line's number is that line's own value, batch or reason.
-spec fn Review.agrees_with(self, lines: [FileLine], exponents: Exponents, taken: Taken) -> Bool {
+spec fn Review.agrees_with(self, lines: [FileLine], terms: Terms) -> Bool {
   every at, line in lines {
     (every payment in @payments {
       if payment.line_number == line.number {
-        reason_at(lines, at, exponents, taken) is none
-          and is_exact(payment, line, exponents)
-          and references.batch_of(line, taken) is none
+        reason_at(lines, at, terms) is none
+          and is_exact(payment, line, terms.exponents)
+          and references.batch_of(line, terms.taken) is none
       }
     })
       and (every skip in @skips {
         if skip.line_number == line.number {
-          reason_at(lines, at, exponents, taken) is none and skip.is_of(line, exponents, taken)
+          reason_at(lines, at, terms) is none
+            and is_skipped(line, terms)
+            and skip.is_of(line, terms.exponents, terms.taken)
         }
       })
       and every refusal in @refusals {
         if refusal.line.number == line.number {
-          reason_at(lines, at, exponents, taken) == some(refusal.reason)
+          reason_at(lines, at, terms) == some(refusal.reason)
             and refusal.line == line
-            and refusal.problem == references.problem_after(lines[..at], line, taken)
+            and refusal.problem == references.problem_after(lines[..at], line, terms.taken)
         }
       }
   }
 }
 
 // Each line is a payment, a skip or a refusal, and just once.
-pub spec fn Review.accounts_for(
-  self,
-  lines: [FileLine],
-  exponents: Exponents,
-  taken: Taken,
-) -> Bool {
-  is_permutation(@numbers(), lines.map(line => line.number))
-    and @agrees_with(lines, exponents, taken)
+pub spec fn Review.accounts_for(self, lines: [FileLine], terms: Terms) -> Bool {
+  is_permutation(@numbers(), lines.map(line => line.number)) and @agrees_with(lines, terms)
 }
 
 // ## Reviewing
@@ -311,9 +310,8 @@ pub fn Skip.of(line: FileLine, exponents: Exponents, taken: Taken) -> Skip? {
 
   reference = try (try line.entry).reference
   holder = try taken.get(reference)
-  imported = try holder.value
   payment = convert(line, exponents) catch _ { return none }
-  if payment.currency != imported.currency or payment.minor_units != imported.minor_units {
+  if payment.currency != holder.value.currency or payment.minor_units != holder.value.minor_units {
     return none
   }
 
@@ -339,47 +337,49 @@ fn Review.add(edit self, take payment: Payment) {
 
 pub fn Review.is_clean(self) -> Bool { @refusals.is_empty() }
 
-pub fn Review.of(lines: [FileLine], exponents: Exponents, taken: Taken) -> Review {
+pub fn Review.of(lines: [FileLine], terms: Terms) -> Review {
   claim result.payments.size + result.skips.size + result.refusals.size == lines.size
-  claim result.is_clean() == may_commit(lines, exponents, taken)
+  claim result.is_clean() == may_commit(lines, terms)
   claim if result.is_clean() {
-    are_exact(result.payments, new_lines(lines, exponents, taken), exponents)
+    are_exact(result.payments, new_lines(lines, terms), terms.exponents)
   }
 
-  claim if batch_file.are_in_order(lines) { result.accounts_for(lines, exponents, taken) }
+  claim terms.may_skip or result.skips.is_empty()
+  claim if batch_file.are_in_order(lines) { result.accounts_for(lines, terms) }
 
-  problems = references.problems_of(lines, taken)
+  problems = references.problems_of(lines, terms.taken)
   var review = Review {}
   for at, line in lines {
-    invariant review.is_clean() == may_commit(lines[..at], exponents, taken)
+    invariant review.is_clean() == may_commit(lines[..at], terms)
     invariant if review.is_clean() {
-      are_exact(review.payments, new_lines(lines[..at], exponents, taken), exponents)
+      are_exact(review.payments, new_lines(lines[..at], terms), terms.exponents)
     }
 
-    invariant are_exact(review.payments, accepted(lines[..at], exponents, taken), exponents)
+    invariant are_exact(review.payments, accepted(lines[..at], terms), terms.exponents)
     invariant is_permutation(review.numbers(), lines[..at].map(each => each.number))
-    invariant if batch_file.are_in_order(lines) { review.agrees_with(lines, exponents, taken) }
+    invariant if batch_file.are_in_order(lines) { review.agrees_with(lines, terms) }
     invariant every payment in review.payments {
-      exponents.get(payment.currency) == some(payment.exponent)
+      terms.exponents.get(payment.currency) == some(payment.exponent)
     }
 
-    spec new = new_lines(lines[..at], exponents, taken)
-    proof one_more_to_commit(lines[..at], line, exponents, taken)
-    proof if review.is_clean() { same_totals(review.payments, new, exponents) }
-    proof same_totals(review.payments, accepted(lines[..at], exponents, taken), exponents)
-    if problems[at] is some(:imported(_)) and Skip.of(line, exponents, taken) is some(skip) {
+    spec new = new_lines(lines[..at], terms)
+    proof one_more_to_commit(lines[..at], line, terms)
+    spec earlier = review
+    proof if review.is_clean() { same_totals(review.payments, new, terms.exponents) }
+    proof same_totals(review.payments, accepted(lines[..at], terms), terms.exponents)
+    if terms.may_skip
+        and problems[at] is some(:imported(_))
+        and Skip.of(line, terms.exponents, terms.taken) is some(skip) {
       review.skips.push(skip)
-      continue
-    }
-
-    if problems[at] is some(problem) {
+    } else if problems[at] is some(problem) {
       review.refusals.push(Refusal { line, reason: reason_for(problem), problem })
-      continue
+    } else {
+      review.add(convert(line, terms.exponents)) catch reason {
+        review.refusals.push(Refusal { line, reason, problem: none })
+      }
     }
 
-    review.add(convert(line, exponents)) catch reason {
-      review.refusals.push(Refusal { line, reason, problem: none })
-    }
+    proof one_more_number(earlier, review, lines, at)
   }
 
   review

@@ -1,9 +1,11 @@
+import ./references { Holder, Value }
+
 const most: Str = "92233720368547758.07"
 const least: Str = "-92233720368547758.08"
 
 fn review(lines: [Text]) -> Review {
   exponents: Exponents = Map.of_pairs([("USD", 2), ("EUR", 2), ("JPY", 0)])
-  Review.of(batch_file.lines_of("currency,amount\n{lines.join("\n")}"), exponents, Map())
+  Review.of(batch_file.lines_of("currency,amount\n{lines.join("\n")}"), Terms { exponents })
 }
 
 fn Review.reasons(self) -> List<(Int, Reason)> {
@@ -47,15 +49,15 @@ test "each currency has its own total, which may reach either end" {
   expect review(["USD,{most}", "EUR,{most}", "USD,{least}", "USD,-{most}", "EUR,0"]).is_clean()
 }
 
-fn review_with_references(lines: [Text]) -> Review {
+fn review_with_references(lines: [Text], may_skip: Bool = true) -> Review {
   exponents: Exponents = Map.of_pairs([("USD", 2), ("EUR", 2)])
-  paid = references.Holder {
-    batch_id: 8,
-    value: references.Value { currency: "USD", minor_units: 150 },
-  }
+  taken: Taken = Map.of_pairs([
+    ("OLD", Holder { batch_id: 7, value: Value { currency: "EUR", minor_units: 900 } }),
+    ("PAID", Holder { batch_id: 8, value: Value { currency: "USD", minor_units: 150 } }),
+  ])
 
-  taken: Taken = Map.of_pairs([("OLD", references.Holder { batch_id: 7 }), ("PAID", paid)])
-  Review.of(batch_file.lines_of("reference,currency,amount\n{lines.join("\n")}"), exponents, taken)
+  file = "reference,currency,amount\n{lines.join("\n")}"
+  Review.of(batch_file.lines_of(file), Terms { exponents, taken, may_skip })
 }
 
 test "a reference is 1 to 35 ASCII letters, digits, hyphens, underscores, dots or slashes" {
@@ -94,7 +96,13 @@ test "a line is skipped if it converts to the imported value, however that's wri
   expect found.payments.map(payment => payment.line_number) == [3]
 }
 
-test "a payment that has changed, or whose imported value isn't known, is refused and not skipped" {
+test "nothing is skipped unless the operator has chosen that" {
+  found = review_with_references(["PAID,USD,1.5", "OLD,EUR,9"], may_skip: false)
+  expect found.skips.is_empty()
+  expect found.reasons() == [(2, :already_imported), (3, :already_imported)]
+}
+
+test "a payment that has changed is refused and not skipped" {
   changed = each("USD,1.51", "USD,-1.5", "USD,150", "EUR,1.5", "XXX,1.5", "USD,1.500", "USD,+1.5")
   found = review_with_references(["PAID,{changed}", "OLD,USD,1.5", "PAID,USD,1.5"])
   expect found.skips.is_empty()

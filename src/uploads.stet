@@ -15,8 +15,7 @@ import ./currencies
 import ./database
 import ./ledger { Source }
 import ./partners
-import ./references { Taken }
-import ./review { Exponents, Payment, Review }
+import ./review { Exponents, Payment, Review, Terms }
 import ./upload_form { Form }
 import ./views { CurrencyTotal, Line }
 
@@ -40,11 +39,9 @@ Shown is Json { is_saved = true }
 
 // It has just the exponents that the file's new lines were converted by, and just its skipped
 // lines.
-spec fn Shown.is_of(self, lines: [FileLine], exponents: Exponents, taken: Taken) -> Bool {
-  review.are_used(@exponents, review.new_lines(lines, exponents, taken), exponents)
-    and every line in lines {
-      @skipped.has(line.number) == review.is_imported(line, exponents, taken)
-    }
+spec fn Shown.is_of(self, lines: [FileLine], terms: Terms) -> Bool {
+  review.are_used(@exponents, review.new_lines(lines, terms), terms.exponents)
+    and every line in lines { @skipped.has(line.number) == review.is_skipped(line, terms) }
 }
 
 spec fn Shown.to_import(self, lines: [FileLine]) -> [FileLine] {
@@ -148,21 +145,8 @@ fn upload(uploader: Uploader, edit tx: Tx, form: Form) -> Response {
     form.files.size == 1 and content.bytes == form.files[0].content
   }
 
-  // Only a clean file that has something new is kept, and with it how it was shown.
-  claim before keep(_, _, _, _, content, kept) {
-    any batch_file.lines_of(file) returned lines {
-      file == content and any currencies.exponents(_) returned exponents {
-        any ledger.taken_of returned taken {
-          review.may_commit(lines, exponents, taken)
-            and review.new_lines(lines, exponents, taken).size > 0
-            and kept.is_of(lines, exponents, taken)
-        }
-      }
-    }
-  }
-
   // The file's own references are looked up, under the form's partner.
-  claim before ledger.taken_of(_, _, partner, lines, _) {
+  claim before ledger.taken_of(_, _, partner, lines) {
     any batch_file.lines_of(_) returned in_file {
       lines == in_file and any partner_of(_, sent, judged) returned named {
         identical(sent, form) and judged == lines and partner == named
@@ -170,60 +154,22 @@ fn upload(uploader: Uploader, edit tx: Tx, form: Form) -> Response {
     }
   }
 
-  // Nothing is skipped unless the form asks for that.
-  claim before ledger.taken_of(_, _, _, lines, with_values) {
-    any asks_to_skip(sent, judged) returned may_skip {
-      identical(sent, form) and judged == lines and with_values == may_skip
-    }
+  // The file is judged by what was looked up, and nothing is skipped unless the form asks for that.
+  claim before answer(_, _, partner, _, content, lines, terms) {
+    (any batch_file.lines_of(file) returned in_file { file == content and in_file == lines })
+      and (any currencies.exponents(_) returned found { identical(terms.exponents, found) })
+      and (any ledger.taken_of(_, _, code, _) returned found {
+        code == partner and identical(terms.taken, found)
+      })
+      and any asks_to_skip(sent, judged) returned asked {
+        identical(sent, form) and judged == lines and terms.may_skip == asked
+      }
   }
 
-  claim before keep(_, _, partner, _, _, _) { ledger.taken_of(_, _, partner, _, _) returned _ }
-
-  // The reply is a 201 if the file is clean and has something new, and otherwise says why it isn't.
+  claim never uses keep except [answer]
   claim if succeeds {
-    any batch_file.lines_of(_) returned lines {
-      any currencies.exponents(_) returned exponents {
-        any ledger.taken_of returned taken {
-          is_clean = review.may_commit(lines, exponents, taken)
-          if is_clean and review.new_lines(lines, exponents, taken).size > 0 {
-            result.status == 201
-          } else {
-            result.status == 422 and any json.encode<NotKept>(reply) returned body {
-              result.bytes() == some(body.bytes)
-                and views.show_each_line(reply.lines, lines, exponents, taken)
-                and reply.code == if is_clean { "nothing_new" } else { "not_clean" }
-            }
-          }
-        }
-      }
-    }
-  }
-
-  // A 201 shows each line too, and has the new lines' totals.
-  claim if succeeds and result.status == 201 {
-    any batch_file.lines_of(_) returned lines {
-      any currencies.exponents(_) returned exponents {
-        any ledger.taken_of returned taken {
-          any json.encode<Clean>(reply) returned body {
-            result.bytes() == some(body.bytes)
-              and views.show_each_line(reply.lines, lines, exponents, taken)
-              and views.show_totals_of(
-                reply.totals,
-                review.new_lines(lines, exponents, taken),
-                exponents,
-              )
-          }
-        }
-      }
-    }
-  }
-
-  // It also has the id and the partner that the file is kept by.
-  claim if succeeds and result.status == 201 {
-    any json.encode<Clean>(reply) returned body {
-      result.bytes() == some(body.bytes) and any keep(_, _, partner, _, _, _) returned kept_id {
-        reply.id == kept_id and reply.partner == partner
-      }
+    any answer returned reply {
+      result.status == reply.status and result.bytes() == reply.bytes()
     }
   }
 
@@ -234,35 +180,87 @@ fn upload(uploader: Uploader, edit tx: Tx, form: Form) -> Response {
   content =
     file.content.utf8() else fail error.bad_request("the file isn't UTF-8", code: "bad_file")
 
-  (file_lines, exponents) = (batch_file.lines_of(content), currencies.exponents(edit tx))
-  partner = partner_of(edit tx, form, file_lines)
-  may_skip = asks_to_skip(form, file_lines)
-  taken = ledger.taken_of(edit tx, uploader.caller, partner, file_lines, with_values: may_skip)
-  reviewed = Review.of(file_lines, exponents, taken)
-  lines = views.lines_of(reviewed)
-  proof views.each_line_is_shown(lines, reviewed, file_lines, exponents, taken)
+  (lines, exponents) = (batch_file.lines_of(content), currencies.exponents(edit tx))
+  partner = partner_of(edit tx, form, lines)
+  may_skip = asks_to_skip(form, lines)
+  taken = ledger.taken_of(edit tx, uploader.caller, partner, lines)
+  terms = Terms { exponents, taken, may_skip }
+  answer(uploader, edit tx, partner, file.header.client_file_name, content, lines, terms)
+}
+
+fn answer(
+  uploader: Uploader,
+  edit tx: Tx,
+  partner: Text?,
+  file_name: Str,
+  content: Str,
+  lines: [FileLine],
+  terms: Terms,
+) -> Response {
+  proved require batch_file.are_in_order(lines)
+  spec is_clean = review.may_commit(lines, terms)
+  spec new = review.new_lines(lines, terms)
+
+  // Only a clean file that has something new is kept, and with it how it was shown.
+  claim before keep(_, _, code, _, file, shown) {
+    is_clean and new.size > 0 and code == partner and file == content and shown.is_of(lines, terms)
+  }
+
+  claim if succeeds {
+    result.status == if is_clean and new.size > 0 { 201 } else { 422 }
+  }
+
+  // A 422 shows each line, and says why the file wasn't kept.
+  claim if succeeds and result.status == 422 {
+    any json.encode<NotKept>(reply) returned body {
+      result.bytes() == some(body.bytes)
+        and views.show_each_line(reply.lines, lines, terms)
+        and reply.code == if is_clean { "nothing_new" } else { "not_clean" }
+    }
+  }
+
+  // A 201 shows each line too, with the new lines' totals, and the id and partner that it's kept
+  // by.
+  claim if succeeds and result.status == 201 {
+    any json.encode<Clean>(reply) returned body {
+      result.bytes() == some(body.bytes)
+        and views.show_each_line(reply.lines, lines, terms)
+        and views.show_totals_of(reply.totals, new, terms.exponents)
+        and reply.partner == partner
+        and any keep returned kept_id { reply.id == kept_id }
+    }
+  }
+
+  reviewed = Review.of(lines, terms)
+  reply_lines = views.lines_of(reviewed)
+  proof views.each_line_is_shown(reply_lines, reviewed, lines, terms)
   if not reviewed.is_clean() {
     summary =
       "{reviewed.refusals.size} of {lines.size.with_noun("line", "lines")} can't be imported"
-    return http.json(422, json.encode(NotKept { error: summary, code: "not_clean", lines }))
+    return http.json(422, json.encode(NotKept {
+      error: summary,
+      code: "not_clean",
+      lines: reply_lines,
+    }))
   }
 
   if reviewed.payments.is_empty() {
     summary = "every line has already been imported"
-    return http.json(422, json.encode(NotKept { error: summary, code: "nothing_new", lines }))
+    return http.json(422, json.encode(NotKept {
+      error: summary,
+      code: "nothing_new",
+      lines: reply_lines,
+    }))
   }
 
-  spec new = review.new_lines(file_lines, exponents, taken)
   shown = Shown.of(reviewed)
-  proof review.imported_lines_are_skipped(reviewed, file_lines, exponents, taken)
-  proof review.used_exponents_have_totals(reviewed, new, exponents)
-  prove shown.is_of(file_lines, exponents, taken)
-  id = keep(edit tx, uploader, partner, file.header.client_file_name, content, shown)
+  proof review.imported_lines_are_skipped(reviewed, lines, terms)
+  proof review.used_exponents_have_totals(reviewed, new, terms.exponents)
+  prove shown.is_of(lines, terms)
+  id = keep(edit tx, uploader, partner, file_name, content, shown)
   totals = views.totals_of(reviewed.totals)
-  proof views.each_total_is_shown(totals, reviewed, new, exponents)
-  prove new.size > 0 and review.may_commit(file_lines, exponents, taken)
-  prove views.show_each_line(lines, file_lines, exponents, taken)
-  http.json(201, json.encode(Clean { id, partner, totals, lines }))
+  proof views.each_total_is_shown(totals, reviewed, new, terms.exponents)
+  http.json(201, json.encode(Clean { id, partner, totals, lines: reply_lines }))
 }
 
 // ## Committing
@@ -316,7 +314,7 @@ fn commit(operator: SignedIn<Text>, edit tx: Tx, id: Int) -> Created<Committed> 
     any take_kept returned kept {
       any batch_file.lines_of(file) returned in_file {
         file == kept.content and any currencies.exponents(_) returned recorded {
-          lines == in_file or any ledger.taken_of(_, _, partner, _, _) returned taken {
+          lines == in_file or any ledger.taken_of(_, _, partner, _) returned taken {
             partner == source.partner and every line in in_file {
               lines.has(line) or review.is_imported(line, recorded, taken)
             }
@@ -354,7 +352,7 @@ fn commit(operator: SignedIn<Text>, edit tx: Tx, id: Int) -> Created<Committed> 
   lines = file_lines.filter(line => not skipped_numbers.has(line.number))
   prove skipped.size + lines.size == file_lines.size
   skips = ledger.check_still_imported(edit tx, operator, kept.partner, skipped, recorded)
-  prove skipped.is_empty() or any ledger.taken_of(_, _, partner, _, _) returned taken {
+  prove skipped.is_empty() or any ledger.taken_of(_, _, partner, _) returned taken {
     partner == kept.partner
       and every line in file_lines { lines.has(line) or review.is_imported(line, recorded, taken) }
   }
@@ -381,26 +379,24 @@ fn commit(operator: SignedIn<Text>, edit tx: Tx, id: Int) -> Created<Committed> 
 // those that were shown as converted.
 pub proof fn what_is_saved_was_shown(
   lines: [FileLine],
-  exponents: Exponents,
-  taken: Taken,
+  terms: Terms,
   shown: [Line],
   kept: Shown,
   saved: [Payment],
 ) {
-  require review.may_commit(lines, exponents, taken),
-    views.show_each_line(shown, lines, exponents, taken)
-  require kept.is_of(lines, exponents, taken)
-  claim review.may_commit(kept.to_import(lines), kept.exponents, Map())
+  require review.may_commit(lines, terms), views.show_each_line(shown, lines, terms)
+  require kept.is_of(lines, terms)
+  claim review.may_commit(kept.to_import(lines), Terms { exponents: kept.exponents })
   claim if review.are_exact(saved, kept.to_import(lines), kept.exponents) {
     converted = shown.filter(line => line is :converted(_))
     converted.size == saved.size
       and every at, payment in saved { converted[at].is_of_payment(payment) }
   }
 
-  new = review.new_lines(lines, exponents, taken)
+  new = review.new_lines(lines, terms)
   prove kept.to_import(lines) == new
-  review.used_exponents_are_enough(kept.exponents, new, exponents)
-  review.new_lines_are_distinct(lines, exponents, taken)
-  review.clean_lines_are_accepted(lines, exponents, taken)
-  views.new_lines_are_converted(shown, lines, exponents, taken)
+  review.used_exponents_are_enough(kept.exponents, new, terms.exponents)
+  review.new_lines_are_distinct(lines, terms)
+  review.clean_lines_are_accepted(lines, terms)
+  views.new_lines_are_converted(shown, lines, terms)
 }

@@ -3,8 +3,8 @@
 import json { Json, QuotedInt }
 import ./amount { Exponent }
 import ./batch_file { FileLine }
-import ./references { Problem, Taken }
-import ./review { Exponents, Payment, Reason, Refusal, Review, Skip, Total }
+import ./references { Problem }
+import ./review { Exponents, Payment, Reason, Refusal, Review, Skip, Terms, Total }
 
 part proofs/views
 
@@ -41,15 +41,10 @@ pub type Line = converted(Converted) | skipped(Skipped) | refused(Refused)
 pub Line is Json { tag = :member("status") }
 
 // The reply has each of the file's lines once and in order, with its own value, batch or reason.
-pub spec fn show_each_line(
-  shown: [Line],
-  lines: [FileLine],
-  exponents: Exponents,
-  taken: Taken,
-) -> Bool {
+pub spec fn show_each_line(shown: [Line], lines: [FileLine], terms: Terms) -> Bool {
   shown.size == lines.size and every at, line in lines {
-    shown[at].shows(line, review.reason_at(lines, at, exponents, taken), exponents, taken)
-      and shown[at].points_to(references.problem_after(lines[..at], line, taken))
+    shown[at].shows(line, review.reason_at(lines, at, terms), terms)
+      and shown[at].points_to(references.problem_after(lines[..at], line, terms.taken))
   }
 }
 
@@ -65,17 +60,11 @@ spec fn Line.points_to(self, problem: Problem?) -> Bool {
   }
 }
 
-spec fn Line.shows(
-  self,
-  line: FileLine,
-  reason: Reason?,
-  exponents: Exponents,
-  taken: Taken,
-) -> Bool {
+spec fn Line.shows(self, line: FileLine, reason: Reason?, terms: Terms) -> Bool {
   match self {
     :converted(converted) => reason is none
       and line.entry is some(entry)
-      and exponents.get(entry.currency) is some(exponent)
+      and terms.exponents.get(entry.currency) is some(exponent)
       and converted.line == line.number
       and converted.reference == entry.reference
       and converted.currency == entry.currency
@@ -83,7 +72,7 @@ spec fn Line.shows(
       and Int(converted.minor_units) == amount.exact_units(entry.amount, exponent)
       and spells(converted.amount, Int(converted.minor_units), exponent)
     :skipped(skipped) => reason is none
-      and review.is_imported(line, exponents, taken)
+      and review.is_skipped(line, terms)
       and skipped.line == line.number
       and line.entry?.reference == some(skipped.reference)
     :refused(refused) => reason == some(refused.reason)

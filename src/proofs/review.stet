@@ -25,29 +25,40 @@ proof fn one_more_line(lines: [FileLine], line: FileLine, exponents: Exponents) 
   prove every count in 0..=lines.size { longer[..count] == lines[..count] }
 }
 
-proof fn one_more_to_commit(lines: [FileLine], line: FileLine, exponents: Exponents, taken: Taken) {
-  spec new = new_lines(lines, exponents, taken)
-  claim new_lines(lines + [line], exponents, taken)
-    == if is_imported(line, exponents, taken) { new } else { new + [line] }
-  claim may_commit(lines + [line], exponents, taken)
-    == (may_commit(lines, exponents, taken) and match references.problem_after(lines, line, taken) {
-      some(:imported(_)) => is_imported(line, exponents, taken)
+proof fn one_more_to_commit(lines: [FileLine], line: FileLine, terms: Terms) {
+  spec new = new_lines(lines, terms)
+  claim new_lines(lines + [line], terms) == if is_skipped(line, terms) { new } else { new + [line] }
+  claim may_commit(lines + [line], terms)
+    == (may_commit(lines, terms) and match references.problem_after(lines, line, terms.taken) {
+      some(:imported(_)) => is_skipped(line, terms)
       some(:malformed) | some(:repeated(_)) => false
-      none => reason_after(new, line, exponents) is none
+      none => reason_after(new, line, terms.exponents) is none
     })
 
-  one_more_line(new, line, exponents)
+  one_more_line(new, line, terms.exponents)
 }
 
-pub proof fn clean_lines_are_accepted(lines: [FileLine], exponents: Exponents, taken: Taken) {
-  require may_commit(lines, exponents, taken)
-  claim accepted(lines, exponents, taken) == new_lines(lines, exponents, taken)
-  claim every at in 0..lines.size { reason_at(lines, at, exponents, taken) is none }
+// The next line's number may join the payments', the skips' or the refusals'.
+proof fn one_more_number(earlier: Review, later: Review, lines: [FileLine], at: Int) {
+  require 0 <= at < lines.size
+  require is_permutation(earlier.numbers(), lines[..at].map(each => each.number))
+  require every number: Int {
+    later.numbers().count_of(number)
+      == earlier.numbers().count_of(number) + Int(number == lines[at].number)
+  }
+
+  claim is_permutation(later.numbers(), lines[..at + 1].map(each => each.number))
+}
+
+pub proof fn clean_lines_are_accepted(lines: [FileLine], terms: Terms) {
+  require may_commit(lines, terms)
+  claim accepted(lines, terms) == new_lines(lines, terms)
+  claim every at in 0..lines.size { reason_at(lines, at, terms) is none }
 
   if lines.last() is some(last) {
     earlier = lines[..lines.size - 1]
-    one_more_to_commit(earlier, last, exponents, taken)
-    clean_lines_are_accepted(earlier, exponents, taken)
+    one_more_to_commit(earlier, last, terms)
+    clean_lines_are_accepted(earlier, terms)
   }
 }
 
@@ -64,25 +75,17 @@ pub proof fn used_exponents_are_enough(used: Exponents, lines: [FileLine], expon
 }
 
 // What's left of a clean file once its imported lines are skipped is clean by itself.
-pub proof fn new_lines_are_distinct(lines: [FileLine], exponents: Exponents, taken: Taken) {
+pub proof fn new_lines_are_distinct(lines: [FileLine], terms: Terms) {
   require references.are_distinct(lines)
-  claim references.are_distinct(new_lines(lines, exponents, taken))
+  claim references.are_distinct(new_lines(lines, terms))
 
-  if lines.size > 0 {
-    new_lines_are_distinct(lines[..lines.size - 1], exponents, taken)
-  }
+  if lines.size > 0 { new_lines_are_distinct(lines[..lines.size - 1], terms) }
 }
 
-pub proof fn imported_lines_are_skipped(
-  reviewed: Review,
-  lines: [FileLine],
-  exponents: Exponents,
-  taken: Taken,
-) {
-  require reviewed.is_clean(), reviewed.accounts_for(lines, exponents, taken)
+pub proof fn imported_lines_are_skipped(reviewed: Review, lines: [FileLine], terms: Terms) {
+  require reviewed.is_clean(), reviewed.accounts_for(lines, terms)
   claim every line in lines {
-    reviewed.skips.any(skip => skip.line_number == line.number)
-      == is_imported(line, exponents, taken)
+    reviewed.skips.any(skip => skip.line_number == line.number) == is_skipped(line, terms)
   }
 }
 

@@ -42,17 +42,11 @@ pub spec fn are_of_review(shown: [Line], reviewed: Review) -> Bool {
 }
 
 // Sorting a review's payments, skips and refusals by number gives the file's lines in order.
-pub proof fn each_line_is_shown(
-  shown: [Line],
-  reviewed: Review,
-  lines: [FileLine],
-  exponents: Exponents,
-  taken: Taken,
-) {
+pub proof fn each_line_is_shown(shown: [Line], reviewed: Review, lines: [FileLine], terms: Terms) {
   require batch_file.are_in_order(lines),
-    reviewed.accounts_for(lines, exponents, taken),
+    reviewed.accounts_for(lines, terms),
     are_of_review(shown, reviewed)
-  claim show_each_line(shown, lines, exponents, taken)
+  claim show_each_line(shown, lines, terms)
 
   numbers = lines.map(line => line.number)
   permutation_sorted(numbers_of(shown), numbers, (a, b) => a < b)
@@ -78,24 +72,19 @@ pub proof fn each_total_is_shown(
 }
 
 // A clean file's converted lines are its new ones, in order.
-pub proof fn new_lines_are_converted(
-  shown: [Line],
-  lines: [FileLine],
-  exponents: Exponents,
-  taken: Taken,
-) {
+pub proof fn new_lines_are_converted(shown: [Line], lines: [FileLine], terms: Terms) {
   require shown.size == lines.size,
     every at, line in lines {
-      shown[at].shows(line, none, exponents, taken)
-        and (shown[at] is :skipped(_)) == review.is_imported(line, exponents, taken)
+      shown[at].shows(line, none, terms)
+        and (shown[at] is :skipped(_)) == review.is_skipped(line, terms)
     }
 
   spec converted = shown.filter(line => line is :converted(_))
-  spec new = review.new_lines(lines, exponents, taken)
+  spec new = review.new_lines(lines, terms)
   claim converted.size == new.size
-    and every at, line in new { converted[at].shows(line, none, exponents, taken) }
+    and every at, line in new { converted[at].shows(line, none, terms) }
 
   if lines.size > 0 {
-    new_lines_are_converted(shown[..lines.size - 1], lines[..lines.size - 1], exponents, taken)
+    new_lines_are_converted(shown[..lines.size - 1], lines[..lines.size - 1], terms)
   }
 }
