@@ -135,17 +135,33 @@ pub fn commit(
 
 data TakenReference is Row { partner: Text, reference: Text, batch_id: Int, value: Value }
 
-// Returns those of the lines' references that this partner's batches have taken.
-pub fn taken_of(edit tx: Tx, viewer: SignedIn<Text>, partner: Text?, lines: [FileLine]) -> Taken {
+type RowLock {}
+
+// Returns those of the lines' references that this partner's batches have taken. With `lock`, they
+// stay taken until this transaction ends.
+pub fn taken_of(
+  edit tx: Tx,
+  viewer: SignedIn<Text>,
+  partner: Text?,
+  lines: [FileLine],
+  lock: Bool = false,
+) -> Taken {
   code = partner else return Map()
+  row_lock: sql.Fragment<RowLock> = if lock { "for share" } else { "" }
+
+  // Locks are taken in the order that a batch's references are stored in, so as not to deadlock
+  // with one.
+  var wanted = references.well_formed_in(lines)
+  if lock { wanted.sort() }
 
   // The `limit` makes Postgres look each reference up. Left to plan a join, it may pair every
   // reference with every row of a partner that its statistics say is small.
   found = tx.all<TakenReference>("""
-    select taken.* from unnest({references.well_formed_in(lines)}::text[]) wanted (reference)
+    select taken.* from unnest({wanted}::text[]) wanted (reference)
     cross join lateral (
       select * from {access.taken_references(viewer)} candidate
-      where candidate.partner = {code} and candidate.reference = wanted.reference limit 1) taken
+      where candidate.partner = {code} and candidate.reference = wanted.reference
+      limit 1 {row_lock}) taken
     """)
 
   Map.of(found, row => (copy row.reference, Holder { batch_id: row.batch_id, value: row.value }))
@@ -161,24 +177,15 @@ pub fn check_still_imported(
 ) -> List<Skip> {
   claim if succeeds { review.stand_for(result, skipped) }
   claim if succeeds and not skipped.is_empty() {
-    any taken_of(_, _, code, _) returned taken {
+    any taken_of(_, _, code, _, _) returned taken {
       code == partner and every line in skipped { review.is_imported(line, exponents, taken) }
     }
   }
 
   if skipped.is_empty() { return [] }
 
-  // Without these locks, a void could be answered before this commit had been saved. They're taken
-  // in the order that a batch's references are stored in, so as not to deadlock with one.
-  tx.execute("""
-    select 1 from unnest({references.well_formed_in(skipped).sorted()}::text[]) wanted (reference)
-    cross join lateral (
-      select 1 from {access.taken_references_to_change()} candidate
-      where candidate.partner = {partner} and candidate.reference = wanted.reference
-      limit 1 for share) taken
-    """)
-
-  taken = taken_of(edit tx, operator, partner, skipped)
+  // Without the lock, a void could be answered before this commit had been saved.
+  taken = taken_of(edit tx, operator, partner, skipped, lock: true)
   skipped.map(line => {
     Skip.of(line, exponents, taken) else fail error.conflict(
       "a skipped line is no longer imported, so upload the file again",
@@ -187,6 +194,7 @@ pub fn check_still_imported(
   })
 }
 
+// `batch_id` is the batch that left the line out. The one that had it isn't stored.
 data SkipRow is Row { batch_id: Int, line_number: Int, partner: Text, reference: Text }
 
 fn record_skips(edit tx: Tx, partner: Str, batch_id: Int, skips: [Skip]) {

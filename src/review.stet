@@ -59,8 +59,8 @@ table reason_for(problem: Problem) -> Reason {
 // If the reason is about the line's reference, `problem` says more.
 pub data Refusal { line: FileLine, reason: Reason, problem: Problem? }
 
-// A line that's left out, because this batch already has its payment.
-pub data Skip { line_number: Int, reference: Text, batch_id: Int }
+// A line that's left out, because the batch `holder_id` already has its payment.
+pub data Skip { line_number: Int, reference: Text, holder_id: Int }
 
 // A line that's skipped or refused adds nothing to its currency's total.
 pub type Review {
@@ -234,7 +234,7 @@ spec fn Skip.is_of(self, line: FileLine, exponents: Exponents, taken: Taken) -> 
   is_imported(line, exponents, taken)
     and @line_number == line.number
     and line.entry?.reference == some(@reference)
-    and references.batch_of(line, taken) == some(@batch_id)
+    and references.batch_of(line, taken) == some(@holder_id)
 }
 
 // There's one for each line, in order, with its number and reference.
@@ -315,7 +315,7 @@ pub fn Skip.of(line: FileLine, exponents: Exponents, taken: Taken) -> Skip? {
     return none
   }
 
-  Skip { line_number: line.number, reference, batch_id: holder.batch_id }
+  Skip { line_number: line.number, reference, holder_id: holder.batch_id }
 }
 
 fn Review.add(edit self, take payment: Payment) {

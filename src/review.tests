@@ -92,7 +92,7 @@ test "a line that's refused for its reference adds nothing to the running total"
 test "a line is skipped if it converts to the imported value, however that's written" {
   found = review_with_references(["PAID,USD,{each("1.5", "1.50", "001.5")}", "A,EUR,1"])
   expect found.is_clean() and found.totals.keys() == ["EUR"]
-  expect found.skips == [Skip { line_number: 2, reference: "PAID", batch_id: 8 }]
+  expect found.skips == [Skip { line_number: 2, reference: "PAID", holder_id: 8 }]
   expect found.payments.map(payment => payment.line_number) == [3]
 }
 

@@ -146,7 +146,7 @@ fn upload(uploader: Uploader, edit tx: Tx, form: Form) -> Response {
   }
 
   // The file's own references are looked up, under the form's partner.
-  claim before ledger.taken_of(_, _, partner, lines) {
+  claim before ledger.taken_of(_, _, partner, lines, _) {
     any batch_file.lines_of(_) returned in_file {
       lines == in_file and any partner_of(_, sent, judged) returned named {
         identical(sent, form) and judged == lines and partner == named
@@ -158,7 +158,7 @@ fn upload(uploader: Uploader, edit tx: Tx, form: Form) -> Response {
   claim before answer(_, _, partner, _, content, lines, terms) {
     (any batch_file.lines_of(file) returned in_file { file == content and in_file == lines })
       and (any currencies.exponents(_) returned found { identical(terms.exponents, found) })
-      and (any ledger.taken_of(_, _, code, _) returned found {
+      and (any ledger.taken_of(_, _, code, _, _) returned found {
         code == partner and identical(terms.taken, found)
       })
       and any asks_to_skip(sent, judged) returned asked {
@@ -314,7 +314,7 @@ fn commit(operator: SignedIn<Text>, edit tx: Tx, id: Int) -> Created<Committed> 
     any take_kept returned kept {
       any batch_file.lines_of(file) returned in_file {
         file == kept.content and any currencies.exponents(_) returned recorded {
-          lines == in_file or any ledger.taken_of(_, _, partner, _) returned taken {
+          lines == in_file or any ledger.taken_of(_, _, partner, _, _) returned taken {
             partner == source.partner and every line in in_file {
               lines.has(line) or review.is_imported(line, recorded, taken)
             }
@@ -352,7 +352,7 @@ fn commit(operator: SignedIn<Text>, edit tx: Tx, id: Int) -> Created<Committed> 
   lines = file_lines.filter(line => not skipped_numbers.has(line.number))
   prove skipped.size + lines.size == file_lines.size
   skips = ledger.check_still_imported(edit tx, operator, kept.partner, skipped, recorded)
-  prove skipped.is_empty() or any ledger.taken_of(_, _, partner, _) returned taken {
+  prove skipped.is_empty() or any ledger.taken_of(_, _, partner, _, _) returned taken {
     partner == kept.partner
       and every line in file_lines { lines.has(line) or review.is_imported(line, recorded, taken) }
   }

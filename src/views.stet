@@ -100,7 +100,7 @@ pub fn Converted.of(payment: Payment) -> Converted {
 }
 
 fn Line.of_skip(skip: Skip) -> Line {
-  :skipped(Skipped { line: skip.line_number, reference: skip.reference, batch_id: skip.batch_id })
+  :skipped(Skipped { line: skip.line_number, reference: skip.reference, batch_id: skip.holder_id })
 }
 
 fn Line.of_refusal(refusal: Refusal) -> Line {

@@ -15,7 +15,7 @@ spec fn Line.is_of_skip(self, skip: Skip) -> Bool {
   self is :skipped(skipped)
     and skipped.line == skip.line_number
     and skipped.reference == skip.reference
-    and skipped.batch_id == skip.batch_id
+    and skipped.batch_id == skip.holder_id
 }
 
 spec fn Line.is_of_refusal(self, refusal: Refusal) -> Bool {
