@@ -14,9 +14,8 @@ import ./batch_file { FileLine }
 import ./currencies
 import ./database
 import ./ledger { Source }
-import ./partners
 import ./review { Exponents, Payment, Review, Terms }
-import ./upload_form { Form }
+import ./upload_form { Form, Submission }
 import ./views { CurrencyTotal, Line }
 
 pub const max_body = 1 << 20
@@ -67,69 +66,10 @@ fn Shown.of(reviewed: Review) -> Shown {
   }
 }
 
-// A file with references needs exactly one partner, and any other file needs none.
-fn partner_of(edit tx: Tx, form: Form, lines: [FileLine]) -> Text? {
-  claim if succeeds { (result is not none) == batch_file.has_references(lines) }
-  claim if succeeds {
-    every (name, value) in form.fields {
-      if name == "partner" { result == some(value) }
-    }
-  }
-
-  claim if succeeds and result is some(code) {
-    form.values_of("partner").size == 1 and partners.is_recorded(_, code) returned true
-  }
-
-  sent = form.values_of("partner")
-  if not batch_file.has_references(lines) {
-    error.check(sent.is_empty(), "a file without references has no partner", code: "bad_partner")
-    return none
-  }
-
-  error.check(sent.size == 1, "send exactly one partner with this file", code: "bad_partner")
-  error.check(
-    partners.is_recorded(edit tx, sent[0]),
-    "no partner has that code",
-    code: "bad_partner",
-  )
-  sent[0]
-}
-
-// Only a file with references can have its imported lines skipped.
-fn asks_to_skip(form: Form, lines: [FileLine]) -> Bool {
-  spec values = form.values_of("skip_imported")
-  claim succeeds
-    == (values.size == 0
-      or (values.size == 1 and values[0] == "true" and batch_file.has_references(lines)))
-  claim if succeeds { result == (values.size == 1) }
-
-  sent = form.values_of("skip_imported")
-  if sent.is_empty() { return false }
-
-  error.check(
-    sent.size == 1 and sent[0] == "true",
-    "send skip_imported once, as true",
-    code: "bad_skip",
-  )
-  error.check(
-    batch_file.has_references(lines),
-    "a file without references has nothing to skip",
-    code: "bad_skip",
-  )
-  true
-}
-
-fn keep(
-  edit tx: Tx,
-  uploader: Uploader,
-  partner: Text?,
-  file_name: Str,
-  content: Str,
-  shown: Shown,
-) -> Int {
+fn keep(edit tx: Tx, uploader: Uploader, sent: Submission, shown: Shown) -> Int {
   row.required(tx.execute_one<Int>("""
     insert into {access.own_uploads(uploader.caller)} (partner, file_name, content, shown)
-    values ({partner}, {file_name}, {content}, {json.AsText(shown)}) returning id
+    values ({sent.partner}, {sent.file_name}, {sent.content}, {json.AsText(shown)}) returning id
     """))
 }
 
@@ -141,28 +81,16 @@ fn receive(uploader: Uploader, edit tx: Tx, request: Request, body: http.Body) -
 }
 
 fn upload(uploader: Uploader, edit tx: Tx, form: Form) -> Response {
-  claim before batch_file.lines_of(content) {
-    form.files.size == 1 and content.bytes == form.files[0].content
-  }
-
-  // The file's own references are looked up, under the form's partner.
-  claim before ledger.taken_of(_, _, partner, lines, _) {
-    any batch_file.lines_of(_) returned in_file {
-      lines == in_file and any partner_of(_, sent, judged) returned named {
-        identical(sent, form) and judged == lines and partner == named
-      }
-    }
-  }
-
-  // The file is judged by what was looked up, and nothing is skipped unless the form asks for that.
-  claim before answer(_, _, partner, _, content, lines, terms) {
-    (any batch_file.lines_of(file) returned in_file { file == content and in_file == lines })
-      and (any currencies.exponents(_) returned found { identical(terms.exponents, found) })
-      and (any ledger.taken_of(_, _, code, _, _) returned found {
-        code == partner and identical(terms.taken, found)
+  // The form's own file is judged, by the recorded exponents and by its partner's references.
+  // Nothing is skipped unless the form asks for that.
+  claim before answer(_, _, sent, terms) {
+    terms.may_skip == sent.may_skip
+      and (any Submission.of(_, given) returned checked {
+        identical(given, form) and checked == sent
       })
-      and any asks_to_skip(sent, judged) returned asked {
-        identical(sent, form) and judged == lines and terms.may_skip == asked
+      and (any currencies.exponents(_) returned exponents { identical(terms.exponents, exponents) })
+      and any ledger.taken_of(_, _, partner, lines, _) returned taken {
+        partner == sent.partner and lines == sent.lines and identical(terms.taken, taken)
       }
   }
 
@@ -174,36 +102,25 @@ fn upload(uploader: Uploader, edit tx: Tx, form: Form) -> Response {
   }
 
   database.look_up_by_index(edit tx)
-  error.check(form.files.size == 1, "send exactly one file", code: "bad_file")
-  file = form.files[0]
-  error.check(file.header.field_name == "file", "send it in the field named file", code: "bad_file")
-  content =
-    file.content.utf8() else fail error.bad_request("the file isn't UTF-8", code: "bad_file")
+  sent = Submission.of(edit tx, form)
+  terms = Terms {
+    exponents: currencies.exponents(edit tx),
+    taken: ledger.taken_of(edit tx, uploader.caller, sent.partner, sent.lines),
+    may_skip: sent.may_skip,
+  }
 
-  (lines, exponents) = (batch_file.lines_of(content), currencies.exponents(edit tx))
-  partner = partner_of(edit tx, form, lines)
-  may_skip = asks_to_skip(form, lines)
-  taken = ledger.taken_of(edit tx, uploader.caller, partner, lines)
-  terms = Terms { exponents, taken, may_skip }
-  answer(uploader, edit tx, partner, file.header.client_file_name, content, lines, terms)
+  answer(uploader, edit tx, sent, terms)
 }
 
-fn answer(
-  uploader: Uploader,
-  edit tx: Tx,
-  partner: Text?,
-  file_name: Str,
-  content: Str,
-  lines: [FileLine],
-  terms: Terms,
-) -> Response {
-  proved require batch_file.are_in_order(lines)
-  spec is_clean = review.may_commit(lines, terms)
-  spec new = review.new_lines(lines, terms)
+// Shows each line, and keeps the file if it can be committed.
+fn answer(uploader: Uploader, edit tx: Tx, sent: Submission, terms: Terms) -> Response {
+  proved require batch_file.are_in_order(sent.lines)
+  spec is_clean = review.may_commit(sent.lines, terms)
+  spec new = review.new_lines(sent.lines, terms)
 
   // Only a clean file that has something new is kept, and with it how it was shown.
-  claim before keep(_, _, code, _, file, shown) {
-    is_clean and new.size > 0 and code == partner and file == content and shown.is_of(lines, terms)
+  claim before keep(_, _, file, shown) {
+    is_clean and new.size > 0 and file == sent and shown.is_of(sent.lines, terms)
   }
 
   claim if succeeds {
@@ -214,53 +131,47 @@ fn answer(
   claim if succeeds and result.status == 422 {
     any json.encode<NotKept>(reply) returned body {
       result.bytes() == some(body.bytes)
-        and views.show_each_line(reply.lines, lines, terms)
+        and views.show_each_line(reply.lines, sent.lines, terms)
         and reply.code == if is_clean { "nothing_new" } else { "not_clean" }
     }
   }
 
-  // A 201 shows each line too, with the new lines' totals, and the id and partner that it's kept
-  // by.
+  // A 201 shows each line too, with the new lines' totals, and the kept file's id and partner.
   claim if succeeds and result.status == 201 {
     any json.encode<Clean>(reply) returned body {
       result.bytes() == some(body.bytes)
-        and views.show_each_line(reply.lines, lines, terms)
+        and views.show_each_line(reply.lines, sent.lines, terms)
         and views.show_totals_of(reply.totals, new, terms.exponents)
-        and reply.partner == partner
+        and reply.partner == sent.partner
         and any keep returned kept_id { reply.id == kept_id }
     }
   }
 
-  reviewed = Review.of(lines, terms)
+  reviewed = Review.of(sent.lines, terms)
   reply_lines = views.lines_of(reviewed)
-  proof views.each_line_is_shown(reply_lines, reviewed, lines, terms)
+  proof views.each_line_is_shown(reply_lines, reviewed, sent.lines, terms)
   if not reviewed.is_clean() {
     summary =
-      "{reviewed.refusals.size} of {lines.size.with_noun("line", "lines")} can't be imported"
-    return http.json(422, json.encode(NotKept {
-      error: summary,
-      code: "not_clean",
-      lines: reply_lines,
-    }))
+      "{reviewed.refusals.size} of {sent.lines.size.with_noun("line", "lines")} can't be imported"
+    return not_kept("not_clean", summary, reply_lines)
   }
 
   if reviewed.payments.is_empty() {
-    summary = "every line has already been imported"
-    return http.json(422, json.encode(NotKept {
-      error: summary,
-      code: "nothing_new",
-      lines: reply_lines,
-    }))
+    return not_kept("nothing_new", "every line has already been imported", reply_lines)
   }
 
   shown = Shown.of(reviewed)
-  proof review.imported_lines_are_skipped(reviewed, lines, terms)
+  proof review.imported_lines_are_skipped(reviewed, sent.lines, terms)
   proof review.used_exponents_have_totals(reviewed, new, terms.exponents)
-  prove shown.is_of(lines, terms)
-  id = keep(edit tx, uploader, partner, file_name, content, shown)
+  prove shown.is_of(sent.lines, terms)
+  id = keep(edit tx, uploader, sent, shown)
   totals = views.totals_of(reviewed.totals)
   proof views.each_total_is_shown(totals, reviewed, new, terms.exponents)
-  http.json(201, json.encode(Clean { id, partner, totals, lines: reply_lines }))
+  http.json(201, json.encode(Clean { id, partner: sent.partner, totals, lines: reply_lines }))
+}
+
+fn not_kept(code: Str, summary: Str, take lines: List<Line>) -> Response {
+  http.json(422, json.encode(NotKept { error: summary, code, lines }))
 }
 
 // ## Committing
