@@ -10,6 +10,7 @@ limits src/main.stet
   only src/access may use members.allowed_by_app
   only src/ledger may use src/access.tables_of_own_batches, src/access.taken_references_to_change
   only src/ledger may use src/access.skips_to_add, src/access.voids_to_add
-  only src/uploads may use src/ledger.commit
+  only src/uploads may use src/kept_uploads.keep
+  only src/committing may use src/kept_uploads.take_out, src/ledger.commit
   only src/cleanup may use src/access.uploads_for_job
   nobody may use db.unchecked

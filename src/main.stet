@@ -15,6 +15,7 @@ import ./access { Role }
 import ./accounts
 import ./audit
 import ./cleanup
+import ./committing
 import ./currencies
 import ./database
 import ./partners
@@ -49,6 +50,7 @@ fn add_routes(edit router: http.Router<Text>) {
     currencies.add_routes(edit group)
     partners.add_routes(edit group)
     uploads.add_routes(edit group)
+    committing.add_routes(edit group)
     audit.add_routes(edit group)
     voiding.add_routes(edit group)
   })
