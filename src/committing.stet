@@ -9,7 +9,6 @@ import server/verbs { Verbs }
 import ./access
 import ./batch_file
 import ./currencies
-import ./database
 import ./kept_uploads
 import ./ledger { Source }
 import ./review
@@ -78,7 +77,7 @@ fn commit(operator: SignedIn<Text>, edit tx: Tx, id: Int) -> Created<Committed> 
 
   claim if succeeds { ledger.commit returned _ }
 
-  database.look_up_by_index(edit tx)
+  ledger.look_up_by_index(edit tx)
   if tx.one<Int>("select id from {access.own_batches(operator)} where id = {id}") is not none {
     fail ledger.already_committed()
   }

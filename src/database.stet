@@ -1,5 +1,6 @@
-// The tables.
-import server/db { Tx }
+// The migrations, oldest first. schema.sql has the tables and rules that they add up to, so read
+// that for what holds today.
+import server/db
 import server/db_group
 import server/db_rules
 import server/idempotency_sql
@@ -7,17 +8,10 @@ import server/jobs_sql
 import server/members_sql
 import server/session_sql
 
-// Call this first in a transaction that looks up a row for each of a batch's lines, even by a
-// foreign key. If its statistics say that a table is small, Postgres would otherwise read all of it
-// each time. Turning scans off makes some plans look costly, which would set off its compiler.
-pub fn look_up_by_index(edit tx: Tx) {
-  tx.execute("select set_config('enable_seqscan', 'off', true), set_config('jit', 'off', true)")
-}
-
 pub type Migrations {}
 
 // At startup the server runs any of these that it hasn't run before. To change a table, add a
-// version at the end of this file, and never edit a step that has run.
+// version at the end of this file, and bring schema.sql up to date. Never edit a step that has run.
 pub Migrations is db.Schema { steps = up_to_correcting_exponents }
 
 // ## The versions
@@ -52,7 +46,7 @@ pub const first_version: List<db.Step> = [
   ),
   db_group.create_table,
 
-  // The keys that include `exponent` keep it from changing under a committed line.
+  // The foreign keys that include `exponent` are dropped in `up_to_correcting_exponents`.
   db.step(
     "create_batch",
     """
@@ -85,13 +79,14 @@ pub const first_version: List<db.Step> = [
   ),
   db.step("index_batch_by_time", "create index batch_by_time on batch (committed_at, id)"),
 
-  // A committed batch is final, whichever route or program tries to change it.
   db_rules.on_update("batch_is_final", "batch", "false"),
   db_rules.on_delete("batch_is_kept", "batch", "false"),
   db_rules.on_update("total_is_final", "batch_total", "false"),
   db_rules.on_delete("total_is_kept", "batch_total", "false"),
   db_rules.on_update("line_is_final", "batch_line", "false"),
   db_rules.on_delete("line_is_kept", "batch_line", "false"),
+
+  // This is replaced in `up_to_checking_totals`.
   db_rules.always(
     "batch_has_its_lines",
     "batch",
@@ -101,9 +96,7 @@ pub const first_version: List<db.Step> = [
 ]
 
 pub const up_to_checking_totals: List<db.Step> = first_version + [
-  // A batch has as many lines as it says, and its totals are just their sums, so neither a line
-  // nor a total can be added later. Each rule that reads batch_line slows a large commit, so
-  // this one says both, and replaces the one that only counted.
+  // This replaced the rule that only counted, and is replaced in `up_to_partners`.
   db_rules.always(
     "batch_adds_up",
     "batch",
@@ -129,7 +122,6 @@ pub const up_to_first_passwords: List<db.Step> = up_to_checking_totals + [
     "old.role = 0 or exists (select 1 from st_member where role > 0 and not disabled)",
   ),
 
-  // An operator has a row here from when they're added until they replace that password.
   db.step(
     "create_first_password",
     """
@@ -148,12 +140,10 @@ pub const up_to_first_passwords: List<db.Step> = up_to_checking_totals + [
 pub const up_to_partners: List<db.Step> = up_to_first_passwords + [
   db.step("create_partner", "create table partner (code text primary key)"),
 
-  // These are null for a file with two columns.
   db.step("add_upload_partner", "alter table upload add column partner text references partner"),
   db.step("add_batch_partner", "alter table batch add column partner text references partner"),
   db.step("add_line_reference", "alter table batch_line add column reference text"),
 
-  // The references of the batches that aren't voided. The key keeps two from having the same one.
   db.step(
     "create_taken_reference",
     """
@@ -166,7 +156,6 @@ pub const up_to_partners: List<db.Step> = up_to_first_passwords + [
       """,
   ),
 
-  // A void is a row of its own, so that the batch's rows stay as they were.
   db.step(
     "create_batch_void",
     """
@@ -180,9 +169,7 @@ pub const up_to_partners: List<db.Step> = up_to_first_passwords + [
   db_rules.on_update("void_is_final", "batch_void", "false"),
   db_rules.on_delete("void_is_kept", "batch_void", "false"),
 
-  // This is `batch_adds_up`, and one more thing. Until it's voided, a batch either has no partner
-  // and no references, or holds each line's reference, once. Each place where a rule names
-  // batch_line adds a quarter of a second to the largest commit, so there's just one.
+  // This added the references to `batch_adds_up`, and is replaced in `up_to_correcting_exponents`.
   db_rules.always(
     "batch_adds_up_and_holds_its_references",
     "batch",
@@ -206,6 +193,8 @@ pub const up_to_partners: List<db.Step> = up_to_first_passwords + [
       """,
   ),
   db_rules.drop("batch_adds_up"),
+
+  // This index is replaced in `up_to_skipping`.
   db.step(
     "index_line_by_reference",
     """
@@ -220,10 +209,8 @@ pub const up_to_partners: List<db.Step> = up_to_first_passwords + [
 ]
 
 pub const up_to_skipping: List<db.Step> = up_to_partners + [
-  // This is null for a batch that left out none of its file's lines.
   db.step("add_batch_skipped_count", "alter table batch add column skipped_count integer"),
 
-  // Tracing finds a line by this.
   db.step(
     "index_line_by_reference_and_batch",
     """
@@ -236,7 +223,6 @@ pub const up_to_skipping: List<db.Step> = up_to_partners + [
 
 const up_to_correcting_exponents: List<db.Step> = up_to_skipping + [
   // Only a batch that isn't voided fixes an exponent, so this replaces the keys that included it.
-  // It covers the lines too, since each has its total's exponent.
   db_rules.always(
     "live_total_has_recorded_exponent",
     "batch_total",
@@ -254,7 +240,6 @@ const up_to_correcting_exponents: List<db.Step> = up_to_skipping + [
     "alter table batch_line drop constraint batch_line_currency_exponent_fkey",
   ),
 
-  // The lines that a batch left out. Batches from before this step have none here.
   db.step(
     "create_batch_skip",
     """
@@ -275,10 +260,8 @@ const up_to_correcting_exponents: List<db.Step> = up_to_skipping + [
     "coalesce(new.skipped_count, 0) = (select count(*) from batch_skip where batch_id = new.id)",
   ),
 
-  // This is null for a void that names no batch.
   db.step("add_void_skipped_by", "alter table batch_void add column skipped_by bigint[]"),
 
-  // An administrator's id. It's null for an operator from before this step.
   db.step("add_first_password_chosen_by", "alter table first_password add column chosen_by text"),
 
   // Each taken reference has its line's value, so that skipping needs just one lookup. Postgres
@@ -295,8 +278,8 @@ const up_to_correcting_exponents: List<db.Step> = up_to_skipping + [
       """,
   ),
 
-  // This is `batch_adds_up_and_holds_its_references`, with each reference held at its line's
-  // value.
+  // This is the rule in force. It added each reference's value to the last one. Each place where a
+  // rule names batch_line adds a quarter of a second to the largest commit, so there's just one.
   db_rules.always(
     "batch_adds_up_and_holds_its_payments",
     "batch",

@@ -10,6 +10,15 @@ import ./batch_file { FileLine }
 import ./references { Holder, Taken, Value }
 import ./review { Exponents, Payment, Review, Skip, Terms, Total }
 
+// Call this first in a transaction that looks up a row for each of a batch's lines, even by a
+// foreign key. If its statistics say that a table is small, Postgres would otherwise read all of it
+// each time. Turning scans off makes some plans look costly, which would set off its compiler.
+pub fn look_up_by_index(edit tx: Tx) {
+  tx.execute("select set_config('enable_seqscan', 'off', true), set_config('jit', 'off', true)")
+}
+
+// ## Committing
+
 // `skipped_count` is how many of the file's lines were left out, or none if none were.
 pub data Source {
   partner: Text? = none,

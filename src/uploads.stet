@@ -7,7 +7,6 @@ import server/verbs { Verbs }
 import ./access { Uploader }
 import ./batch_file
 import ./currencies
-import ./database
 import ./kept_uploads { Shown, keep }
 import ./ledger
 import ./review { Review, Terms }
@@ -48,7 +47,7 @@ fn upload(uploader: Uploader, edit tx: Tx, form: Form) -> Response {
     }
   }
 
-  database.look_up_by_index(edit tx)
+  ledger.look_up_by_index(edit tx)
   sent = Submission.of(edit tx, form)
   terms = Terms {
     exponents: currencies.exponents(edit tx),

@@ -4,7 +4,6 @@ import server/db { Tx }
 import server/http { Staff }
 import server/verbs { Verbs }
 import ./audit { Summary }
-import ./database
 import ./ledger
 
 pub fn add_routes(edit router: http.Router<Text>) {
@@ -18,7 +17,7 @@ type Reason = Text
 data NewVoid is Json { reason: Reason }
 
 fn void_batch(admin: Staff<Text>, edit tx: Tx, id: Int, new: NewVoid) -> Summary {
-  database.look_up_by_index(edit tx)
+  ledger.look_up_by_index(edit tx)
   ledger.void(edit tx, admin, id, new.reason)
   audit.summary_of(http.caller_of_staff(admin), edit tx, id)
 }
