@@ -7,15 +7,13 @@ import server/http { SignedIn, Staff }
 import server/verbs { Verbs }
 import ./access
 import ./amount { Exponent }
+import ./codes
 import ./review { Exponents }
 
 pub fn add_routes(edit router: http.Router<Text>) {
   router.read("GET /currencies", list_currencies)
   router.change("PUT /currencies/:code", record_exponent)
 }
-
-// This is wider than ISO 4217, to leave room for codes such as USDC.
-pub type Code = Text where 1 <= it.size <= 12 and it.bytes.all(c => c is 'A'..='Z' | '0'..='9')
 
 pub data Currency { code: Text, exponent: Exponent }
 pub Currency is Json, Row
@@ -34,7 +32,7 @@ fn list_currencies(_: SignedIn<Text>) -> CurrencyList {
 data NewExponent is Json { exponent: Exponent }
 
 fn record_exponent(admin: Staff<Text>, edit tx: Tx, code: Str, new: NewExponent) -> Currency {
-  error.check(Code.of(code) is not none, "a code has 1 to 12 capital letters or digits")
+  codes.check_valid(code)
 
   // The database would refuse this too, but couldn't say why.
   voids = access.voids(http.caller_of_staff(admin))

@@ -6,7 +6,7 @@ import server/db { Tx }
 import server/http { SignedIn, Staff }
 import server/verbs { Verbs }
 import ./access
-import ./currencies { Code }
+import ./codes
 
 pub fn add_routes(edit router: http.Router<Text>) {
   router.read("GET /partners", list_partners)
@@ -23,7 +23,7 @@ fn list_partners(_: SignedIn<Text>) -> PartnerList {
 }
 
 fn record_partner(admin: Staff<Text>, edit tx: Tx, code: Str) -> Partner {
-  error.check(Code.of(code) is not none, "a code has 1 to 12 capital letters or digits")
+  codes.check_valid(code)
   tx.execute("""
     insert into {access.partners_to_change(admin)} (code) values ({code}) on conflict do nothing
     """)
@@ -33,7 +33,7 @@ fn record_partner(admin: Staff<Text>, edit tx: Tx, code: Str) -> Partner {
 
 // A text that isn't a code may have a NUL, which the database would refuse to look up.
 pub fn is_recorded(edit tx: Tx, code: Str) -> Bool {
-  Code.of(code) is not none
+  codes.is_valid(code)
     and tx.one<Text>("select code from {access.partners()} where code = {code}") is not none
 }
 
