@@ -21,6 +21,10 @@ import ./partners { Partner }
 pub type Role = operator | administrator
 pub Role is Json
 
+pub fn role_of(member: members.Member) -> Role {
+  if member.role >= Int(Role.administrator) { :administrator } else { :operator }
+}
+
 // Desks are shared, so a session that's left behind soon ends by itself.
 pub const accounts = members_sql.Accounts {
   options: members.Options { lifetime: 12h, idle_timeout: 30m, record_devices: true },
@@ -81,7 +85,7 @@ pub fn first_passwords_of(shown: [members.Member]) -> sql.Rows<FirstPassword> {
 
 // If nothing recorded who chose a first password, any administrator may have.
 pub fn first_passwords_known_to(member: members.Member) -> sql.Rows<FirstPassword> {
-  is_admin = member.role >= Int(Role.administrator)
+  is_admin = role_of(member) is :administrator
   FirstPasswords.whole().any_owner_read<FirstPassword>(
     "chosen_by = {member.id} or (chosen_by is null and {is_admin})"
   )

@@ -35,7 +35,7 @@ fn accounts_of(edit tx: Tx, shown: [members.Member]) -> List<Account> {
   shown.map(member => Account {
     id: member.id,
     name: member.name,
-    role: if member.role >= Int(Role.administrator) { :administrator } else { :operator },
+    role: access.role_of(member),
     disabled: member.disabled,
     must_change_password: must_change.has(member.id),
   })
