@@ -154,10 +154,7 @@ data Trace is http.Query { reference: Sought }
 
 data TracedRow is Row { batch: NamedImport, payment: Payment }
 
-// This begins as a converted `Line` does. It can't hold one, since a refused one has a `batch_id`
-// too.
-data Traced is Json {
-  status: Text,
+data Traced {
   line: format.Flat<Converted>,
   batch_id: Int,
   operator: Text,
@@ -165,7 +162,12 @@ data Traced is Json {
   voided: Voided?,
 }
 
-data TracedList is Json { items: List<Traced> }
+// This begins as a converted `Line` does. It can't hold one, since the other kinds have a
+// `batch_id` too.
+type TracedLine = converted(Traced)
+TracedLine is Json { tag = :member("status") }
+
+data TracedList is Json { items: List<TracedLine> }
 
 // Lists every imported line that has the reference, voided or not. The newest batch comes first.
 fn trace_payment(viewer: SignedIn<Text>, edit tx: Tx, code: Str, trace: Trace) -> TracedList {
@@ -180,13 +182,12 @@ fn trace_payment(viewer: SignedIn<Text>, edit tx: Tx, code: Str, trace: Trace) -
     """)
 
   TracedList {
-    items: rows.map(row => Traced {
-      status: "converted",
+    items: rows.map(row => TracedLine.converted(Traced {
       line: format.Flat(Converted.of(row.payment)),
       batch_id: row.batch.imported.id,
       operator: row.batch.operator,
       committed_at: row.batch.imported.committed_at,
       voided: row.batch.voided(),
-    }),
+    })),
   }
 }

@@ -10,11 +10,11 @@ pub fn add_routes(edit router: http.Router<Text>) {
   router.change("POST /batches/:id/void", void_batch)
 }
 
-type Reason = Text
+type Explanation = Text
   where it.char_count() <= 200 and not it.is_blank(),
     "must be 1 to 200 characters, and not all spaces"
 
-data NewVoid is Json { reason: Reason }
+data NewVoid is Json { reason: Explanation }
 
 fn void_batch(admin: Staff<Text>, edit tx: Tx, id: Int, new: NewVoid) -> Summary {
   ledger.look_up_by_index(edit tx)
