@@ -31,8 +31,6 @@ These hold however requests race.
 
 ## Other rules
 Files and uploads:
-- The service has no web page. It takes the form's multipart request, and replies with JSON.
-- An exponent is a count of digits, so it's 2 for dollars.
 - Running totals start at zero in each batch. A sum over several batches may not fit in 64 bits.
 - A refused line adds nothing to its currency's running total, so later lines are judged without it.
 - Empty lines are ignored, but counted in line numbers. A file with no other lines gets 400.
