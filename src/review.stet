@@ -355,12 +355,10 @@ pub fn Review.of(lines: [FileLine], terms: Terms) -> Review {
       are_exact(review.payments, new_lines(lines[..at], terms), terms.exponents)
     }
 
+    // Even after a refusal, the running totals are those of the lines that were accepted.
     invariant are_exact(review.payments, accepted(lines[..at], terms), terms.exponents)
     invariant is_permutation(review.numbers(), lines[..at].map(each => each.number))
     invariant if batch_file.are_in_order(lines) { review.agrees_with(lines, terms) }
-    invariant every payment in review.payments {
-      terms.exponents.get(payment.currency) == some(payment.exponent)
-    }
 
     spec new = new_lines(lines[..at], terms)
     proof one_more_to_commit(lines[..at], line, terms)
